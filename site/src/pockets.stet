@@ -47,6 +47,7 @@ pub fn find_trapped(passages: Passages) -> List<Bool> {
   }
 
   while not frontier.is_empty() {
+    // The search frees no air wrongly, and misses none that's beside a cell it has finished with.
     invariant is_sound(passages, is_trapped, frontier)
     invariant every other: Cell { frontier.has(other) or is_done(passages, is_trapped, other) }
 
