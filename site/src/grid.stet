@@ -29,3 +29,5 @@ pub inline fn cell_at(at: Point) -> Cell? {
   (x, y) = (at.x.floor().to_int_clamped(), at.y.floor().to_int_clamped())
   if -margin < x <= street_length and -sky_rows < y <= ground_depth { cell(x, y) } else { none }
 }
+
+pub inline fn neighbors(at: Cell) -> [Cell; 4] { [at - rows, at - 1, at + 1, at + rows] }

@@ -1,0 +1,101 @@
+// The room that the fluids have to move in: which cells are open, and how they meet the outdoors.
+import ./grid { Cell }
+import ./ground { Column, Ground, tile_size, tiles_across }
+import ./specks { Point, Speck, point }
+
+pub type Fluid = water | air
+pub type Region = earth | drain | outdoors
+
+// How far an opening is open to each fluid, from 0.0 to 1.0.
+pub data Gate { water: F64, air: F64 }
+
+pub const shut = Gate { water: 0.0, air: 0.0 }
+pub const wide_open = Gate { water: 1.0, air: 1.0 }
+
+// A tunnel that reaches a quay wall drains through a slot this many cells high, at its floor.
+pub const outfall_height = 1
+
+pub inline fn Gate.to(self, fluid: Fluid) -> F64 {
+  if fluid == :water { @water } else { @air }
+}
+
+// A face between a cell of the drains and one that's outdoors.
+pub data Opening { inside: Cell, outside: Cell }
+
+// `mouths` has a gate for each column of tiles, where it meets the street.
+pub type Space {
+  pub readonly plan: Ground,
+  pub readonly regions: List<Region>,
+  pub readonly drain_cells: List<Cell>,
+  pub readonly openings: List<Opening> = [],
+  pub mouths: List<Gate>,
+}
+
+pub fn Space.new(plan: Ground) -> Space {
+  regions = List.filled_by(grid.cell_count, at => region_at(plan, grid.center_of(at)))
+  var drain_cells = List<Cell>(), openings = List<Opening>()
+  for inside, region in regions {
+    if region != :drain { continue }
+    drain_cells.push(inside)
+    for outside in grid.neighbors(inside) {
+      if regions[outside] == :outdoors { openings.push(Opening { inside, outside }) }
+    }
+  }
+
+  Space { plan, regions, drain_cells, openings, mouths: List.filled(tiles_across, shut) }
+}
+
+pub inline fn region_at(plan: Ground, at: Point) -> Region {
+  if at.y < 0.0 or at.x < 0.0 or at.x >= F64(grid.street_length) { return :outdoors }
+  tile = ground.tile_at(at) else return :earth
+  if plan.is_dug(tile) { :drain } else { :earth }
+}
+
+// The gate between two cells that are side by side, or one above the other.
+pub inline fn Space.gate_between(self, a: Cell, b: Cell) -> Gate {
+  if @regions[a] == :earth or @regions[b] == :earth { return shut }
+  if @regions[a] == @regions[b] { return wide_open }
+  @gate_to_outdoors(grid.center_of(a), is_upright: (a - b).abs() == 1)
+}
+
+// The gate that's straight above or below a place, or else straight beside it.
+fn Space.gate_to_outdoors(self, at: Point, is_upright: Bool) -> Gate {
+  if is_upright { return @mouths[ground.tiles_to(at.x)] }
+  above_floor = F64((ground.tiles_to(at.y) + 1) * tile_size) - at.y
+  if above_floor <= F64(outfall_height) { wide_open } else { shut }
+}
+
+inline fn Space.lets_through(self, fluid: Fluid, from: Point, to: Point) -> Bool {
+  region = region_at(@plan, to)
+  region != :earth
+    and (region == region_at(@plan, from)
+      or @gate_to_outdoors(from, from.x == to.x).to(fluid) > 0.0)
+}
+
+// Moves a speck by less than a tile, first across and then down. It stops short of any wall.
+pub fn Space.slide(self, edit speck: Speck, fluid: Fluid, by: Point) {
+  // If specks all kept the same distance from a wall, they'd gather there in a line.
+  clearance = 0.1 + speck.shade * 0.2
+  (reach_x, reach_y) = (clearance * sign(by.x), clearance * sign(by.y))
+  if @lets_through(fluid, speck.at, point(speck.at.x + by.x + reach_x, speck.at.y)) {
+    speck.at.x += by.x
+  } else {
+    speck.at.x = next_wall(speck.at.x, by.x) - reach_x
+    speck.velocity.x = 0.0
+  }
+
+  if @lets_through(fluid, speck.at, point(speck.at.x, speck.at.y + by.y + reach_y)) {
+    speck.at.y += by.y
+  } else {
+    speck.at.y = next_wall(speck.at.y, by.y) - reach_y
+    speck.velocity.y = 0.0
+  }
+}
+
+inline fn sign(x: F64) -> F64 {
+  if x < 0.0 { -1.0 } else { 1.0 }
+}
+
+fn next_wall(position: F64, heading: F64) -> F64 {
+  F64((ground.tiles_to(position) + Int(heading >= 0.0)) * tile_size)
+}
