@@ -10,6 +10,11 @@ pub type Face = Int where 0 <= it < 2 * cell_count
 pub inline fn left_of(at: Cell) -> Face { at }
 pub inline fn top_of(at: Cell) -> Face { cell_count + at }
 
+// The face between two neighbors.
+pub inline fn face_between(a: Cell, b: Cell) -> Face {
+  if (a - b).abs() == 1 { top_of(max(a, b)) } else { left_of(max(a, b)) }
+}
+
 // `counts` is the number of specks in each cell, where a speck is shared among its nearest four.
 // `before` is the specks' mean velocity across each face, and `after` is what it should become.
 pub type Field {

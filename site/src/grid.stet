@@ -31,3 +31,5 @@ pub inline fn cell_at(at: Point) -> Cell? {
 }
 
 pub inline fn neighbors(at: Cell) -> [Cell; 4] { [at - rows, at - 1, at + 1, at + rows] }
+
+pub fn is_inner(at: Cell) -> Bool { cell_at(center_of(at)) is not none }

@@ -49,7 +49,7 @@ pub fn Lid.step(edit self, push: Push) {
 
   kilograms = @weight.kilograms
   speed = if push > kilograms {
-    @speed + (gravity * (push - kilograms)).ceil_div(kilograms)
+    (250 * (push - kilograms)).ceil_div(kilograms)
   } else {
     min(@speed, 0) - (gravity * (kilograms - push)).ceil_div(kilograms)
   }

@@ -12,8 +12,10 @@ pub data Gate { water: F64, air: F64 }
 pub const shut = Gate { water: 0.0, air: 0.0 }
 pub const wide_open = Gate { water: 1.0, air: 1.0 }
 
-// A tunnel that reaches a quay wall drains through a slot this many cells high, at its floor.
-pub const outfall_height = 1
+// A tunnel that reaches a quay wall drains through a barred slot, this many cells high, at its
+// floor.
+const outfall_height = 2
+const outfall = Gate { water: 0.75, air: 0.2 }
 
 pub inline fn Gate.to(self, fluid: Fluid) -> F64 {
   if fluid == :water { @water } else { @air }
@@ -62,7 +64,7 @@ pub inline fn Space.gate_between(self, a: Cell, b: Cell) -> Gate {
 fn Space.gate_to_outdoors(self, at: Point, is_upright: Bool) -> Gate {
   if is_upright { return @mouths[ground.tiles_to(at.x)] }
   above_floor = F64((ground.tiles_to(at.y) + 1) * tile_size) - at.y
-  if above_floor <= F64(outfall_height) { wide_open } else { shut }
+  if above_floor <= F64(outfall_height) { outfall } else { shut }
 }
 
 inline fn Space.lets_through(self, fluid: Fluid, from: Point, to: Point) -> Bool {
