@@ -15,6 +15,9 @@ const fastest = 700
 // How much speed a lid gains in each step of a free fall.
 const gravity = 20
 
+// How fast a lid climbs when the push is twice its weight.
+const liveliness = 250
+
 pub type Height = Int where 0 <= it <= highest
 type Speed = Int where -fastest <= it <= fastest
 
@@ -37,7 +40,7 @@ pub fn Lid.new(weight: Weight) -> Lid {
 
 pub fn Lid.is_shut(self) -> Bool { @height == 0 }
 
-// A lid doesn't coast. It stops climbing as soon as the push gives out.
+// A lid doesn't coast. It climbs as fast as it's pushed, and stops as soon as the push gives out.
 pub fn Lid.step(edit self, push: Push) {
   // It rises only when the push from below exceeds its weight.
   claim if @height > old @height { push > @weight.kilograms }
@@ -49,7 +52,7 @@ pub fn Lid.step(edit self, push: Push) {
 
   kilograms = @weight.kilograms
   speed = if push > kilograms {
-    (250 * (push - kilograms)).ceil_div(kilograms)
+    (liveliness * (push - kilograms)).ceil_div(kilograms)
   } else {
     min(@speed, 0) - (gravity * (kilograms - push)).ceil_div(kilograms)
   }

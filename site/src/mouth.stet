@@ -1,0 +1,99 @@
+// The top of a shaft: its cover, and the push that a lid there feels.
+import ./field { top_of }
+import ./flow { Flow }
+import ./grid
+import ./ground { Column, Cover, tile_size }
+import ./lid { Lid, Push }
+import ./physics { air_density, gravity }
+import ./space { Gate }
+
+// The force on a lid from one unit of pressure.
+const kilograms_per_pressure = 10.0
+
+// A lid sits in a frame, so nothing gets out until it has risen a little. These are in cells.
+const frame_depth = 0.1
+const fully_open = 0.8
+
+// Once a lid is off its seat, the pressure gets under its whole rim, as it does in a safety valve.
+// That's why a lid pops and doesn't just leak.
+const rim_leverage = 3.0
+
+// A mouth is narrower than its shaft, so water leaves it this much faster than it climbed.
+const nozzle = 2.6
+const fastest_spout = 56.0
+
+// What has burst out goes on pushing for a moment. This much of it is left after each step.
+const lingering = 0.92
+
+// What's crossing a mouth. `pressure` is the excess below it over that above it. `air` and `water`
+// are how fast each fluid is rising, scaled by its share of the mouth.
+pub data Draft { pressure: F64 = 0.0, air: F64 = 0.0, water: F64 = 0.0 }
+
+pub fn Draft.at(flow: Flow, column: Column) -> Draft {
+  var draft = Draft {}
+  for x in column * tile_size..(column + 1) * tile_size {
+    below = grid.cell(x, 0)
+    wet = min(flow.wetness(below), 1.0)
+    draft.pressure += (flow.pressures[below] - flow.pressures[below - 1]) / F64(tile_size)
+    draft.air -= flow.air.after[top_of(below)] * (1.0 - wet) / F64(tile_size)
+    draft.water -= flow.water.after[top_of(below)] * wet / F64(tile_size)
+  }
+
+  draft
+}
+
+// `spout` is how fast a geyser leaves the mouth, and `blast` is the pressure that it carries.
+pub type Mouth {
+  pub readonly cover: Cover,
+  pub readonly lid: Lid?,
+  pub readonly push: Push = 0,
+  pub readonly draft: Draft = Draft {},
+  pub readonly spout: F64 = 0.0,
+  blast: F64 = 0.0,
+}
+
+pub fn Mouth.new(cover: Cover) -> Mouth {
+  Mouth { cover, lid: if cover is :lid(weight) { Lid(weight) } else { none } }
+}
+
+// How high the lid is, in cells.
+pub fn Mouth.lift(self) -> F64 { F64(@lid?.height else 0) / F64(lid.thousandths_per_cell) }
+
+pub fn Mouth.gate(self) -> Gate {
+  gap = ((@lift() - frame_depth) / (fully_open - frame_depth)).clamp(0.0, 1.0)
+  match @cover {
+    :paving => space.shut
+    :grate => space.wide_open
+    :vent => Gate { water: 0.0, air: 1.0 }
+    :lid(_) => Gate { water: gap, air: gap }
+  }
+}
+
+pub fn Mouth.step(edit self, draft: Draft) {
+  // `push` is what the page shows, and the lid rises only if that's more than it weighs.
+  claim if (old @lid) is some(before) {
+    @lid is some(after) and (after.height <= before.height or @push > before.weight.kilograms)
+  }
+
+  @draft = draft
+  if @cover != :vent {
+    @spout = (draft.air + draft.water * nozzle).clamp(@spout * lingering, fastest_spout)
+  }
+
+  @push = @feel_push(draft)
+  if edit @lid is some(iron) { iron.step(@push) }
+}
+
+fn Mouth.feel_push(edit self, draft: Draft) -> Push {
+  claim @lid == old @lid
+
+  lift = @lift()
+  jet = (max(draft.air, 0.0).powi(2) * air_density + (max(draft.water, 0.0) * nozzle).powi(2))
+    / gravity
+  under_rim = draft.pressure * rim_leverage * max(1.0 - lift / fully_open, 0.0)
+  @blast = if lift == 0.0 { 0.0 } else { max(@blast * lingering, under_rim + jet) }
+
+  // A jet spreads as it rises, so less of it reaches a lid that's high up.
+  pressure = if lift == 0.0 { draft.pressure } else { @blast / (1.0 + (lift / 5.0).powi(2)) }
+  (pressure * kilograms_per_pressure).to_int_clamped(-lid.strongest_push, lid.strongest_push)
+}
