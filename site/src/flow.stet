@@ -54,7 +54,7 @@ pub fn Flow.solve(edit self, room: Space, water: [Speck], air: [Speck]) {
     if unknowns.numbers[at + 1] < 0 { @add_face(edit crossings, room, at, at + 1) }
   }
 
-  pressures = @find_pressures(room, unknowns, crossings)
+  pressures = @find_pressures(unknowns, crossings)
   @pressures.fill(0.0)
   for number, at in unknowns.cells { @pressures[at] = pressures[number] }
 
@@ -72,7 +72,7 @@ pub fn Flow.solve(edit self, room: Space, water: [Speck], air: [Speck]) {
 fn Flow.find_unknowns(self, room: Space) -> Unknowns {
   var cells = List<Cell>(), numbers = List.filled(cell_count, -1)
   for at, region in room.regions {
-    if region == :drain or (region == :outdoors and @is_wet(at) and grid.is_inner(at)) {
+    if region == :drain or (region == :outdoors and @wetness(at) >= 0.7 and grid.is_inner(at)) {
       numbers[at] = cells.size
       cells.push(at)
     }
@@ -118,12 +118,11 @@ inline fn Flow.share_in(self, a: Cell, b: Cell) -> F64 {
 }
 
 // What flows into a cell has to flow out again, or else squeeze what's there.
-fn Flow.find_pressures(self, room: Space, unknowns: Unknowns, crossings: [Crossing]) -> List<F64> {
+fn Flow.find_pressures(self, unknowns: Unknowns, crossings: [Crossing]) -> List<F64> {
   var leaks = List<F64>(), inflows = List<F64>(), pipes = List<Pipe>()
   for at in unknowns.cells {
     give = water_give + @air_volume(at) / (atmosphere + @pressures[at])
-    excess = @wetness(at) + @air_volume(at) - 1.0
-    crowding = if room.regions[at] == :drain { excess } else { max(excess, 0.0) }
+    crowding = @wetness(at) + @air_volume(at) - 1.0
     leaks.push(give / step_seconds)
     inflows.push((give * @pressures[at] + crowding * evening_out) / step_seconds)
   }

@@ -16,11 +16,12 @@ const fully_open = 0.8
 
 // Once a lid is off its seat, the pressure gets under its whole rim, as it does in a safety valve.
 // That's why a lid pops and doesn't just leak.
-const rim_leverage = 3.0
+const rim_leverage = 2.8
 
 // A mouth is narrower than its shaft, so water leaves it this much faster than it climbed.
 const nozzle = 2.6
 const fastest_spout = 56.0
+const shortest_reach = 5.0
 
 // What has burst out goes on pushing for a moment. This much of it is left after each step.
 const lingering = 0.92
@@ -40,6 +41,11 @@ pub fn Draft.at(flow: Flow, column: Column) -> Draft {
   }
 
   draft
+}
+
+// The pressure that it would take to stop what's coming out.
+fn Draft.ram_pressure(self) -> F64 {
+  (max(@air, 0.0).powi(2) * air_density + (max(@water, 0.0) * nozzle).powi(2)) / gravity
 }
 
 // `spout` is how fast a geyser leaves the mouth, and `blast` is the pressure that it carries.
@@ -87,13 +93,22 @@ pub fn Mouth.step(edit self, draft: Draft) {
 fn Mouth.feel_push(edit self, draft: Draft) -> Push {
   claim @lid == old @lid
 
-  lift = @lift()
-  jet = (max(draft.air, 0.0).powi(2) * air_density + (max(draft.water, 0.0) * nozzle).powi(2))
-    / gravity
-  under_rim = draft.pressure * rim_leverage * max(1.0 - lift / fully_open, 0.0)
-  @blast = if lift == 0.0 { 0.0 } else { max(@blast * lingering, under_rim + jet) }
+  pressure = if @lift() == 0.0 {
+    @blast = 0.0
+    draft.pressure
+  } else {
+    @blast = max(@blast * lingering, @pressure_under_rim(draft) + draft.ram_pressure())
 
-  // A jet spreads as it rises, so less of it reaches a lid that's high up.
-  pressure = if lift == 0.0 { draft.pressure } else { @blast / (1.0 + (lift / 5.0).powi(2)) }
+    // A jet slows as it rises, so less of it reaches a lid that's high up.
+    reach = shortest_reach + @spout.powi(2) / (2.0 * gravity)
+    @blast * max(1.0 - @lift() / reach, 0.0)
+  }
+
   (pressure * kilograms_per_pressure).to_int_clamped(-lid.strongest_push, lid.strongest_push)
+}
+
+// A lid that's on its way down gets no such help, so it slams shut and has to pop again.
+fn Mouth.pressure_under_rim(self, draft: Draft) -> F64 {
+  if (@lid?.speed else 0) <= 0 { return 0.0 }
+  draft.pressure * rim_leverage * max(1.0 - @lift() / fully_open, 0.0)
 }

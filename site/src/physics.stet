@@ -1,5 +1,7 @@
 // The constants of nature. Lengths are in cells, and times are in seconds. A pressure is given as
 // the depth of water that would make it, and the open air has none.
+import ./specks { Point, point }
+
 pub const step_seconds = 1.0 / 60.0
 pub const gravity = 60.0
 
@@ -14,4 +16,8 @@ pub const atmosphere = 24.0
 pub const air_density = 0.06
 
 // Nothing moves faster than this across or down, so no speck can jump a tile in one step.
-pub const top_speed = 110.0
+const top_speed = 110.0
+
+pub inline fn limited(velocity: Point) -> Point {
+  point(velocity.x.clamp(-top_speed, top_speed), velocity.y.clamp(-top_speed, top_speed))
+}

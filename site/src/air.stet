@@ -1,0 +1,75 @@
+// How specks of air move, and the ways that they get into the drains. There are none outdoors.
+import random { Rng }
+import ./field { face_between }
+import ./flow { Flow }
+import ./grid { Cell }
+import ./ground { Column, tile_size }
+import ./mouth { Mouth }
+import ./physics { air_per_cell, step_seconds }
+import ./space { Space }
+import ./specks { Point, Speck, Specks, point }
+
+// The volume of air that a grate's whirlpool drags down, for each volume of water.
+const gulp = 0.2
+
+// Suction draws air in round a shut lid's seal, at this many specks a second for each unit. The
+// seal lets none out.
+const seepage = 24.0
+
+// Air has too little weight to keep a velocity of its own, so it takes the grid's.
+pub fn move(edit speck: Speck, flow: Flow, room: Space) {
+  own = grid.cell_at(speck.at) else return
+  speck.velocity = physics.limited(flow.air.current_at(room.regions, own, speck.at).after)
+  room.slide(edit speck, :air, speck.velocity * step_seconds)
+}
+
+// A cell that has just been dug is full of air.
+pub fn fill(edit air: Specks, edit rng: Rng, at: Cell) {
+  for offset in [point(-0.25, -0.25), point(0.25, 0.25)] {
+    air.add(Speck { at: grid.center_of(at) + offset + scatter(edit rng, 0.4), shade: rng.float() })
+  }
+}
+
+// Lets in the air that's blowing inward through the openings.
+pub fn breathe_in(edit air: Specks, edit rng: Rng, flow: Flow, room: Space) {
+  for opening in room.openings {
+    (inside, outside) = (grid.center_of(opening.inside), grid.center_of(opening.outside))
+    inward = inside - outside
+    speed = flow.air.after[face_between(opening.inside, opening.outside)] * (inward.x + inward.y)
+    if flow.is_wet(opening.outside) { continue }
+    rate = speed * air_per_cell * (1.0 - flow.wetness(opening.outside))
+    admit(edit air, edit rng, rate, inside, inward * speed, width: 0.8)
+  }
+}
+
+// Lets in the air that's dragged down a grate, or sucked past a lid.
+pub fn draw_down(edit air: Specks, edit rng: Rng, mouth: Mouth, column: Column) {
+  falling = max(-mouth.draft.water, 0.0)
+  rate = match mouth.cover {
+    :grate => falling * F64(tile_size) * gulp * air_per_cell
+    :lid(_) => (-mouth.draft.pressure - 0.5) * seepage
+    :vent | :paving => 0.0
+  }
+
+  below = ground.mouth_of(column) + point(0.0, 1.5)
+  admit(edit air, edit rng, rate, below, point(0.0, falling), width: 2.6)
+}
+
+// Adds one step's worth of specks, in a square. `rate` is how many come in a second.
+fn admit(
+  edit air: Specks,
+  edit rng: Rng,
+  rate: F64,
+  center: Point,
+  velocity: Point,
+  width: F64 = 1.0,
+) {
+  if rate <= 0.0 { return }
+  for _ in 0..(rate * step_seconds + rng.float()).floor().to_int_clamped() {
+    air.add(Speck { at: center + scatter(edit rng, width), velocity, shade: rng.float() })
+  }
+}
+
+fn scatter(edit rng: Rng, width: F64) -> Point {
+  point(rng.float() - 0.5, rng.float() - 0.5) * width
+}

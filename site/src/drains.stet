@@ -1,0 +1,75 @@
+// The drains as a whole: the water and the air, and the mouths that they pass through.
+import random
+import ./air
+import ./flow { Flow }
+import ./grid
+import ./ground { Ground }
+import ./mouth { Draft, Mouth }
+import ./space { Space }
+import ./specks { Point, Speck, Specks, point }
+import ./water
+
+// Water leaves the world when it falls this far, which it can only do beside the quays.
+pub const canal_level = F64(grid.ground_depth) + 1.5
+
+// `escaped` and `spilled` are the air and the water that left in the last step.
+pub type Drains {
+  pub readonly room: Space,
+  pub readonly flow: Flow = Flow(),
+  pub readonly water: Specks = Specks(),
+  pub readonly air: Specks = Specks(),
+  pub readonly mouths: List<Mouth>,
+  pub readonly escaped: List<Speck> = [],
+  pub readonly spilled: List<Speck> = [],
+  downhill: List<F64> = [],
+  rng: random.Rng,
+}
+
+pub fn Drains.new(plan: Ground, seed: u32 = 1) -> Drains {
+  mouths = List.filled(ground.tiles_across, Mouth(:paving))
+  var drains = Drains { room: Space(Ground()), mouths, rng: random.new(seed) }
+  drains.rebuild(plan)
+  drains
+}
+
+// Air enters with each tile that's dug, and whatever was in a tile leaves when it's filled.
+pub fn Drains.rebuild(edit self, plan: Ground) {
+  before = replace(edit @room, Space(plan))
+  for at in @room.drain_cells {
+    if before.regions[at] == :earth { air.fill(edit @air, edit @rng, at) }
+  }
+
+  @water.remove_where(speck => space.region_at(plan, speck.at) == :earth)
+  @air.remove_where(speck => space.region_at(plan, speck.at) == :earth)
+  for column, cover in plan.covers {
+    if @mouths[column].cover != cover { @mouths[column] = Mouth(cover) }
+    @room.mouths[column] = @mouths[column].gate()
+  }
+
+  @downhill = water.slopes(@mouths)
+}
+
+// A drop that would start underground doesn't fall.
+pub fn Drains.add_raindrop(edit self, at: Point) {
+  if at.y >= 0.0 { return }
+  @water.add(Speck { at, velocity: point(0.0, water.rain_speed), shade: @rng.float() })
+}
+
+pub fn Drains.step(edit self) {
+  @water.move_each((edit speck) => water.push(edit speck, @flow, @mouths, @downhill))
+  @flow.solve(@room, @water.all, @air.all)
+  @water.move_each((edit speck) => water.move(edit speck, @flow, @room))
+  @air.move_each((edit speck) => air.move(edit speck, @flow, @room))
+
+  @spilled = @water.remove_where(speck => speck.at.y > canal_level)
+  @escaped = @air.remove_where(speck => space.region_at(@room.plan, speck.at) == :outdoors)
+  air.breathe_in(edit @air, edit @rng, @flow, @room)
+
+  for column in 0..ground.tiles_across {
+    edit mouth = @mouths[column]
+    if mouth.cover == :paving { continue }
+    mouth.step(Draft.at(@flow, column))
+    air.draw_down(edit @air, edit @rng, mouth, column)
+    @room.mouths[column] = mouth.gate()
+  }
+}

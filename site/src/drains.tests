@@ -1,0 +1,88 @@
+import ./ground { Tile }
+
+// Rains on the third column of tiles.
+fn pour(edit drains: Drains, steps: Int, drops_per_step: Int) {
+  for step in 0..steps {
+    for drop in 0..drops_per_step {
+      drains.add_raindrop(point(8.0 + F64((step * drops_per_step + drop) % 13) * 0.3, -6.0))
+    }
+
+    drains.step()
+  }
+}
+
+// A grate and a second shaft, which meet at the bottom.
+fn u_bend(cover: Str) -> Drains {
+  Drains(Ground.from_drawing("..G.{cover}\n..#.#\n..#.#\n..#.#\n..###"))
+}
+
+fn in_second_shaft(fluid: Specks) -> Int {
+  fluid.all.count(speck => speck.at.x > 16.0 and 0.0 < speck.at.y < 16.0)
+}
+
+test "air in a sealed tunnel stays there, at the open air's pressure" {
+  var drains = Drains(Ground.from_drawing("..\n.###"))
+  pour(edit drains, 60, 0)
+  expect (drains.air.entered, drains.air.left) == (96, 0)
+  expect drains.flow.pressures[grid.cell(9, 5)].abs() < 0.2
+}
+
+test "rising water squeezes the air under a heavy lid into a pocket, and none gets out" {
+  var drains = u_bend("H")
+  pour(edit drains, 150, 2)
+  for _ in 0..200 {
+    pour(edit drains, 1, 1)
+    expect drains.mouths[4].lift() == 0.0
+    expect drains.escaped.all(speck => speck.at.x < 14.0)
+  }
+
+  expect in_second_shaft(drains.air) >= 128 and in_second_shaft(drains.water) > 20
+  expect 30 < drains.mouths[4].push <= 130
+}
+
+test "the same water lifts a light lid, and drives the air out" {
+  var drains = u_bend("L"), highest = 0.0
+  for _ in 0..120 {
+    pour(edit drains, 4, 2)
+    highest = max(highest, drains.mouths[4].lift())
+  }
+
+  expect highest > 1.0 and in_second_shaft(drains.air) < 80
+}
+
+test "a vent lets the air out, and keeps the water in" {
+  var drains = u_bend("V")
+  for _ in 0..400 {
+    // A speck's shade tells it from the others, such as those in the puddle over the vent.
+    under_vent = drains.water.all
+      .filter(speck => speck.at.x > 16.0 and 0.0 <= speck.at.y < 3.0)
+      .map(speck => speck.shade)
+    pour(edit drains, 1, 3)
+    expect not drains.water.all.any(speck => speck.at.y < 0.0 and under_vent.has(speck.shade))
+  }
+
+  expect in_second_shaft(drains.air) < 30 and in_second_shaft(drains.water) > 200
+}
+
+test "rain that goes down a grate comes out in the canal, and every drop is counted" {
+  var drains = Drains(Ground.from_drawing("..G\n###")), spilled = 0
+  for step in 0..400 {
+    pour(edit drains, 1, if step < 100 { 2 } else { 0 })
+    expect drains.spilled.all(speck => speck.at.x < 0.0)
+    spilled += drains.spilled.size
+  }
+
+  expect drains.water.entered == 200 and drains.water.left == spilled > 150
+}
+
+test "digging a tile lets in its air, and filling it takes away just what was in it" {
+  var plan = Ground.from_drawing("..\n.#"), drains = Drains(plan)
+  plan.dig(Tile { column: 5, row: 5 })
+  drains.rebuild(plan)
+  expect (drains.air.entered, drains.air.left) == (64, 0)
+
+  plan.fill(Tile { column: 1, row: 1 })
+  drains.rebuild(plan)
+  expect (drains.air.entered, drains.air.left) == (64, 32)
+  expect drains.air.all.all(speck => speck.at.x > 20.0)
+}
