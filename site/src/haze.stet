@@ -1,0 +1,45 @@
+// Which air is shown as trapped. A pocket's haze fades in, but is gone the moment it has a way out.
+import ./drains { Drains }
+import ./grid { Cell, cell_count }
+import ./pockets { Passage, Passages, find_trapped, has_way_out }
+
+pub const thickest = 12
+
+pub type Thickness = Int where 0 <= it <= thickest
+
+pub type Haze { pub readonly cells: List<Thickness> } where cells.size == cell_count
+
+pub fn Haze.new() -> Haze { Haze { cells: List.filled(cell_count, 0) } }
+
+pub fn Haze.update(edit self, passages: Passages) {
+  // A cell is hazy exactly when it holds air that has no open way out.
+  claim every at: Cell {
+    (@cells[at] > 0) == (passages[at] == :air and not has_way_out(passages, at))
+  }
+
+  is_trapped = find_trapped(passages)
+  @cells =
+    List.filled_by(cell_count, at => if is_trapped[at] { min(@cells[at] + 1, thickest) } else { 0 })
+}
+
+// How many specks of air are in pockets.
+pub fn Haze.count_trapped(self, drains: Drains) -> Int {
+  drains.air.all.count(speck => grid.cell_at(speck.at) is some(at) and @cells[at] > 0)
+}
+
+// A cell blocks the air once it's half full of water. So does a puddle over an opening.
+pub fn passages_of(drains: Drains) -> Passages {
+  var passages = List.filled(cell_count, Passage.blocked)
+  for at in drains.room.drain_cells {
+    if not drains.flow.is_wet(at) { passages[at] = :air }
+  }
+
+  for opening in drains.room.openings {
+    is_open = drains.room.gate_between(opening.inside, opening.outside).air > 0.0
+    if is_open and passages[opening.inside] == :air and not drains.flow.is_wet(opening.outside) {
+      passages[opening.inside] = :exit
+    }
+  }
+
+  passages
+}

@@ -1,0 +1,35 @@
+import ./ground { Ground }
+import ./specks { point }
+
+fn haze_of(drains: Drains) -> Haze {
+  var haze = Haze()
+  haze.update(passages_of(drains))
+  haze
+}
+
+test "air is trapped under a shut lid, but not under a grate or a vent, or beside an outfall" {
+  drains = Drains(Ground.from_drawing("..L.G.V\n#.#.#.#"))
+  haze = haze_of(drains)
+  expect [2, 10, 18, 26].map(x => haze.cells[grid.cell(x, 6)] > 0) == [false, true, false, false]
+  expect haze.count_trapped(drains) == 64
+}
+
+test "water in a bend traps the air beyond it, until the lid lifts" {
+  var drains = Drains(Ground.from_drawing("..G.L\n..#.#\n..#.#\n..#.#\n..###"))
+  under_lid = grid.cell(18, 1)
+  var states = List<Bool>()
+  for step in 0..400 {
+    for drop in 0..2 {
+      drains.add_raindrop(point(8.0 + F64((step * 2 + drop) % 13) * 0.3, -6.0))
+    }
+
+    drains.step()
+    is_hazy = haze_of(drains).cells[under_lid] > 0
+    if states.last() != is_hazy { states.push(is_hazy) }
+    if drains.mouths[4].lift() > 0.5 and not drains.flow.is_wet(grid.cell(18, -1)) {
+      expect not is_hazy
+    }
+  }
+
+  expect states[..3] == [false, true, false]
+}
