@@ -1,0 +1,30 @@
+import test_tabs { css, open_tab, wait }
+import ./viewing {
+  brightness, color, colors, is_amber, is_dark, is_soil, is_water, look_after, open_street,
+}
+
+with test_tabs
+
+test "a dry drain is dark and full of pale air, and then water comes and traps the air" {
+  set_time_limit(2m)
+  tab = open_street()
+  look_after(tab, 200ms)
+  expect is_soil(color(tab, 58.0, 10.0))
+  canal = color(tab, -4.0, 39.0)
+  expect Int(canal.g) > Int(canal.r) + 30 and canal.b > canal.g
+
+  shaft = colors(tab, (69.0, 3.0), (71.0, 22.0), count: 30)
+  expect shaft.count(is_dark) > 10 and shaft.any(seen => brightness(seen) > 250)
+  expect not shaft.any(is_amber) and not shaft.any(is_water)
+
+  look_after(tab, 5s)
+  expect colors(tab, (30.0, 27.5), (100.0, 27.5)).count(is_water) >= 10
+  expect colors(tab, (69.0, 2.0), (71.0, 12.0)).count(is_amber) >= 10
+  expect colors(tab, (15.0, -20.0), (25.0, -20.0), count: 50).any(seen => seen.b > 170)
+}
+
+test "a browser with no GPU is told so" {
+  tab = open_tab("/")
+  wait(1s)
+  expect tab.is_visible("This page needs WebGPU.")
+}

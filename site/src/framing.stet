@@ -1,0 +1,16 @@
+// Which part of the world the window shows.
+import shading { Camera2d, vec2 }
+import ./grid
+
+// The street, with a strip of canal on each side, from the top of the cloud to the canal's surface.
+const whole = Camera2d {
+  top_left: vec2(-7.0, -49.0),
+  size: vec2(F32(grid.street_length) + 14.0, 90.0),
+}
+
+// Shows all of that in a window of any shape. Most of any spare height goes to the sky.
+pub fn fit(width: F64, height: F64) -> Camera2d {
+  window = vec2(F32(max(width, 1.0)), F32(max(height, 1.0)))
+  size = window * max(whole.size.x / window.x, whole.size.y / window.y)
+  Camera2d { top_left: whole.top_left - (size - whole.size) * vec2(0.5, 0.75), size }
+}

@@ -1,0 +1,55 @@
+// What there is to see at one moment, as plain values for the page and the shaders.
+import shading { Vec2, saturate }
+import ./drains { Drains }
+import ./grid { Cell }
+import ./ground
+import ./haze { Haze }
+import ./specks { Speck }
+
+pub data Drop { at: Vec2, velocity: Vec2, shade: F32 }
+
+// `haze` and `squeeze` run from 0.0 to 1.0, and are those of the cell that the speck is in.
+pub data Bubble { at: Vec2, velocity: Vec2, shade: F32, haze: F32, squeeze: F32 }
+
+// A cell of trapped air.
+pub data Glow { at: Vec2, haze: F32, squeeze: F32 }
+
+pub data Snapshot {
+  time: F32,
+  cloud_x: F32,
+  storm: F32,
+  // This has a 1 for each tile that's dug, row by row.
+  tiles: List<u32>,
+  water: List<Drop>,
+  air: List<Bubble>,
+  pockets: List<Glow>,
+}
+
+pub fn tiles_of(drains: Drains) -> List<u32> {
+  ground.all_tiles().map(tile => u32(drains.room.plan.is_dug(tile)))
+}
+
+pub fn Drop.of(speck: Speck) -> Drop {
+  Drop { at: speck.at.to_f32(), velocity: speck.velocity.to_f32(), shade: F32(speck.shade) }
+}
+
+pub fn Bubble.of(speck: Speck, drains: Drains, pockets: Haze) -> Bubble {
+  glow = Glow.of(grid.cell_at(speck.at) else panic("air is only in the drains"), drains, pockets)
+  Drop { at, velocity, shade } = Drop.of(speck)
+  Bubble { at, velocity, shade, haze: glow.haze, squeeze: glow.squeeze }
+}
+
+// The squeeze is 1.0 at the pressure that lifts a heavy lid.
+fn Glow.of(cell: Cell, drains: Drains, pockets: Haze) -> Glow {
+  Glow {
+    at: grid.center_of(cell).to_f32(),
+    haze: F32(pockets.cells[cell]) / F32(haze.thickest),
+    squeeze: saturate(F32(drains.flow.pressures[cell]) / 13.0),
+  }
+}
+
+pub fn glows_of(drains: Drains, pockets: Haze) -> List<Glow> {
+  drains.room.drain_cells
+    .filter(cell => pockets.cells[cell] > 0)
+    .map(cell => Glow.of(cell, drains, pockets))
+}

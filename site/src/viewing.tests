@@ -1,0 +1,51 @@
+// Helpers for tests that look at the page. They take places in the world's own cells.
+import test_tabs { BrowserTab, TestColor, css, open_blank_tab, wait }
+
+// Nothing is drawn until a test asks to look, since the tests' GPU is slow.
+pub fn open_street() -> BrowserTab {
+  tab = open_blank_tab()
+  tab.add_gpu()
+  tab.resize(790, 600)
+  tab.set_frame_rate(20)
+  tab.set_gpu_drawing(false)
+  tab.visit("/")
+  tab
+}
+
+// Lets time pass, and then draws a frame.
+pub fn look_after(tab: BrowserTab, time: Duration) {
+  tab.set_gpu_drawing(false)
+  wait(time)
+  tab.set_gpu_drawing(true)
+  wait(60ms)
+}
+
+// In this window, a cell is five pixels wide.
+pub fn pixel_of(tab: BrowserTab, x: F64, y: F64) -> (F64, F64) {
+  spare_height = tab.bounding_box(css("canvas")).height - 450.0
+  ((x + 7.0) * 5.0, (y + 49.0) * 5.0 + spare_height * 0.75)
+}
+
+pub fn color(tab: BrowserTab, x: F64, y: F64) -> TestColor {
+  (left, top) = pixel_of(tab, x, y)
+  tab.color_at(css("canvas"), left, top)
+}
+
+// The colors at evenly spaced points, from one place to another.
+pub fn colors(
+  tab: BrowserTab,
+  from: (F64, F64),
+  to: (F64, F64),
+  count: Int = 12,
+) -> List<TestColor> {
+  List.filled_by(count, k => {
+    along = F64(k) / F64(count - 1)
+    color(tab, from.0 + (to.0 - from.0) * along, from.1 + (to.1 - from.1) * along)
+  })
+}
+
+pub fn is_water(seen: TestColor) -> Bool { seen.b > 140 and Int(seen.b) > Int(seen.r) + 50 }
+pub fn is_amber(seen: TestColor) -> Bool { seen.r > 100 and Int(seen.r) > Int(seen.b) + 45 }
+pub fn is_dark(seen: TestColor) -> Bool { max(seen.r, seen.g) < 40 and seen.b < 60 }
+pub fn is_soil(seen: TestColor) -> Bool { 50 < seen.r < 125 and seen.r > seen.g and seen.b < 95 }
+pub fn brightness(seen: TestColor) -> Int { Int(seen.r) + seen.g + seen.b }
