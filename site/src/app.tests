@@ -23,6 +23,21 @@ test "a dry drain is dark and full of pale air, and then water comes and traps t
   expect colors(tab, (15.0, -20.0), (25.0, -20.0), count: 50).any(seen => seen.b > 170)
 }
 
+test "the cloud and the covers are drawn, and a lid leaves its seat" {
+  set_time_limit(2m)
+  tab = open_street()
+  look_after(tab, 500ms)
+  expect brightness(color(tab, 20.0, -43.0)) > brightness(color(tab, 70.0, -43.0)) + 80
+  expect is_amber(color(tab, 43.8, -0.2)) and is_amber(color(tab, 115.8, -0.7))
+  expect brightness(color(tab, 11.8, 0.0)) > 400
+
+  // This is when a geyser comes up under the heavy lid.
+  look_after(tab, 6s)
+  expect not is_amber(color(tab, 115.8, -0.7))
+  expect colors(tab, (118.0, -2.0), (118.0, -20.0), count: 37)
+    .any(seen => Int(seen.r) > Int(seen.g) + 70)
+}
+
 test "a browser with no GPU is told so" {
   tab = open_tab("/")
   wait(1s)

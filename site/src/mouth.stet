@@ -4,7 +4,7 @@ import ./flow { Flow }
 import ./grid
 import ./ground { Column, Cover, tile_size }
 import ./lid { Lid, Push }
-import ./physics { air_density, gravity }
+import ./physics { air_density, gravity, step_seconds }
 import ./space { Gate }
 
 // The force on a lid from one unit of pressure.
@@ -49,12 +49,14 @@ fn Draft.ram_pressure(self) -> F64 {
 }
 
 // `spout` is how fast a geyser leaves the mouth, and `blast` is the pressure that it carries.
+// `breath` is how far the air has moved out through it in all.
 pub type Mouth {
   pub readonly cover: Cover,
   pub readonly lid: Lid?,
   pub readonly push: Push = 0,
   pub readonly draft: Draft = Draft {},
   pub readonly spout: F64 = 0.0,
+  pub readonly breath: F64 = 0.0,
   blast: F64 = 0.0,
 }
 
@@ -82,6 +84,7 @@ pub fn Mouth.step(edit self, draft: Draft) {
   }
 
   @draft = draft
+  @breath += draft.air * step_seconds
   if @cover != :vent {
     @spout = (draft.air + draft.water * nozzle).clamp(@spout * lingering, fastest_spout)
   }

@@ -2,7 +2,8 @@
 import shading { Vec2, saturate }
 import ./drains { Drains }
 import ./grid { Cell }
-import ./ground
+import ./ground { Column, Cover }
+import ./mouth { Mouth }
 import ./haze { Haze }
 import ./specks { Speck }
 
@@ -14,12 +15,18 @@ pub data Bubble { at: Vec2, velocity: Vec2, shade: F32, haze: F32, squeeze: F32 
 // A cell of trapped air.
 pub data Glow { at: Vec2, haze: F32, squeeze: F32 }
 
+pub type Kind = grate | vent | light_lid | medium_lid | heavy_lid
+
+// A cover. `load` is the push on a lid as a share of its weight, and `whirl` is a vent's angle.
+pub data Fitting { kind: Kind, x: F32, lift: F32, load: F32, whirl: F32 }
+
 pub data Snapshot {
   time: F32,
   cloud_x: F32,
   storm: F32,
   // This has a 1 for each tile that's dug, row by row.
   tiles: List<u32>,
+  fittings: List<Fitting>,
   water: List<Drop>,
   air: List<Bubble>,
   pockets: List<Glow>,
@@ -27,6 +34,31 @@ pub data Snapshot {
 
 pub fn tiles_of(drains: Drains) -> List<u32> {
   ground.all_tiles().map(tile => u32(drains.room.plan.is_dug(tile)))
+}
+
+table kind_of(cover: Cover) -> Kind? {
+  :paving       => none
+  :grate        => :grate
+  :vent         => :vent
+  :lid(:light)  => :light_lid
+  :lid(:medium) => :medium_lid
+  :lid(:heavy)  => :heavy_lid
+}
+
+pub fn Fitting.of(column: Column, mouth: Mouth) -> Fitting? {
+  Fitting {
+    kind: try kind_of(mouth.cover),
+    x: F32(ground.mouth_of(column).x),
+    lift: F32(mouth.lift()),
+    load: mouth.lid.map(iron => F32(mouth.push) / F32(iron.weight.kilograms)) else 0.0,
+    whirl: F32(mouth.breath),
+  }
+}
+
+pub fn fittings_of(drains: Drains) -> List<Fitting> {
+  List
+    .filled_by(ground.tiles_across, column => Fitting.of(column, drains.mouths[column]))
+    .filter_map(fitting => fitting)
 }
 
 pub fn Drop.of(speck: Speck) -> Drop {

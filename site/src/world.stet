@@ -38,6 +38,7 @@ export fn World.snapshot(self) -> Snapshot {
     cloud_x: F32(@cloud.x),
     storm: F32(@cloud.strength),
     tiles: snapshot.tiles_of(@drains),
+    fittings: snapshot.fittings_of(@drains),
     water: @drains.water.all.map(Drop.of),
     air: @drains.air.all.map(speck => Bubble.of(speck, @drains, @haze)),
     pockets: snapshot.glows_of(@drains, @haze),

@@ -4,6 +4,8 @@ import gpu
 import graphics { Frame }
 import shading { Camera2d, black, transparent }
 import ../snapshot { Snapshot }
+import ./cloud
+import ./ironwork
 import ./earth { Tiles }
 import ./fluids
 import ./sky
@@ -47,6 +49,18 @@ pub fn draw(canvas: HTMLCanvasElement, seen: Snapshot, camera: Camera2d) {
     pass.fill_with_alpha(
       :alpha,
       pixel => earth.color_at(stage, tiles, pixel.position_2d()) else transparent,
+    )
+    pass.draw_quads(
+      gpu.Buffer.of(seen.fittings),
+      :alpha,
+      fitting => ironwork.quad(fitting),
+      (pixel, fitting) => ironwork.color_at(stage, fitting, pixel.position_2d()),
+    )
+    pass.draw_quads(
+      gpu.Buffer.of([stage]),
+      :alpha,
+      _ => cloud.quad(stage),
+      (pixel, _) => cloud.color_at(stage, pixel.position_2d()),
     )
   })
 }
