@@ -3,10 +3,17 @@ import browser
 import gpu
 import graphics
 import site
+import widgets/shortcuts
+import widgets/tooltips
 import ./framing
 import ./paint/picture
 import ./physics { step_seconds }
+import ./session
 import ./world { World }
+import ./controls { ToolBar, TopBar }
+import ./paint/cursor { Cursor }
+import ./specks { Point }
+import ./tools { Tool }
 
 const config = site.Config { wasm: ["site/src/world"] }
 
@@ -27,9 +34,10 @@ task find_gpu {
 }
 
 task play {
-  run while @has_gpu == true and @screen is some(canvas)
+  run while @screen is some(canvas)
+  restart on session.starts
 
-  var world = World()
+  var world = World(session.scene, session.weather)
   var last_frame = await Window.next_frame(), unspent = step_seconds / 4.0
   loop {
     now = await Window.next_frame()
@@ -37,23 +45,62 @@ task play {
     // Steps are all the same length. A hidden tab gets no frames, so the gap is limited.
     unspent = min(unspent + (now - last_frame) / 1000.0, 3.25 * step_seconds)
     last_frame = now
+    if @has_gpu != true { continue }
+    world.rebuild(session.plan)
     while unspent >= step_seconds {
-      world.step(:bursts)
+      world.step(session.weather, session.hand_x)
       unspent -= step_seconds
     }
 
     graphics.resize_to_display(canvas)
-    picture.draw(canvas, world.snapshot(), framing.fit(F64(canvas.width), F64(canvas.height)))
+    camera = framing.fit(F64(canvas.width), F64(canvas.height))
+    picture.draw(canvas, world.snapshot(), camera, @cursor_shown)
+  }
+}
+
+live cursor_shown = if not session.is_at_cloud and session.pointer is some(at) {
+  Cursor.of(session.tool, at)
+} else {
+  none
+}
+
+fn place_of(event: PointerEvent) -> Point {
+  framing.place_at(event.x, event.y, event.width, event.height)
+}
+
+type Command = choose(Tool) | undo
+
+const commands = Tool.all.map(tool => shortcuts.Command {
+  id: Command.choose(tool),
+  label: tool.label,
+  keys: tool.key,
+}) + [shortcuts.Command { id: Command.undo, label: "Undo", keys: "mod+z" }]
+
+fn run(command: Command) {
+  match command {
+    :choose(tool) => session.choose_tool(tool)
+    :undo => session.take_back()
   }
 }
 
 view Page() {
-  <main>
+  var keys = shortcuts.Listener()
+
+  <main class="dark" on.keydown={if @keys.press(event, commands) is some(command) { run(command) }}>
+    <TopBar/>
     <canvas
       role="img"
       aria-label="A street in cutaway, with rain pouring into the drains beneath it."
+      class.at-cloud={session.is_at_cloud}
       on.mount={@screen = element}
+      on.pointerdown={if event.button == 0 { session.press(place_of(event)) }}
+      on.pointermove={session.move(place_of(event))}
+      on.pointerup={session.release()}
+      on.pointercancel={session.release()}
+      on.pointerleave={session.leave()}
     ></canvas>
-    if @has_gpu == false { <p>"This page needs WebGPU."</p> }
+    <ToolBar/>
+    if @has_gpu == false { <p class="no-gpu">"This page needs WebGPU."</p> }
+    <tooltips.Tooltips/>
   </main>
 }

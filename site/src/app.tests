@@ -32,7 +32,7 @@ test "the cloud and the covers are drawn, and a lid leaves its seat" {
   expect brightness(color(tab, 11.8, 0.0)) > 400
 
   // This is when a geyser comes up under the heavy lid.
-  look_after(tab, 6s)
+  look_after(tab, 5s)
   expect not is_amber(color(tab, 115.8, -0.7))
   expect colors(tab, (118.0, -2.0), (118.0, -20.0), count: 37)
     .any(seen => Int(seen.r) > Int(seen.g) + 70)

@@ -1,6 +1,7 @@
 // Which part of the world the window shows.
 import shading { Camera2d, vec2 }
 import ./grid
+import ./specks { Point, point }
 
 // The street, with a strip of canal on each side, from the top of the cloud to the canal's surface.
 const whole = Camera2d {
@@ -13,4 +14,10 @@ pub fn fit(width: F64, height: F64) -> Camera2d {
   window = vec2(F32(max(width, 1.0)), F32(max(height, 1.0)))
   size = window * max(whole.size.x / window.x, whole.size.y / window.y)
   Camera2d { top_left: whole.top_left - (size - whole.size) * vec2(0.5, 0.75), size }
+}
+
+// The place in the world that's under a pixel of the window.
+pub fn place_at(x: F64, y: F64, width: F64, height: F64) -> Point {
+  camera = fit(width, height)
+  camera.top_left.to_f64() + point(x, y) * (F64(camera.size.x) / max(width, 1.0))
 }

@@ -14,7 +14,7 @@ pub data Tile { column: Column, row: Row }
 // A grate lets anything through. A vent has a float in it, which lets air through but not water.
 pub type Cover = paving | grate | vent | lid(Weight)
 
-pub type Ground { dug: List<Bool>, pub readonly covers: List<Cover> }
+pub data Ground { dug: List<Bool>, covers: List<Cover> }
   where dug.size == tiles_across * tiles_down and covers.size == tiles_across
 
 pub fn Tile.of(column: Int, row: Int) -> Tile? {

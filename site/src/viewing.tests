@@ -49,3 +49,17 @@ pub fn is_amber(seen: TestColor) -> Bool { seen.r > 100 and Int(seen.r) > Int(se
 pub fn is_dark(seen: TestColor) -> Bool { max(seen.r, seen.g) < 40 and seen.b < 60 }
 pub fn is_soil(seen: TestColor) -> Bool { 50 < seen.r < 125 and seen.r > seen.g and seen.b < 95 }
 pub fn brightness(seen: TestColor) -> Int { Int(seen.r) + seen.g + seen.b }
+
+pub fn point_to(tab: BrowserTab, x: F64, y: F64) {
+  (left, top) = pixel_of(tab, x, y)
+  tab.point_at(css("canvas"), left, top)
+}
+
+pub fn drag(tab: BrowserTab, from: (F64, F64), to: (F64, F64)) {
+  point_to(tab, from.0, from.1)
+  tab.pointer_down()
+  point_to(tab, to.0, to.1)
+  tab.pointer_up()
+}
+
+pub fn tap(tab: BrowserTab, x: F64, y: F64) { drag(tab, (x, y), (x, y)) }

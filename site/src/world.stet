@@ -5,28 +5,30 @@ import ./drains { Drains }
 import ./ground { Ground }
 import ./haze { Haze }
 import ./physics { step_seconds }
+import ./scenes { Scene }
 import ./snapshot { Bubble, Drop, Snapshot }
 
 pub unique type World { drains: Drains, haze: Haze = Haze(), cloud: Cloud, time: F64 = 0.0 }
 
-const street = """
-  ...G..G....L.....M.....L.....H......
-  ...#..#....#.....#.....#.....#......
-  ...#..#....#.....#.....#.....#......
-  ...#..#....#.....#.....#.....#......
-  ...#..#....#.....#.....#.....#......
-  ...#..#....#.....#.....#.....#......
-  ...###########################......
-  .............................#......
-  .............................#######
-  """
+// The rain takes a moment to reach the street, so a new world starts this far in.
+const head_start = 60
 
-export fn World.new() -> World {
-  World { drains: Drains(Ground.from_drawing(street)), cloud: Cloud(20.0) }
+export fn World.new(scene: Scene, weather: Weather) -> World {
+  var world = World { drains: Drains(scene.plan()), cloud: Cloud(scene.cloud_x) }
+  for _ in 0..head_start { world.step(weather, none) }
+  world
 }
 
-export fn World.step(edit self, weather: Weather) {
+export fn World.rebuild(edit self, plan: Ground) {
+  if plan == @drains.room.plan { return }
+  @drains.rebuild(plan)
+  @haze.update(haze.passages_of(@drains))
+}
+
+// `hand_x` is where the player is holding the cloud.
+export fn World.step(edit self, weather: Weather, hand_x: F64?) {
   @time += step_seconds
+  (@cloud.goal, @cloud.is_held) = (hand_x else @cloud.goal, hand_x is not none)
   for drop in @cloud.step(weather) { @drains.add_raindrop(drop) }
   @drains.step()
   @haze.update(haze.passages_of(@drains))

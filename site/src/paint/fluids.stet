@@ -47,7 +47,10 @@ pub fn water_color(sums: Rgba, at: Vec2) -> Rgba {
   body = (deep_water * (1.0 - saturate(at.y / 90.0))).mix(quick_water, smoothstep(4.0, 50.0, speed))
   surface = smoothstep(2.0, 0.9, sums.r) * (0.45 + smoothstep(5.0, 40.0, speed) * 0.4)
   spray = smoothstep(-2.0, -14.0, at.y)
-  body.mix(quick_water, spray).mix(foam, max(surface, spray * 0.45)).with_alpha(smoothstep(0.7, 0.95, sums.r) * 0.9)
+  body
+    .mix(quick_water, spray)
+    .mix(foam, max(surface, spray * 0.45))
+    .with_alpha(smoothstep(0.7, 0.95, sums.r) * 0.9)
 }
 
 pub fn draw_water_specks(edit pass: RenderPass, stage: Stage, water: gpu.Buffer<Drop>) {

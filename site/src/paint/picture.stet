@@ -6,12 +6,13 @@ import shading { Camera2d, black, transparent }
 import ../snapshot { Snapshot }
 import ./cloud
 import ./ironwork
+import ./cursor { Cursor }
 import ./earth { Tiles }
 import ./fluids
 import ./sky
 import ./stage { Stage }
 
-pub fn draw(canvas: HTMLCanvasElement, seen: Snapshot, camera: Camera2d) {
+pub fn draw(canvas: HTMLCanvasElement, seen: Snapshot, camera: Camera2d, cursor: Cursor?) {
   var frame = Frame.new(canvas)
   stage = Stage {
     camera,
@@ -62,5 +63,13 @@ pub fn draw(canvas: HTMLCanvasElement, seen: Snapshot, camera: Camera2d) {
       _ => cloud.quad(stage),
       (pixel, _) => cloud.color_at(stage, pixel.position_2d()),
     )
+    if cursor is some(shown) {
+      pass.draw_quads(
+        gpu.Buffer.of([shown]),
+        :alpha,
+        it => it.quad(),
+        (pixel, it) => it.color_at(stage, pixel.position_2d()),
+      )
+    }
   })
 }

@@ -1,0 +1,61 @@
+// The bars of buttons above and below the picture.
+import icons { Icon }
+import ./cloud { Weather }
+import ./scenes { Scene }
+import ./session
+import ./tools { Tool }
+
+table icon_for(tool: Tool) -> icons.Drawing {
+  :dig   => icons.shovel
+  :fill  => icons.brick_wall
+  :lid   => icons.disc
+  :grate => icons.columns_4
+  :vent  => icons.fan
+}
+
+pub view TopBar() {
+  <header>
+    <h1>"Dancing Manhole Covers"</h1>
+    <select aria-label="Street" value={session.scene} on.change={session.start(value)}>
+      for scene in Scene.all { <option value={scene.name}>{scene.title}</option> }
+    </select>
+    <button
+      class="ghost icon"
+      aria-label="Start over"
+      data-tip="Start over"
+      on.click={session.start(session.scene)}
+    >
+      <Icon name={icons.rotate_ccw}/>
+    </button>
+  </header>
+}
+
+pub view ToolBar() {
+  <footer>
+    <div class="segmented" role="group" aria-label="Tool">
+      for tool in Tool.all {
+        <button
+          aria-pressed={tool == session.tool}
+          data-tip={tool.label}
+          data-tip-keys={tool.key}
+          on.click={session.choose_tool(tool)}
+        >
+          <Icon name={icon_for(tool)}/>{tool.label}
+        </button>
+      }
+    </div>
+    <button
+      class="ghost icon"
+      aria-label="Undo"
+      data-tip="Undo"
+      disabled={not session.can_undo}
+      on.click={session.take_back()}
+    >
+      <Icon name={icons.undo_2}/>
+    </button>
+    <p class="hint muted">"Drag the cloud to make it pour. {session.tool.hint}"</p>
+    <select aria-label="Weather" value={session.weather} on.change={session.choose_weather(value)}>
+      for weather in Weather.all { <option value={weather.name}>{weather.label}</option> }
+    </select>
+  </footer>
+}

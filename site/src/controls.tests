@@ -1,0 +1,62 @@
+import test_tabs { BrowserTab, css }
+import ./viewing {
+  brightness, color, colors, drag, is_amber, is_dark, is_soil, is_water, look_after, open_street,
+  point_to, tap,
+}
+
+with test_tabs
+
+fn open_bare_street() -> BrowserTab {
+  tab = open_street()
+  tab.type("Weather", "Dry")
+  tab.type("Street", "Bare Street")
+  tab
+}
+
+test "a tunnel is dug, shown as trapped, vented, filled in and brought back" {
+  set_time_limit(3m)
+  tab = open_bare_street()
+  expect tab.is_disabled("Undo")
+  drag(tab, (42.0, 14.0), (62.0, 14.0))
+  look_after(tab, 400ms)
+  expect colors(tab, (42.0, 14.0), (58.0, 14.0)).all(is_amber) and is_soil(color(tab, 70.0, 14.0))
+
+  tab.click("Vent")
+  tap(tab, 50.0, -1.0)
+  look_after(tab, 100ms)
+  expect not colors(tab, (42.0, 14.0), (58.0, 14.0)).any(is_amber)
+  expect colors(tab, (49.0, 2.0), (51.0, 11.0)).any(is_dark)
+  stack = color(tab, 50.0, -2.2)
+  expect Int(stack.g) > Int(stack.r) + 50
+
+  tab.press("f")
+  drag(tab, (58.0, 14.0), (62.0, 14.0))
+  look_after(tab, 100ms)
+  expect is_soil(color(tab, 59.0, 14.0))
+
+  tab.click("Undo")
+  look_after(tab, 100ms)
+  expect colors(tab, (57.0, 14.0), (60.0, 14.0)).any(is_dark)
+}
+
+test "the cloud follows a drag and pours, and a new grate takes the rain" {
+  set_time_limit(3m)
+  tab = open_bare_street()
+  tab.click("Grate")
+  expect tab.has_text(css(".hint"), "set a grate")
+  tap(tab, 122.0, 0.0)
+  point_to(tab, 72.0, -38.0)
+  tab.pointer_down()
+  point_to(tab, 120.0, -38.0)
+  look_after(tab, 3s)
+  expect brightness(color(tab, 120.0, -43.0)) > brightness(color(tab, 72.0, -43.0)) + 80
+  expect colors(tab, (121.0, 2.0), (123.0, 3.5)).count(is_water) >= 8
+}
+
+test "the tile under the pointer is outlined" {
+  set_time_limit(3m)
+  tab = open_bare_street()
+  point_to(tab, 41.0, 13.0)
+  look_after(tab, 100ms)
+  expect brightness(color(tab, 42.0, 12.0)) > 500 and is_soil(color(tab, 46.0, 12.0))
+}
