@@ -8,6 +8,15 @@ header, footer { display: flex; flex-wrap: wrap; align-items: center; gap: 0.4re
 h1 { margin: 0; font: italic 600 1.25rem Georgia, serif; color: #ffd9a0; }
 select { width: auto; }
 
+/* The figures have fixed widths, so that they don't jostle as they count. */
+.figures { display: flex; flex-wrap: wrap; gap: 0.2rem 0.75rem; margin: 0 0 0 auto; font-size: 0.8rem; line-height: 1.25; }
+.figures div { display: block; min-width: 4.6rem; }
+.figures dt { font-size: 0.7rem; font-weight: 600; color: var(--tint, #c8c4e0); }
+.figures dd { margin: 0; font-variant-numeric: tabular-nums; white-space: nowrap; }
+.figures .water, .figures .air { min-width: 13rem; }
+.water { --tint: #5cc4f4; }
+.trapped { --tint: #ffb030; }
+
 canvas { display: block; width: 100%; height: 100%; touch-action: none; cursor: crosshair; }
 canvas.at-cloud { cursor: grab; }
 .no-gpu { position: fixed; inset: 45% 1rem auto; text-align: center; }
@@ -18,6 +27,8 @@ canvas.at-cloud { cursor: grab; }
 @media (max-width: 700px) {
   header, footer { padding-inline: 0.5rem; gap: 0.4rem; }
   h1 { flex-basis: 100%; }
+  .figures { margin: 0; font-size: 0.7rem; }
+  .figures .water, .figures .air { min-width: 46%; }
   .segmented { flex-basis: 100%; }
   .segmented button { flex: 1; padding-inline: 0.25rem; }
   .hint { order: 1; height: 3.2rem; }

@@ -13,12 +13,14 @@ import ./world { World }
 import ./controls { ToolBar, TopBar }
 import ./paint/cursor { Cursor }
 import ./specks { Point }
+import ./tally { Tally }
 import ./tools { Tool }
 
 const config = site.Config { wasm: ["site/src/world"] }
 
 var screen: HTMLCanvasElement? = none
 var has_gpu: Bool? = none
+var figures = Tally {}
 
 // A browser may take its GPU away, as after a long sleep, and then have none for a while.
 task find_gpu {
@@ -52,6 +54,7 @@ task play {
       unspent -= step_seconds
     }
 
+    @figures = world.tally()
     graphics.resize_to_display(canvas)
     camera = framing.fit(F64(canvas.width), F64(canvas.height))
     picture.draw(canvas, world.snapshot(), camera, @cursor_shown)
@@ -87,7 +90,7 @@ view Page() {
   var keys = shortcuts.Listener()
 
   <main class="dark" on.keydown={if @keys.press(event, commands) is some(command) { run(command) }}>
-    <TopBar/>
+    <TopBar figures={@figures}/>
     <canvas
       role="img"
       aria-label="A street in cutaway, with rain pouring into the drains beneath it."

@@ -1,4 +1,4 @@
-import test_tabs { css, open_tab, wait }
+import test_tabs { BrowserTab, css, open_tab, wait }
 import ./viewing {
   brightness, color, colors, is_amber, is_dark, is_soil, is_water, look_after, open_street,
 }
@@ -36,6 +36,36 @@ test "the cloud and the covers are drawn, and a lid leaves its seat" {
   expect not is_amber(color(tab, 115.8, -0.7))
   expect colors(tab, (118.0, -2.0), (118.0, -20.0), count: 37)
     .any(seen => Int(seen.r) > Int(seen.g) + 70)
+}
+
+// The numbers in one of the page's figures.
+fn figure(tab: BrowserTab, name: Str) -> List<Int> {
+  tab.texts(css(".{name} dd"))[0].replace(",", "").words().list().filter_map(word => word.to_int())
+}
+
+test "the figures start from the air in the drains, and add up as the storm goes on" {
+  set_time_limit(2m)
+  tab = open_street()
+  tab.type("Weather", "Dry")
+  tab.click("Start over")
+  wait(1s)
+
+  // There are 71 tiles, each with 16 cells of 2 specks. The grates let a few more in and out.
+  expect figure(tab, "water") == [0, 0, 0] and (figure(tab, "air")[2] - 2272).abs() < 30
+  expect figure(tab, "trapped") == [0]
+    and figure(tab, "hops") == [0]
+    and figure(tab, "turns") == [0, 0]
+
+  tab.type("Weather", "Deluge")
+  wait(8s)
+  for fluid in ["water", "air"] {
+    [entered, left, here] = figure(tab, fluid) else panic("a sum has three numbers")
+    expect entered - left == here and left > 100 and here > 500
+  }
+
+  expect 5000 < figure(tab, "water")[0] < 5280
+  expect 0 < figure(tab, "trapped")[0] <= figure(tab, "air")[2]
+  expect figure(tab, "hops")[0] > figure(tab, "turns")[1] > 1
 }
 
 test "a browser with no GPU is told so" {

@@ -3,6 +3,7 @@ import icons { Icon }
 import ./cloud { Weather }
 import ./scenes { Scene }
 import ./session
+import ./tally { Count, Tally }
 import ./tools { Tool }
 
 table icon_for(tool: Tool) -> icons.Drawing {
@@ -13,7 +14,7 @@ table icon_for(tool: Tool) -> icons.Drawing {
   :vent  => icons.fan
 }
 
-pub view TopBar() {
+pub view TopBar(figures: Tally) {
   <header>
     <h1>"Dancing Manhole Covers"</h1>
     <select aria-label="Street" value={session.scene} on.change={session.start(value)}>
@@ -27,7 +28,20 @@ pub view TopBar() {
     >
       <Icon name={icons.rotate_ccw}/>
     </button>
+    <dl class="figures">
+      <div class="water"><dt>"Water"</dt><dd>{sum(figures.water)}</dd></div>
+      <div class="air"><dt>"Air"</dt><dd>{sum(figures.air)}</dd></div>
+      <div class="trapped"><dt>"Trapped air"</dt><dd>{figures.trapped.with_commas()}</dd></div>
+      <div class="hops"><dt>"Hops"</dt><dd>{figures.hops.with_commas()}</dd></div>
+      <div class="turns">
+        <dt>"In turn"</dt><dd>"{figures.in_turn}, best {figures.longest_run}"</dd>
+      </div>
+    </dl>
   </header>
+}
+
+fn sum(count: Count) -> Text {
+  "{count.entered.with_commas()} in − {count.left.with_commas()} out = {count.here.with_commas()}"
 }
 
 pub view ToolBar() {

@@ -1,14 +1,22 @@
 // Everything that changes as time passes. It knows nothing of the page or the GPU, and runs as
 // Wasm.
 import ./cloud { Cloud, Weather }
+import ./dance { Dance }
 import ./drains { Drains }
 import ./ground { Ground }
 import ./haze { Haze }
 import ./physics { step_seconds }
 import ./scenes { Scene }
 import ./snapshot { Bubble, Drop, Snapshot }
+import ./tally { Count, Tally }
 
-pub unique type World { drains: Drains, haze: Haze = Haze(), cloud: Cloud, time: F64 = 0.0 }
+pub unique type World {
+  drains: Drains,
+  haze: Haze = Haze(),
+  dance: Dance = Dance(),
+  cloud: Cloud,
+  time: F64 = 0.0,
+}
 
 // The rain takes a moment to reach the street, so a new world starts this far in.
 const head_start = 60
@@ -31,6 +39,7 @@ export fn World.step(edit self, weather: Weather, hand_x: F64?) {
   (@cloud.goal, @cloud.is_held) = (hand_x else @cloud.goal, hand_x is not none)
   for drop in @cloud.step(weather) { @drains.add_raindrop(drop) }
   @drains.step()
+  _ = @dance.watch(@drains.mouths)
   @haze.update(haze.passages_of(@drains))
 }
 
@@ -44,5 +53,16 @@ export fn World.snapshot(self) -> Snapshot {
     water: @drains.water.all.map(Drop.of),
     air: @drains.air.all.map(speck => Bubble.of(speck, @drains, @haze)),
     pockets: snapshot.glows_of(@drains, @haze),
+  }
+}
+
+export fn World.tally(self) -> Tally {
+  Tally {
+    water: Count.of(@drains.water),
+    air: Count.of(@drains.air),
+    trapped: @haze.count_trapped(@drains),
+    hops: @dance.hops,
+    in_turn: @dance.in_turn(),
+    longest_run: @dance.longest_run,
   }
 }
