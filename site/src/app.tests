@@ -38,6 +38,26 @@ test "the cloud and the covers are drawn, and a lid leaves its seat" {
     .any(seen => Int(seen.r) > Int(seen.g) + 70)
 }
 
+// How many of the first-floor windows are lit, in the houses from `first` to `last`.
+fn lit_windows(tab: BrowserTab, first: Int, last: Int) -> Int {
+  var count = 0
+  for house in first..=last {
+    left = F64(house) * 12.0
+    count += colors(tab, (left + 2.9, -8.8), (left + 9.9, -8.8), count: 3).count(is_amber)
+  }
+
+  count
+}
+
+test "the lamps are lit, and the lids wake the neighbors" {
+  set_time_limit(3m)
+  tab = open_street()
+  look_after(tab, 100ms)
+  expect brightness(color(tab, 84.0, -7.4)) > 600 and lit_windows(tab, 6, 8) <= 2
+  look_after(tab, 10s)
+  expect lit_windows(tab, 6, 8) >= 5
+}
+
 // The numbers in one of the page's figures.
 fn figure(tab: BrowserTab, name: Str) -> List<Int> {
   tab.texts(css(".{name} dd"))[0].replace(",", "").words().list().filter_map(word => word.to_int())

@@ -24,6 +24,7 @@ pub data Snapshot {
   time: F32,
   cloud_x: F32,
   storm: F32,
+  wakefulness: List<F32>,
   // This has a 1 for each tile that's dug, row by row.
   tiles: List<u32>,
   fittings: List<Fitting>,

@@ -5,6 +5,7 @@ import ./dance { Dance }
 import ./drains { Drains }
 import ./ground { Ground }
 import ./haze { Haze }
+import ./neighbors { Neighbors }
 import ./physics { step_seconds }
 import ./scenes { Scene }
 import ./snapshot { Bubble, Drop, Snapshot }
@@ -14,6 +15,7 @@ pub unique type World {
   drains: Drains,
   haze: Haze = Haze(),
   dance: Dance = Dance(),
+  neighbors: Neighbors = Neighbors(),
   cloud: Cloud,
   time: F64 = 0.0,
 }
@@ -39,7 +41,7 @@ export fn World.step(edit self, weather: Weather, hand_x: F64?) {
   (@cloud.goal, @cloud.is_held) = (hand_x else @cloud.goal, hand_x is not none)
   for drop in @cloud.step(weather) { @drains.add_raindrop(drop) }
   @drains.step()
-  _ = @dance.watch(@drains.mouths)
+  @neighbors.step(@dance.watch(@drains.mouths))
   @haze.update(haze.passages_of(@drains))
 }
 
@@ -48,6 +50,7 @@ export fn World.snapshot(self) -> Snapshot {
     time: F32(@time),
     cloud_x: F32(@cloud.x),
     storm: F32(@cloud.strength),
+    wakefulness: @neighbors.wakefulness.map(awake => F32(awake)),
     tiles: snapshot.tiles_of(@drains),
     fittings: snapshot.fittings_of(@drains),
     water: @drains.water.all.map(Drop.of),

@@ -1,29 +1,30 @@
 // Draws the world, from back to front.
 import browser
-import gpu
-import graphics { Frame }
+import gpu { Buffer }
+import graphics { Frame, RenderPass, Texture }
 import shading { Camera2d, black, transparent }
-import ../snapshot { Snapshot }
+import ../snapshot { Drop, Snapshot }
 import ./cloud
-import ./ironwork
 import ./cursor { Cursor }
 import ./earth { Tiles }
 import ./fluids
+import ./houses { House }
+import ./ironwork
 import ./sky
 import ./stage { Stage }
+
+const lamps: List<F32> = [12.0, 36.0, 60.0, 84.0, 108.0, 132.0]
 
 pub fn draw(canvas: HTMLCanvasElement, seen: Snapshot, camera: Camera2d, cursor: Cursor?) {
   var frame = Frame.new(canvas)
   stage = Stage {
-    camera,
     pixel: camera.size.y / F32(frame.height),
     time: seen.time,
     storm: seen.storm,
     cloud_x: seen.cloud_x,
   }
 
-  tiles = Tiles { dug: gpu.Buffer.of(seen.tiles) }
-  water = gpu.Buffer.of(seen.water)
+  (tiles, water) = (Tiles { dug: Buffer.of(seen.tiles) }, Buffer.of(seen.water))
   density = frame.render_to_texture(frame.width, frame.height, transparent, (edit pass) => {
     pass.camera = camera
     fluids.draw_density(edit pass, water)
@@ -31,45 +32,76 @@ pub fn draw(canvas: HTMLCanvasElement, seen: Snapshot, camera: Camera2d, cursor:
 
   frame.render_to_screen(black, (edit pass) => {
     pass.camera = camera
-    pass.fill(pixel => {
-      at = pixel.position_2d()
-      if earth.outline(at) < 0.0 {
-        earth.back_wall(stage, at, tiles.distance(at))
-      } else {
-        sky.color_at(stage, at)
-      }
-    })
-
-    fluids.draw_haze(edit pass, seen.pockets)
-    pass.fill_with_alpha(
-      :alpha,
-      pixel => fluids.water_color(pixel.sample(density, pixel.uv), pixel.position_2d()),
-    )
-    fluids.draw_water_specks(edit pass, stage, water)
-    fluids.draw_air_specks(edit pass, gpu.Buffer.of(seen.air))
-    pass.fill_with_alpha(
-      :alpha,
-      pixel => earth.color_at(stage, tiles, pixel.position_2d()) else transparent,
-    )
-    pass.draw_quads(
-      gpu.Buffer.of(seen.fittings),
-      :alpha,
-      fitting => ironwork.quad(fitting),
-      (pixel, fitting) => ironwork.color_at(stage, fitting, pixel.position_2d()),
-    )
-    pass.draw_quads(
-      gpu.Buffer.of([stage]),
-      :alpha,
-      _ => cloud.quad(stage),
-      (pixel, _) => cloud.color_at(stage, pixel.position_2d()),
-    )
+    draw_backdrop(edit pass, stage, tiles)
+    draw_houses(edit pass, stage, seen.wakefulness)
+    draw_fluids(edit pass, stage, seen, water, density)
+    draw_foreground(edit pass, stage, seen, tiles)
     if cursor is some(shown) {
       pass.draw_quads(
-        gpu.Buffer.of([shown]),
+        Buffer.of([shown]),
         :alpha,
         it => it.quad(),
         (pixel, it) => it.color_at(stage, pixel.position_2d()),
       )
     }
   })
+}
+
+fn draw_backdrop(edit pass: RenderPass, stage: Stage, tiles: Tiles) {
+  pass.fill(pixel => {
+    at = pixel.position_2d()
+    if earth.outline(at) >= 0.0 { return sky.color_at(stage, at) }
+    earth.back_wall(stage, at, tiles.distance(at))
+  })
+}
+
+fn draw_houses(edit pass: RenderPass, stage: Stage, wakefulness: [F32]) {
+  row = List.filled_by(wakefulness.size, k => House { number: i32(k), awake: wakefulness[k] })
+  pass.draw_quads(
+    Buffer.of(row),
+    :alpha,
+    house => house.quad(),
+    (pixel, house) => house.color_at(stage, pixel.position_2d()),
+  )
+  pass.draw_quads(
+    Buffer.of(lamps),
+    :premultiplied,
+    x => houses.lamp_quad(x),
+    (pixel, x) => houses.lamp_color_at(stage, x, pixel.position_2d()),
+  )
+}
+
+fn draw_fluids(
+  edit pass: RenderPass,
+  stage: Stage,
+  seen: Snapshot,
+  water: Buffer<Drop>,
+  density: Texture,
+) {
+  fluids.draw_haze(edit pass, seen.pockets)
+  pass.fill_with_alpha(
+    :alpha,
+    pixel => fluids.water_color(pixel.sample(density, pixel.uv), pixel.position_2d()),
+  )
+  fluids.draw_water_specks(edit pass, stage, water)
+  fluids.draw_air_specks(edit pass, Buffer.of(seen.air))
+}
+
+fn draw_foreground(edit pass: RenderPass, stage: Stage, seen: Snapshot, tiles: Tiles) {
+  pass.fill_with_alpha(
+    :alpha,
+    pixel => earth.color_at(stage, tiles, pixel.position_2d()) else transparent,
+  )
+  pass.draw_quads(
+    Buffer.of(seen.fittings),
+    :alpha,
+    fitting => ironwork.quad(fitting),
+    (pixel, fitting) => ironwork.color_at(stage, fitting, pixel.position_2d()),
+  )
+  pass.draw_quads(
+    Buffer.of([stage]),
+    :alpha,
+    _ => cloud.quad(stage),
+    (pixel, _) => cloud.color_at(stage, pixel.position_2d()),
+  )
 }

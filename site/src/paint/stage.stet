@@ -1,11 +1,11 @@
 // What every shader knows about the frame, and the shapes that they cut out.
-import shading { Camera2d, Vec2, random, saturate, vec2 }
+import shading { Vec2, random, saturate, vec2 }
 import ../grid
 
 pub const street_length = F32(grid.street_length)
 
 // `pixel` is the width of one pixel, in cells. `storm` runs from 0.0 to 1.0.
-pub data Stage { camera: Camera2d, pixel: F32, time: F32, storm: F32, cloud_x: F32 }
+pub data Stage { pixel: F32, time: F32, storm: F32, cloud_x: F32 }
 
 // How much of a pixel a shape covers, given the distance to its edge, which is negative inside it.
 pub fn Stage.cover(self, distance: F32) -> F32 { saturate(0.5 - distance / @pixel) }
