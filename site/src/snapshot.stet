@@ -3,6 +3,7 @@ import shading { Vec2, saturate }
 import ./drains { Drains }
 import ./grid { Cell }
 import ./ground { Column, Cover }
+import ./mist { Puff }
 import ./mouth { Mouth }
 import ./haze { Haze }
 import ./specks { Speck }
@@ -14,6 +15,9 @@ pub data Bubble { at: Vec2, velocity: Vec2, shade: F32, haze: F32, squeeze: F32 
 
 // A cell of trapped air.
 pub data Glow { at: Vec2, haze: F32, squeeze: F32 }
+
+// A puff of mist.
+pub data Wisp { at: Vec2, shade: F32, age: F32 }
 
 pub type Kind = grate | vent | light_lid | medium_lid | heavy_lid
 
@@ -31,6 +35,7 @@ pub data Snapshot {
   water: List<Drop>,
   air: List<Bubble>,
   pockets: List<Glow>,
+  mist: List<Wisp>,
 }
 
 pub fn tiles_of(drains: Drains) -> List<u32> {
@@ -64,6 +69,10 @@ pub fn fittings_of(drains: Drains) -> List<Fitting> {
 
 pub fn Drop.of(speck: Speck) -> Drop {
   Drop { at: speck.at.to_f32(), velocity: speck.velocity.to_f32(), shade: F32(speck.shade) }
+}
+
+pub fn Wisp.of(puff: Puff) -> Wisp {
+  Wisp { at: puff.at.to_f32(), shade: F32(puff.shade), age: F32(puff.age) }
 }
 
 pub fn Bubble.of(speck: Speck, drains: Drains, pockets: Haze) -> Bubble {

@@ -14,7 +14,7 @@ pub const wide_open = Gate { water: 1.0, air: 1.0 }
 
 // A tunnel that reaches a quay wall drains through a barred slot, this many cells high, at its
 // floor.
-const outfall_height = 2
+pub const outfall_height = 2
 const outfall = Gate { water: 0.75, air: 0.2 }
 
 pub inline fn Gate.to(self, fluid: Fluid) -> F64 {

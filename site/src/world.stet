@@ -5,10 +5,11 @@ import ./dance { Dance }
 import ./drains { Drains }
 import ./ground { Ground }
 import ./haze { Haze }
+import ./mist { Mist }
 import ./neighbors { Neighbors }
 import ./physics { step_seconds }
 import ./scenes { Scene }
-import ./snapshot { Bubble, Drop, Snapshot }
+import ./snapshot { Bubble, Drop, Snapshot, Wisp }
 import ./tally { Count, Tally }
 
 pub unique type World {
@@ -16,6 +17,7 @@ pub unique type World {
   haze: Haze = Haze(),
   dance: Dance = Dance(),
   neighbors: Neighbors = Neighbors(),
+  mist: Mist = Mist(),
   cloud: Cloud,
   time: F64 = 0.0,
 }
@@ -41,6 +43,7 @@ export fn World.step(edit self, weather: Weather, hand_x: F64?) {
   (@cloud.goal, @cloud.is_held) = (hand_x else @cloud.goal, hand_x is not none)
   for drop in @cloud.step(weather) { @drains.add_raindrop(drop) }
   @drains.step()
+  @mist.step(@drains.escaped, @drains.spilled)
   @neighbors.step(@dance.watch(@drains.mouths))
   @haze.update(haze.passages_of(@drains))
 }
@@ -55,6 +58,7 @@ export fn World.snapshot(self) -> Snapshot {
     fittings: snapshot.fittings_of(@drains),
     water: @drains.water.all.map(Drop.of),
     air: @drains.air.all.map(speck => Bubble.of(speck, @drains, @haze)),
+    mist: @mist.puffs.map(Wisp.of),
     pockets: snapshot.glows_of(@drains, @haze),
   }
 }

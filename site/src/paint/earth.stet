@@ -2,6 +2,7 @@
 import gpu
 import shading { Rgb, Rgba, Vec2, exp, fract, noise, smoothstep, srgb, vec2 }
 import ../ground { tiles_across, tiles_down }
+import ../space
 import ./stage { Stage, box, patch, street_length }
 
 const topsoil = srgb(0x5c4038)
@@ -57,12 +58,20 @@ pub fn back_wall(stage: Stage, at: Vec2, distance: F32) -> Rgb {
 pub fn color_at(stage: Stage, tiles: Tiles, at: Vec2) -> Rgba? {
   if outline(at) > stage.pixel { return none }
   distance = tiles.distance(at)
-  if distance < -stage.pixel { return none }
+  if distance < -stage.pixel { return sluice(stage, at) }
 
   masonry = brick * (0.22 + 0.7 * stage.bricks(at, vec2(1.33, 0.667))) * (1.0 - at.y * 0.012)
   shaded = soil(stage, at) * (1.0 - 0.5 * exp((lining - distance) * 1.2))
   lined = shaded.mix(masonry, stage.cover(distance - lining))
   stonework(stage, at, lined).with_alpha(stage.cover(outline(at)) * stage.cover(-distance))
+}
+
+// Where a tunnel meets a quay, an iron plate closes all of it but a slot at the floor.
+fn sluice(stage: Stage, at: Vec2) -> Rgba {
+  from_quay = min(at.x, street_length - at.x)
+  above_floor = tile_size * (1.0 - fract(at.y / tile_size))
+  plate = max(from_quay - 0.7, F32(space.outfall_height) - above_floor)
+  (stone * (1.3 - from_quay)).with_alpha(stage.cover(plate))
 }
 
 fn soil(stage: Stage, at: Vec2) -> Rgb {

@@ -2,7 +2,7 @@
 import gpu
 import graphics { Fragment, RenderPass }
 import shading { Quad, Rgb, Rgba, Vec2, rgba, saturate, smoothstep, srgb, vec2 }
-import ../snapshot { Bubble, Drop, Glow }
+import ../snapshot { Bubble, Drop, Glow, Wisp }
 import ./stage { Stage }
 
 const deep_water = srgb(0x1560b8)
@@ -107,6 +107,17 @@ pub fn draw_haze(edit pass: RenderPass, glows: [Glow]) {
       nearness = vec2(1.0, 1.0) - (pixel.uv * 2.0 - 1.0).abs()
       pocket_color(glow.squeeze)
         .with_alpha(nearness.x * nearness.y * glow.haze * (0.14 + glow.squeeze * 0.5))
+    },
+  )
+}
+
+pub fn draw_mist(edit pass: RenderPass, mist: [Wisp]) {
+  pass.draw_quads(
+    gpu.Buffer.of(mist),
+    :alpha,
+    wisp => Quad.square(wisp.at, 0.5 + wisp.age * (1.4 + wisp.shade * 1.6)),
+    (pixel, wisp) => {
+      foam.with_alpha(smoothstep(1.0, 0.2, off_center(pixel)) * (1.0 - wisp.age).powi(3) * 0.16)
     },
   )
 }

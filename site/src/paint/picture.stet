@@ -83,6 +83,7 @@ fn draw_fluids(
     :alpha,
     pixel => fluids.water_color(pixel.sample(density, pixel.uv), pixel.position_2d()),
   )
+  fluids.draw_mist(edit pass, seen.mist)
   fluids.draw_water_specks(edit pass, stage, water)
   fluids.draw_air_specks(edit pass, Buffer.of(seen.air))
 }
