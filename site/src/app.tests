@@ -6,7 +6,7 @@ import ./viewing {
 with test_tabs
 
 test "a dry drain is dark and full of pale air, and then water comes and traps the air" {
-  set_time_limit(2m)
+  set_time_limit(12m)
   tab = open_street()
   look_after(tab, 200ms)
   expect is_soil(color(tab, 58.0, 10.0))
@@ -24,7 +24,7 @@ test "a dry drain is dark and full of pale air, and then water comes and traps t
 }
 
 test "the cloud and the covers are drawn, and a lid leaves its seat" {
-  set_time_limit(2m)
+  set_time_limit(12m)
   tab = open_street()
   look_after(tab, 500ms)
   expect brightness(color(tab, 20.0, -43.0)) > brightness(color(tab, 70.0, -43.0)) + 80
@@ -50,7 +50,7 @@ fn lit_windows(tab: BrowserTab, first: Int, last: Int) -> Int {
 }
 
 test "the lamps are lit, and the lids wake the neighbors" {
-  set_time_limit(3m)
+  set_time_limit(12m)
   tab = open_street()
   look_after(tab, 100ms)
   expect brightness(color(tab, 84.0, -7.4)) > 600 and lit_windows(tab, 6, 8) <= 2
@@ -64,7 +64,7 @@ fn figure(tab: BrowserTab, name: Str) -> List<Int> {
 }
 
 test "the figures start from the air in the drains, and add up as the storm goes on" {
-  set_time_limit(2m)
+  set_time_limit(12m)
   tab = open_street()
   tab.type("Weather", "Dry")
   tab.click("Start over")

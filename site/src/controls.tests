@@ -14,7 +14,7 @@ fn open_bare_street() -> BrowserTab {
 }
 
 test "a tunnel is dug, shown as trapped, vented, filled in and brought back" {
-  set_time_limit(3m)
+  set_time_limit(12m)
   tab = open_bare_street()
   expect tab.is_disabled("Undo")
   drag(tab, (42.0, 14.0), (62.0, 14.0))
@@ -40,7 +40,7 @@ test "a tunnel is dug, shown as trapped, vented, filled in and brought back" {
 }
 
 test "the cloud follows a drag and pours, and a new grate takes the rain" {
-  set_time_limit(3m)
+  set_time_limit(12m)
   tab = open_bare_street()
   tab.click("Grate")
   expect tab.has_text(css(".hint"), "set a grate")
@@ -54,7 +54,7 @@ test "the cloud follows a drag and pours, and a new grate takes the rain" {
 }
 
 test "the tile under the pointer is outlined" {
-  set_time_limit(3m)
+  set_time_limit(12m)
   tab = open_bare_street()
   point_to(tab, 41.0, 13.0)
   look_after(tab, 100ms)

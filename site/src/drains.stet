@@ -5,6 +5,7 @@ import ./flow { Flow }
 import ./grid
 import ./ground { Ground }
 import ./mouth { Draft, Mouth }
+import ./physics
 import ./space { Space }
 import ./specks { Point, Speck, Specks, point }
 import ./water
@@ -12,7 +13,10 @@ import ./water
 // Water leaves the world when it falls this far, which it can only do beside the quays.
 pub const canal_level = F64(grid.ground_depth) + 1.5
 
-// `escaped` and `spilled` are the air and the water that left in the last step.
+const drops_in_downpour = 500.0
+
+// `escaped` and `spilled` are the air and the water that left in the last step. `recent_drops`
+// is about how much rain fell in the last second.
 pub type Drains {
   pub readonly room: Space,
   pub readonly flow: Flow = Flow(),
@@ -21,7 +25,7 @@ pub type Drains {
   pub readonly mouths: List<Mouth>,
   pub readonly escaped: List<Speck> = [],
   pub readonly spilled: List<Speck> = [],
-  downhill: List<F64> = [],
+  recent_drops: F64 = 0.0,
   rng: random.Rng,
 }
 
@@ -45,18 +49,20 @@ pub fn Drains.rebuild(edit self, plan: Ground) {
     if @mouths[column].cover != cover { @mouths[column] = Mouth(cover) }
     @room.mouths[column] = @mouths[column].gate()
   }
-
-  @downhill = water.slopes(@mouths)
 }
 
 // A drop that would start underground doesn't fall.
 pub fn Drains.add_raindrop(edit self, at: Point) {
   if at.y >= 0.0 { return }
+  @recent_drops += 1.0
   @water.add(Speck { at, velocity: point(0.0, water.rain_speed), shade: @rng.float() })
 }
 
 pub fn Drains.step(edit self) {
-  @water.move_each((edit speck) => water.push(edit speck, @flow, @mouths, @downhill))
+  downhill = water.slopes(@mouths)
+  downpour = min(@recent_drops / drops_in_downpour, 1.0)
+  @recent_drops *= 1.0 - physics.step_seconds
+  @water.move_each((edit speck) => water.push(edit speck, @flow, @mouths, downhill, downpour))
   @flow.solve(@room, @water.all, @air.all)
   @water.move_each((edit speck) => water.move(edit speck, @flow, @room))
   @air.move_each((edit speck) => air.move(edit speck, @flow, @room))

@@ -86,3 +86,15 @@ test "digging a tile lets in its air, and filling it takes away just what was in
   expect (drains.air.entered, drains.air.left) == (64, 32)
   expect drains.air.all.all(speck => speck.at.x > 20.0)
 }
+
+test "a flooded drain with no outfall comes to rest once the rain stops" {
+  var drains = u_bend("L")
+  pour(edit drains, 600, 8)
+  pour(edit drains, 900, 0)
+  for _ in 0..120 {
+    pour(edit drains, 1, 0)
+    expect drains.mouths[4].lift() == 0.0
+  }
+
+  expect drains.water.all.count(speck => speck.at.y < -3.0) == 0
+}

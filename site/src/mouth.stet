@@ -27,14 +27,15 @@ const shortest_reach = 5.0
 const lingering = 0.92
 
 // What's crossing a mouth. `pressure` is the excess below it over that above it. `air` and `water`
-// are how fast each fluid is rising, scaled by its share of the mouth.
-pub data Draft { pressure: F64 = 0.0, air: F64 = 0.0, water: F64 = 0.0 }
+// are how fast each fluid is rising, scaled by its share of the mouth. `wetness` is water's share.
+pub data Draft { pressure: F64 = 0.0, air: F64 = 0.0, water: F64 = 0.0, wetness: F64 = 0.0 }
 
 pub fn Draft.at(flow: Flow, column: Column) -> Draft {
   var draft = Draft {}
   for x in column * tile_size..(column + 1) * tile_size {
     below = grid.cell(x, 0)
     wet = min(flow.wetness(below), 1.0)
+    draft.wetness += wet / F64(tile_size)
     draft.pressure += (flow.pressures[below] - flow.pressures[below - 1]) / F64(tile_size)
     draft.air -= flow.air.after[top_of(below)] * (1.0 - wet) / F64(tile_size)
     draft.water -= flow.water.after[top_of(below)] * wet / F64(tile_size)
@@ -66,6 +67,11 @@ pub fn Mouth.new(cover: Cover) -> Mouth {
 
 // How high the lid is, in cells.
 pub fn Mouth.lift(self) -> F64 { F64(@lid?.height else 0) / F64(lid.thousandths_per_cell) }
+
+// A grate takes the rain unless it's full to the brim with water that's going nowhere.
+pub fn Mouth.takes_rain(self) -> Bool {
+  @cover == :grate and (@draft.wetness < 0.7 or @draft.water < -2.0)
+}
 
 pub fn Mouth.gate(self) -> Gate {
   gap = ((@lift() - frame_depth) / (fully_open - frame_depth)).clamp(0.0, 1.0)

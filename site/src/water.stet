@@ -17,15 +17,17 @@ const landing_speed = 8.0
 const gutter_depth = 1.5
 const gutter_speed = 18.0
 
-// A grate's whirlpool pulls this many times as hard as gravity.
+// In a downpour, the rain drives water down a grate this many times as hard as gravity does.
 const whirlpool = 3.5
 const spout_height = 5.0
 
 // How much of the grid's velocity a speck takes on at each step. More makes the water syrupy.
-const thickness = 0.1
+const thickness_in_drains = 0.1
+const thickness_outdoors = 0.03
 
-// `downhill` says which way the street slopes at each column, as -1.0 or 1.0.
-pub fn push(edit speck: Speck, flow: Flow, mouths: [Mouth], downhill: [F64]) {
+// `downhill` says which way the street slopes at each column, as -1.0 or 1.0. `downpour` runs from
+// 0.0 to 1.0.
+pub fn push(edit speck: Speck, flow: Flow, mouths: [Mouth], downhill: [F64], downpour: F64) {
   height = -speck.at.y
   speck.velocity.y = if height > spray_height {
     min(speck.velocity.y + spray_gravity * step_seconds, rain_speed)
@@ -37,7 +39,7 @@ pub fn push(edit speck: Speck, flow: Flow, mouths: [Mouth], downhill: [F64]) {
   column = Column.of(ground.tiles_to(speck.at.x)) else return
   if mouths[column].cover == :grate and height < spray_height {
     speck.velocity.x *= 0.8
-    speck.velocity.y += whirlpool * gravity * step_seconds
+    speck.velocity.y += whirlpool * downpour * gravity * step_seconds
   } else {
     run_along_street(edit speck, flow, downhill[column])
   }
@@ -76,19 +78,20 @@ pub fn move(edit speck: Speck, flow: Flow, room: Space) {
   var heading = speck.velocity
   if grid.cell_at(speck.at) is some(own) {
     current = flow.water.current_at(room.regions, own, speck.at)
+    is_inside = room.regions[own] == :drain
+    thickness = if is_inside { thickness_in_drains } else { thickness_outdoors }
     speck.velocity = (speck.velocity + current.after - current.before).mix(current.after, thickness)
-    heading = if room.regions[own] == :drain { current.after } else { speck.velocity }
+    heading = if is_inside { current.after } else { speck.velocity }
   }
 
   speck.velocity = physics.limited(speck.velocity)
   room.slide(edit speck, :water, physics.limited(heading) * step_seconds)
 }
 
-// The street slopes down to the nearest grate, or to the nearer quay if there's no grate.
+// The gutters lead to the nearest grate that takes the rain, or else to the nearer quay.
 pub fn slopes(mouths: [Mouth]) -> List<F64> {
-  grates = List
-    .filled_by(mouths.size, column => Int(column))
-    .filter(column => mouths[column].cover == :grate)
+  grates =
+    List.filled_by(mouths.size, column => Int(column)).filter(column => mouths[column].takes_rain())
   List.filled_by(mouths.size, column => {
     quay = if column < mouths.size / 2 { -1 } else { mouths.size }
     lowest = grates.min_by(grate => (grate - column).abs()) else quay
