@@ -22,7 +22,7 @@ canvas.at-cloud { cursor: grab; }
 .no-gpu { position: fixed; inset: 45% 1rem auto; text-align: center; }
 
 /* The hint has a fixed height, so that choosing a tool doesn't resize the picture. */
-.hint { display: flex; flex: 1 1 20rem; align-items: center; height: 2.4rem; margin: 0; font-size: 0.85rem; line-height: 1.2; }
+.hint { display: flex; flex: 1 1 34rem; flex-direction: column; justify-content: center; height: 2.4rem; margin: 0; font-size: 0.85rem; line-height: 1.2; }
 
 @media (max-width: 700px) {
   header, footer { padding-inline: 0.5rem; gap: 0.4rem; }
@@ -31,5 +31,5 @@ canvas.at-cloud { cursor: grab; }
   .figures .water, .figures .air { min-width: 46%; }
   .segmented { flex-basis: 100%; }
   .segmented button { flex: 1; padding-inline: 0.25rem; }
-  .hint { order: 1; height: 3.2rem; }
+  .hint { order: 1; height: 4rem; font-size: 0.8rem; }
 }

@@ -1,14 +1,16 @@
-import test_tabs { BrowserTab, css, open_tab, wait }
+import test_tabs { BrowserTab, TestColor, css, open_tab, wait }
+import ./snapshot { Snapshot }
 import ./viewing {
   brightness, color, colors, is_amber, is_dark, is_soil, is_water, look_after, open_street,
 }
+import ./world { World }
 
 with test_tabs
 
-test "a dry drain is dark and full of pale air, and then water comes and traps the air" {
+test "the first screen has the cloud, its rain, the covers and dry drains full of pale air" {
   set_time_limit(12m)
   tab = open_street()
-  look_after(tab, 200ms)
+  look_after(tab, 50ms)
   expect is_soil(color(tab, 58.0, 10.0))
   canal = color(tab, -4.0, 39.0)
   expect Int(canal.g) > Int(canal.r) + 30 and canal.b > canal.g
@@ -17,25 +19,57 @@ test "a dry drain is dark and full of pale air, and then water comes and traps t
   expect shaft.count(is_dark) > 10 and shaft.any(seen => brightness(seen) > 250)
   expect not shaft.any(is_amber) and not shaft.any(is_water)
 
-  look_after(tab, 5s)
-  expect colors(tab, (30.0, 27.5), (100.0, 27.5)).count(is_water) >= 10
-  expect colors(tab, (69.0, 2.0), (71.0, 12.0)).count(is_amber) >= 10
-  expect colors(tab, (15.0, -20.0), (25.0, -20.0), count: 50).any(seen => seen.b > 170)
+  expect brightness(color(tab, 20.0, -43.0)) > brightness(color(tab, 70.0, -43.0)) + 80
+  expect colors(tab, (15.0, -28.0), (25.0, -28.0), count: 50).any(seen => seen.b > 170)
+
+  // These are a grate, the three weights of lid, and the outfall's plate.
+  expect brightness(color(tab, 11.8, 0.0)) > 400
+  expect is_amber(color(tab, 67.8, -0.2)) and is_rust(color(tab, 127.8, -0.7))
+  expect brightness(color(tab, 47.8, -0.4)) > 400 and not is_amber(color(tab, 47.8, -0.4))
+  expect brightness(color(tab, 143.7, 33.0)) > 300
 }
 
-test "the cloud and the covers are drawn, and a lid leaves its seat" {
+fn is_rust(seen: TestColor) -> Bool { seen.r > 140 and Int(seen.r) > Int(seen.g) + 60 }
+
+// The world always does the same, so a second one can be run to the step that the page has reached.
+fn twin_of(tab: BrowserTab) -> Snapshot {
+  var twin = World(:cloudburst, :bursts)
+  rain = figure(tab, "water")[0]
+  while twin.tally().water.entered < rain { twin.step(:bursts, none) }
+  expect figure(tab, "water")[2] == twin.tally().water.here
+  expect figure(tab, "air")[2] == twin.tally().air.here
+  expect figure(tab, "trapped") == [twin.tally().trapped]
+  twin.snapshot()
+}
+
+test "in a storm, the water, the pockets, the mist and a flying lid are drawn where they are" {
   set_time_limit(12m)
   tab = open_street()
-  look_after(tab, 500ms)
-  expect brightness(color(tab, 20.0, -43.0)) > brightness(color(tab, 70.0, -43.0)) + 80
-  expect is_amber(color(tab, 43.8, -0.2)) and is_amber(color(tab, 115.8, -0.7))
-  expect brightness(color(tab, 11.8, 0.0)) > 400
-
-  // This is when a geyser comes up under the heavy lid.
   look_after(tab, 5s)
-  expect not is_amber(color(tab, 115.8, -0.7))
-  expect colors(tab, (118.0, -2.0), (118.0, -20.0), count: 37)
-    .any(seen => Int(seen.r) > Int(seen.g) + 70)
+  seen = twin_of(tab)
+  expect colors(tab, (35.0, 27.5), (110.0, 27.5)).count(is_water) >= 10
+
+  // Near the top of each shaft, the air is amber if it's trapped and not otherwise.
+  var kinds = Set<Bool>()
+  for x in [50.5, 70.5, 90.5, 110.5] {
+    haze = seen.pockets.first_where(glow => glow.at.x == F32(x) and glow.at.y == 4.5)?.haze else 0.0
+    if 0.0 < haze < 1.0 { continue }
+    expect is_amber(color(tab, x, 4.5)) == (haze == 1.0)
+    kinds.add(haze == 1.0)
+  }
+
+  expect kinds.size == 2
+
+  heavy = seen.fittings.first_where(fitting => fitting.kind == :heavy_lid) else panic("it has one")
+  (x, y) = (F64(heavy.x), F64(-heavy.lift))
+  expect y < -4.0 and not is_rust(color(tab, 127.8, -0.7))
+  expect colors(tab, (x - 1.0, y - 1.5), (x + 1.0, y + 0.5)).any(is_rust)
+
+  over_houses = seen.mist.filter(wisp => wisp.at.y < -5.0 and wisp.at.x < 115.0 and wisp.age < 0.4)
+  thickest = over_houses.max_by(
+    wisp => over_houses.count(other => (other.at - wisp.at).length() < 1.0)
+  ) else panic("a lid has just popped")
+  expect color(tab, F64(thickest.at.x), F64(thickest.at.y)).b > 130
 }
 
 // How many of the first-floor windows are lit, in the houses from `first` to `last`.
@@ -70,8 +104,8 @@ test "the figures start from the air in the drains, and add up as the storm goes
   tab.click("Start over")
   wait(1s)
 
-  // There are 71 tiles, each with 16 cells of 2 specks. The grates let a few more in and out.
-  expect figure(tab, "water") == [0, 0, 0] and (figure(tab, "air")[2] - 2272).abs() < 30
+  // There are 80 tiles, each with 16 cells of 2 specks. The grates let a few more in and out.
+  expect figure(tab, "water") == [0, 0, 0] and (figure(tab, "air")[2] - 2560).abs() < 30
   expect figure(tab, "trapped") == [0]
     and figure(tab, "hops") == [0]
     and figure(tab, "turns") == [0, 0]

@@ -67,7 +67,9 @@ pub view ToolBar() {
     >
       <Icon name={icons.undo_2}/>
     </button>
-    <p class="hint muted">"Drag the cloud to make it pour. {session.tool.hint}"</p>
+    <p class="hint">
+      <span>{session.scene.note()}</span><span class="muted">{session.tool.hint}</span>
+    </p>
     <select aria-label="Weather" value={session.weather} on.change={session.choose_weather(value)}>
       for weather in Weather.all { <option value={weather.name}>{weather.label}</option> }
     </select>

@@ -3,7 +3,7 @@ import random
 import ./air
 import ./flow { Flow }
 import ./grid
-import ./ground { Ground }
+import ./ground { Ground, Tile }
 import ./mouth { Draft, Mouth }
 import ./physics
 import ./space { Space }
@@ -48,6 +48,19 @@ pub fn Drains.rebuild(edit self, plan: Ground) {
   for column, cover in plan.covers {
     if @mouths[column].cover != cover { @mouths[column] = Mouth(cover) }
     @room.mouths[column] = @mouths[column].gate()
+  }
+}
+
+// Fills a tile with still water in place of its air.
+pub fn Drains.flood(edit self, tile: Tile) {
+  require @room.plan.is_dug(tile)
+
+  @air.remove_where(speck => ground.tile_at(speck.at) == tile)
+  for across in 0..2 * ground.tile_size {
+    for down in 0..2 * ground.tile_size {
+      at = tile.corner() + point(F64(across) + 0.5, F64(down) + 0.5) / 2.0
+      @water.add(Speck { at, shade: @rng.float() })
+    }
   }
 }
 

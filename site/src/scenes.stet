@@ -1,21 +1,82 @@
-// The streets that the player can start from. Ground.from_drawing says how to read them.
-import ./ground { Ground }
+// The streets that the player can start from. Ground.from_drawing says how to read them, and a ~
+// is a tile that starts full of water.
+import ./ground { Ground, Tile }
 
-pub table Scene | title: Str       | cloud_x: F64 | drawing: Str {
-  cloudburst    | "Cloudburst Row" | 20.0         | cloudburst_row
-  bare          | "Bare Street"    | 72.0         | ""
+pub table Scene | title: Str         | cloud_x: F64 | drawing: Str {
+  cloudburst    | "Cloudburst Row"   | 20.0         | cloudburst_row
+  chorus        | "Chorus Line"      | 18.0         | chorus_line
+  sleepless     | "Sleepless Street" | 72.0         | sleepless_street
+  geysers       | "Geyser Square"    | 72.0         | geyser_square
+  bare          | "Bare Street"      | 72.0         | ""
 }
+
+table note_for(scene: Scene) -> Str {
+  :cloudburst => "Drag the cloud to make it pour. Trapped air glows amber, and red as it's squeezed."
+  :chorus     => "Each dip seals off the next pocket, so the lids hop in turn. Will lighter ones keep step?"
+  :sleepless  => "The lids keep everyone awake. Two well-placed vents will calm the whole street."
+  :geysers    => "Air gathers in the vaults, and the water follows it out. Try a lighter lid."
+  :bare       => "Dig a tunnel, give it a grate and some lids, and drag the cloud over the grate."
+}
+
+pub fn Scene.note(self) -> Str { note_for(self) }
 
 pub fn Scene.plan(self) -> Ground { Ground.from_drawing(@drawing) }
 
+pub fn Scene.flooded_tiles(self) -> List<Tile> {
+  var tiles = List<Tile>()
+  for row, line in @drawing.lines() {
+    for column, mark in line.bytes {
+      if mark == '~' { tiles.push(Tile { column, row }) }
+    }
+  }
+
+  tiles
+}
+
 const cloudburst_row = """
-  ...G..G....L.....M.....L.....H......
-  ...#..#....#.....#.....#.....#......
-  ...#..#....#.....#.....#.....#......
-  ...#..#....#.....#.....#.....#......
-  ...#..#....#.....#.....#.....#......
-  ...#..#....#.....#.....#.....#......
-  ...###########################......
+  ...G..G.....M....L....M....L....H...
+  ...#..#.....#....#....#....#....#...
+  ...#..#.....#....#....#....#....#...
+  ...#..#.....#....#....#....#....#...
+  ...#..#.....#....#....#....#....#...
+  ...#..#.....#....#....#....#....#...
+  ...##############################...
   .............................#......
   .............................#######
+  """
+
+const chorus_line = """
+  ...GGG....H....H....H....H....H..V..
+  ...###....#....#....#....#....#..#..
+  ...#......#....#....#....#....#..#..
+  ...#......#....#....#....#....#..#..
+  ...#...#####..###..###..###..#####..
+  ...#...#...~~~~.~~~~.~~~~.~~~~......
+  ...#...#............................
+  ...#...#............................
+  ########............................
+  """
+
+const sleepless_street = """
+  ..L..L..L.......G..G.......L..L..L..
+  ..#..#..#.......#..#.......#..#..#..
+  ..##########....#..#....##########..
+  ...........#....#..#....#...........
+  .........####...#..#...####.........
+  .........####...#..#...####.........
+  #############...#..#...#############
+  ............############............
+  #############..........#############
+  """
+
+const geyser_square = """
+  .......H........G..G........H.......
+  .......#........#..#........#.......
+  .......#........#..#........#.......
+  .......#........#..#........#.......
+  .......#..###...#..#...###..#.......
+  .......#..###...#..#...###..#.......
+  .......#..###...#..#...###..#.......
+  .......######################.......
+  ............................########
   """

@@ -5,7 +5,7 @@ import test_tabs { BrowserTab, TestColor, css, open_blank_tab, wait }
 pub fn open_street() -> BrowserTab {
   tab = open_blank_tab()
   tab.add_gpu()
-  tab.resize(790, 660)
+  tab.resize(790, 700)
   tab.set_frame_rate(20)
   tab.set_gpu_drawing(false)
   tab.visit("/")

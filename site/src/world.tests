@@ -1,0 +1,109 @@
+import ./ground { Column }
+import ./space
+import ./specks { point }
+import ./tools { Tool }
+
+// The three rules, as they can be seen from outside.
+fn step_and_check(edit world: World, hand_x: F64? = none) {
+  before = world.drains.mouths.map(mouth => mouth.lift())
+  water_before = world.drains.water.left
+  air_before = world.drains.air.left
+  world.step(:bursts, hand_x)
+
+  drains = world.drains
+  expect drains.water.left - water_before == drains.spilled.size
+  expect drains.air.left - air_before == drains.escaped.size
+  expect drains.spilled.all(speck => speck.at.x < 0.0 or speck.at.x >= 144.0)
+  expect drains.water.all.all(speck => space.region_at(drains.room.plan, speck.at) != :earth)
+  expect drains.air.all.all(speck => space.region_at(drains.room.plan, speck.at) == :drain)
+  for column, mouth in drains.mouths {
+    if mouth.lid is some(iron) and mouth.lift() > before[column] {
+      expect mouth.push > iron.weight.kilograms
+    }
+  }
+
+  expect drains.flow.pressures.all(pressure => pressure.abs() < 1000.0)
+}
+
+fn run(edit world: World, seconds: Int) {
+  for _ in 0..seconds * 60 { step_and_check(edit world) }
+}
+
+test "on Cloudburst Row every lid hops, and a geyser throws one high" {
+  set_time_limit(5m)
+  var world = World(:cloudburst, :bursts)
+  var highest = List.filled(ground.tiles_across, 0.0)
+  var spray = 0
+  for _ in 0..14 * 60 {
+    step_and_check(edit world)
+    for column, mouth in world.drains.mouths {
+      highest[column] = max(highest[column], mouth.lift())
+    }
+
+    spray =
+      max(spray, world.drains.water.all.count(speck => speck.at.x > 50.0 and speck.at.y < -10.0))
+  }
+
+  expect highest.count(lift => lift > 1.0) == 5 and highest.any(lift => lift > 10.0) and spray > 100
+}
+
+test "on the Chorus Line all five lids hop in turn" {
+  set_time_limit(5m)
+  var world = World(:chorus, :bursts)
+  run(edit world, 18)
+  expect world.tally().longest_run == 5
+}
+
+test "two vents calm Sleepless Street, and one doesn't" {
+  set_time_limit(5m)
+  vents: List<Column> = each([], [11], [11, 24])
+  var world = World(:sleepless, :bursts), plan = Scene.sleepless.plan()
+  for column in vents { plan.set_cover(column, :vent) }
+  world.rebuild(plan)
+  run(edit world, 2)
+
+  earlier_hops = world.tally().hops
+  run(edit world, 14)
+  expect if vents.size == 2 {
+    world.tally().hops == earlier_hops
+  } else {
+    world.tally().hops > earlier_hops + 3
+  }
+}
+
+type Across = Int where -4 <= it < 148
+type Down = Int where -4 <= it < 40
+data Move { tool: Tool, from: (Across, Down), to: (Across, Down), cloud_x: Across }
+type Moves = List<Move> where it.size <= 5
+
+test "the rules hold while a player digs, fills and drags in the middle of a storm" (
+  scene: Scene,
+  moves: Moves,
+) {
+  set_time_limit(5m)
+  var world = World(scene, :bursts), plan = scene.plan()
+  for move in moves {
+    from = point(F64(move.from.0), F64(move.from.1))
+    move.tool.press(edit plan, from)
+    move.tool.drag(edit plan, from, point(F64(move.to.0), F64(move.to.1)))
+    world.rebuild(plan)
+    for _ in 0..25 { step_and_check(edit world, hand_x: F64(move.cloud_x)) }
+  }
+
+  expect world.drains.water.entered > 0
+}
+
+test "sealing a flooded drain, and then digging out all the ground, breaks no rule" {
+  set_time_limit(5m)
+  var world = World(:cloudburst, :bursts), plan = Scene.cloudburst.plan()
+  run(edit world, 6)
+  Tool.fill.drag(edit plan, point(0.0, 1.0), point(143.0, 1.0))
+  Tool.fill.press(edit plan, point(142.0, 34.0))
+  world.rebuild(plan)
+  run(edit world, 1)
+
+  for tile in ground.all_tiles() { plan.dig(tile) }
+  world.rebuild(plan)
+  run(edit world, 1)
+  expect world.tally().air.here > 8000
+}
