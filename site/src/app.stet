@@ -9,6 +9,8 @@ import ./framing
 import ./paint/picture
 import ./physics { step_seconds }
 import ./session
+import ./sound
+import ./chime { Chime }
 import ./world { World }
 import ./controls { ToolBar, TopBar }
 import ./paint/cursor { Cursor }
@@ -50,7 +52,7 @@ task play {
     if @has_gpu != true { continue }
     world.rebuild(session.plan)
     while unspent >= step_seconds {
-      world.step(session.weather, session.hand_x)
+      for clang in world.step(session.weather, session.hand_x) { sound.ring(Chime.of(clang)) }
       unspent -= step_seconds
     }
 

@@ -3,6 +3,7 @@ import icons { Icon }
 import ./cloud { Weather }
 import ./scenes { Scene }
 import ./session
+import ./sound
 import ./tally { Count, Tally }
 import ./tools { Tool }
 
@@ -73,5 +74,14 @@ pub view ToolBar() {
     <select aria-label="Weather" value={session.weather} on.change={session.choose_weather(value)}>
       for weather in Weather.all { <option value={weather.name}>{weather.label}</option> }
     </select>
+    <button
+      class="ghost icon"
+      aria-label="Sound"
+      data-tip="Hear the lids"
+      aria-pressed={sound.is_on}
+      on.click={sound.toggle()}
+    >
+      <Icon name={if sound.is_on { icons.volume_2 } else { icons.volume_x }}/>
+    </button>
   </footer>
 }

@@ -1,4 +1,4 @@
-import test_tabs { BrowserTab, css }
+import test_tabs { BrowserTab, css, wait }
 import ./viewing {
   brightness, color, colors, drag, is_amber, is_dark, is_soil, is_water, look_after, open_street,
   point_to, tap,
@@ -59,4 +59,14 @@ test "the tile under the pointer is outlined" {
   point_to(tab, 41.0, 13.0)
   look_after(tab, 100ms)
   expect brightness(color(tab, 42.0, 12.0)) > 500 and is_soil(color(tab, 46.0, 12.0))
+}
+
+test "the sound starts off, and the lids go on landing once it's on" {
+  set_time_limit(12m)
+  tab = open_street()
+  expect tab.attribute("Sound", "aria-pressed") == "false"
+  tab.click("Sound")
+  wait(4s)
+  expect tab.attribute("Sound", "aria-pressed") == "true"
+  expect (tab.texts(css(".hops dd"))[0].to_int() else 0) > 3
 }

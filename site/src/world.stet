@@ -1,7 +1,7 @@
 // Everything that changes as time passes. It knows nothing of the page or the GPU, and runs as
 // Wasm.
 import ./cloud { Cloud, Weather }
-import ./dance { Dance }
+import ./dance { Clang, Dance }
 import ./drains { Drains }
 import ./ground { Ground }
 import ./haze { Haze }
@@ -38,15 +38,17 @@ export fn World.rebuild(edit self, plan: Ground) {
   @haze.update(haze.passages_of(@drains))
 }
 
-// `hand_x` is where the player is holding the cloud.
-export fn World.step(edit self, weather: Weather, hand_x: F64?) {
+// `hand_x` is where the player is holding the cloud. It returns the lids that have landed.
+export fn World.step(edit self, weather: Weather, hand_x: F64?) -> ignorable List<Clang> {
   @time += step_seconds
   (@cloud.goal, @cloud.is_held) = (hand_x else @cloud.goal, hand_x is not none)
   for drop in @cloud.step(weather) { @drains.add_raindrop(drop) }
   @drains.step()
   @mist.step(@drains.escaped, @drains.spilled)
-  @neighbors.step(@dance.watch(@drains.mouths))
   @haze.update(haze.passages_of(@drains))
+  clangs = @dance.watch(@drains.mouths)
+  @neighbors.step(clangs)
+  clangs
 }
 
 export fn World.snapshot(self) -> Snapshot {
