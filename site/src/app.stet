@@ -51,6 +51,7 @@ task play {
     last_frame = now
     if @has_gpu != true { continue }
     world.rebuild(session.plan)
+    if session.is_paused { unspent = 0.0 }
     while unspent >= step_seconds {
       for clang in world.step(session.weather, session.hand_x) { sound.ring(Chime.of(clang)) }
       unspent -= step_seconds
@@ -73,18 +74,23 @@ fn place_of(event: PointerEvent) -> Point {
   framing.place_at(event.x, event.y, event.width, event.height)
 }
 
-type Command = choose(Tool) | undo
+type Command = choose(Tool) | undo | pause
 
 const commands = Tool.all.map(tool => shortcuts.Command {
   id: Command.choose(tool),
   label: tool.label,
   keys: tool.key,
-}) + [shortcuts.Command { id: Command.undo, label: "Undo", keys: "mod+z" }]
+})
+  + [
+    shortcuts.Command { id: Command.undo, label: "Undo", keys: "mod+z" },
+    shortcuts.Command { id: Command.pause, label: "Pause", keys: "p" },
+  ]
 
 fn run(command: Command) {
   match command {
     :choose(tool) => session.choose_tool(tool)
     :undo => session.take_back()
+    :pause => session.toggle_pause()
   }
 }
 

@@ -29,6 +29,16 @@ pub view TopBar(figures: Tally) {
     >
       <Icon name={icons.rotate_ccw}/>
     </button>
+    <button
+      class="ghost icon"
+      aria-label="Pause"
+      data-tip="Pause"
+      data-tip-keys="p"
+      aria-pressed={session.is_paused}
+      on.click={session.toggle_pause()}
+    >
+      <Icon name={if session.is_paused { icons.play } else { icons.pause }}/>
+    </button>
     <dl class="figures">
       <div class="water"><dt>"Water"</dt><dd>{sum(figures.water)}</dd></div>
       <div class="air"><dt>"Air"</dt><dd>{sum(figures.air)}</dd></div>

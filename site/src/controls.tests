@@ -70,3 +70,17 @@ test "the sound starts off, and the lids go on landing once it's on" {
   expect tab.attribute("Sound", "aria-pressed") == "true"
   expect (tab.texts(css(".hops dd"))[0].to_int() else 0) > 3
 }
+
+test "nothing flows while the world is paused" {
+  set_time_limit(12m)
+  tab = open_street()
+  wait(300ms)
+  tab.click("Pause")
+  paused = tab.texts(css(".figures dd"))
+  wait(500ms)
+  expect tab.texts(css(".figures dd")) == paused
+
+  tab.press("p")
+  wait(500ms)
+  expect tab.texts(css(".figures dd")) != paused
+}

@@ -41,9 +41,14 @@ type Unknowns { cells: List<Cell>, numbers: List<Int> }
 // An open face, from the cell on its left or above it to the other.
 type Crossing { from: Cell, to: Cell, slip: Slip }
 
-pub fn Flow.solve(edit self, room: Space, water: [Speck], air: [Speck]) {
+// Notes where the specks are, and how they're moving.
+pub fn Flow.survey(edit self, room: Space, water: [Speck], air: [Speck]) {
   @water.gather(water, room.regions)
   @air.gather(air, room.regions)
+}
+
+pub fn Flow.solve(edit self, room: Space, water: [Speck], air: [Speck]) {
+  @survey(room, water, air)
   unknowns = @find_unknowns(room)
 
   var crossings = List<Crossing>()

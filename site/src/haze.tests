@@ -33,3 +33,17 @@ test "water in a bend traps the air beyond it, until the lid lifts" {
 
   expect states[..3] == [false, true, false]
 }
+
+test "a plug of water that's dug out traps nothing, even before the next step" {
+  var plan = Ground.from_drawing("..G\n..#\n..#"), drains = Drains(plan)
+  plug = ground.Tile { column: 2, row: 1 }
+  drains.flood(plug)
+  drains.step()
+  expect haze_of(drains).count_trapped(drains) > 0
+
+  plan.fill(plug)
+  drains.rebuild(plan)
+  plan.dig(plug)
+  drains.rebuild(plan)
+  expect haze_of(drains).count_trapped(drains) == 0
+}

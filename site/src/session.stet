@@ -14,6 +14,7 @@ type Grip = cloud | stroke(before: Ground)
 
 pub var scene = Scene.cloudburst
 pub var weather = Weather.bursts
+pub var is_paused = false
 pub var tool = Tool.dig
 pub var pointer: Point? = none
 var grip: Grip? = none
@@ -36,9 +37,12 @@ pub fn choose_tool(chosen: Tool) { @tool = chosen }
 
 pub fn choose_weather(chosen: Weather) { @weather = chosen }
 
+pub fn toggle_pause() { @is_paused = not @is_paused }
+
 pub fn start(chosen: Scene) {
   (@scene, @plan, @grip) = (chosen, chosen.plan(), none)
   @starts += 1
+  @is_paused = false
   @history.clear()
 }
 
