@@ -8,13 +8,13 @@ import widgets/tooltips
 import ./framing
 import ./paint/picture
 import ./physics { step_seconds }
+import ./pointing
 import ./session
 import ./sound
 import ./chime { Chime }
 import ./world { World }
 import ./controls { ToolBar, TopBar }
 import ./paint/cursor { Cursor }
-import ./specks { Point }
 import ./tally { Tally }
 import ./tools { Tool }
 
@@ -59,7 +59,7 @@ task play {
 
     @figures = world.tally()
     graphics.resize_to_display(canvas)
-    camera = framing.fit(F64(canvas.width), F64(canvas.height))
+    camera = framing.camera_for(F64(canvas.width), F64(canvas.height), pointing.view_zoom)
     picture.draw(canvas, world.snapshot(), camera, @cursor_shown)
   }
 }
@@ -68,10 +68,6 @@ live cursor_shown = if not session.is_at_cloud and session.pointer is some(at) {
   Cursor.of(session.tool, at)
 } else {
   none
-}
-
-fn place_of(event: PointerEvent) -> Point {
-  framing.place_at(event.x, event.y, event.width, event.height)
 }
 
 type Command = choose(Tool) | undo | pause
@@ -104,10 +100,12 @@ view Page() {
       aria-label="A street in cutaway, with rain pouring into the drains beneath it."
       class.at-cloud={session.is_at_cloud}
       on.mount={@screen = element}
-      on.pointerdown={if event.button == 0 { session.press(place_of(event)) }}
-      on.pointermove={session.move(place_of(event))}
-      on.pointerup={session.release()}
-      on.pointercancel={session.release()}
+      on.pointerdown={pointing.press(event)}
+      on.pointermove={pointing.move(event)}
+      on.pointerup={pointing.lift(event)}
+      on.pointercancel={pointing.lift(event)}
+      on.wheel={pointing.turn_wheel(event)}
+      on.contextmenu={event.prevent_default()}
       on.pointerleave={session.leave()}
     ></canvas>
     <ToolBar/>

@@ -84,3 +84,27 @@ test "nothing flows while the world is paused" {
   wait(500ms)
   expect tab.texts(css(".figures dd")) != paused
 }
+
+test "a pinch zooms in, and digs nothing" {
+  set_time_limit(12m)
+  tab = open_bare_street()
+  (x, y) = viewing.pixel_of(tab, 72.0, 20.0)
+  tab.finger_down(css("canvas"), x - 20.0, y)
+  tab.finger_down(css("canvas"), x + 20.0, y, finger: 2)
+  tab.finger_move(css("canvas"), x - 60.0, y)
+  tab.finger_move(css("canvas"), x + 60.0, y, finger: 2)
+  tab.finger_up()
+  tab.finger_up(finger: 2)
+  look_after(tab, 100ms)
+  expect tab.is_disabled("Undo") and tab.texts(css(".air dd"))[0].ends_with("= 0")
+
+  // Where the canal was, there's now earth.
+  expect is_soil(color(tab, -4.0, 5.0))
+}
+
+test "the page fits a phone" {
+  tab = open_street()
+  tab.resize(390, 800)
+  expect not tab.overflows_horizontally(css("main"))
+  expect tab.bounding_box(css("canvas")).height > 400.0
+}

@@ -67,6 +67,12 @@ pub fn release() {
   @grip = none
 }
 
+// The first finger of a pinch isn't meant to dig.
+pub fn abandon() {
+  if @grip is some(:stroke(before)) { @plan = before }
+  (@grip, @pointer) = (none, none)
+}
+
 pub fn leave() {
   if @grip is none { @pointer = none }
 }
