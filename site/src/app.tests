@@ -42,7 +42,7 @@ fn twin_of(tab: BrowserTab) -> Snapshot {
   twin.snapshot()
 }
 
-test "in a storm, the water, the pockets, the mist and a flying lid are drawn where they are" {
+test "in a storm, the water, the pockets, mist, ducks and a flying lid are drawn where they are" {
   set_time_limit(12m)
   tab = open_street()
   look_after(tab, 5s)
@@ -59,6 +59,11 @@ test "in a storm, the water, the pockets, the mist and a flying lid are drawn wh
   }
 
   expect kinds.size == 2
+
+  expect seen.ducks.any(duck => {
+    body = color(tab, F64(duck.at.x), F64(duck.at.y) - 0.4)
+    body.r > 200 and body.g > 180 and body.b < 90
+  })
 
   heavy = seen.fittings.first_where(fitting => fitting.kind == :heavy_lid) else panic("it has one")
   (x, y) = (F64(heavy.x), F64(-heavy.lift))

@@ -72,9 +72,15 @@ pub fn Drains.add_raindrop(edit self, at: Point) {
   @water.add(Speck { at, velocity: point(0.0, water.rain_speed), shade: @rng.float() })
 }
 
+// Pushes something that isn't water as it would a drop.
+pub fn Drains.push_drop(self, edit speck: Speck) {
+  water.push(edit speck, @flow, @mouths, water.slopes(@mouths), @downpour())
+}
+
+fn Drains.downpour(self) -> F64 { min(@recent_drops / drops_in_downpour, 1.0) }
+
 pub fn Drains.step(edit self) {
-  downhill = water.slopes(@mouths)
-  downpour = min(@recent_drops / drops_in_downpour, 1.0)
+  (downhill, downpour) = (water.slopes(@mouths), @downpour())
   @recent_drops *= 1.0 - physics.step_seconds
   @water.move_each((edit speck) => water.push(edit speck, @flow, @mouths, downhill, downpour))
   @flow.solve(@room, @water.all, @air.all)

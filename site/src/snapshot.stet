@@ -35,6 +35,7 @@ pub data Snapshot {
   water: List<Drop>,
   air: List<Bubble>,
   pockets: List<Glow>,
+  ducks: List<Drop>,
   mist: List<Wisp>,
 }
 

@@ -3,6 +3,7 @@
 import ./cloud { Cloud, Weather }
 import ./dance { Clang, Dance }
 import ./drains { Drains }
+import ./ducks { Ducks }
 import ./ground { Ground }
 import ./haze { Haze }
 import ./mist { Mist }
@@ -18,6 +19,7 @@ pub unique type World {
   dance: Dance = Dance(),
   neighbors: Neighbors = Neighbors(),
   mist: Mist = Mist(),
+  ducks: Ducks = Ducks(),
   cloud: Cloud,
   time: F64 = 0.0,
 }
@@ -44,6 +46,7 @@ export fn World.step(edit self, weather: Weather, hand_x: F64?) -> ignorable Lis
   (@cloud.goal, @cloud.is_held) = (hand_x else @cloud.goal, hand_x is not none)
   for drop in @cloud.step(weather) { @drains.add_raindrop(drop) }
   @drains.step()
+  @ducks.step(@drains, @cloud)
   @mist.step(@drains.escaped, @drains.spilled)
   @haze.update(haze.passages_of(@drains))
   clangs = @dance.watch(@drains.mouths)
@@ -61,6 +64,7 @@ export fn World.snapshot(self) -> Snapshot {
     fittings: snapshot.fittings_of(@drains),
     water: @drains.water.all.map(Drop.of),
     air: @drains.air.all.map(speck => Bubble.of(speck, @drains, @haze)),
+    ducks: @ducks.all.map(Drop.of),
     mist: @mist.puffs.map(Wisp.of),
     pockets: snapshot.glows_of(@drains, @haze),
   }

@@ -6,6 +6,7 @@ import shading { Camera2d, black, transparent }
 import ../snapshot { Drop, Snapshot }
 import ./cloud
 import ./cursor { Cursor }
+import ./duck
 import ./earth { Tiles }
 import ./fluids
 import ./houses { House }
@@ -86,6 +87,7 @@ fn draw_fluids(
   fluids.draw_mist(edit pass, seen.mist)
   fluids.draw_water_specks(edit pass, stage, water)
   fluids.draw_air_specks(edit pass, Buffer.of(seen.air))
+  pass.draw_quads(Buffer.of(seen.ducks), :alpha, it => duck.quad(it), (pixel, it) => duck.color_at(stage, it, pixel.position_2d()))
 }
 
 fn draw_foreground(edit pass: RenderPass, stage: Stage, seen: Snapshot, tiles: Tiles) {

@@ -1,0 +1,45 @@
+// Rubber ducks, which come down with the rain and show where the water goes. They push nothing.
+import ./cloud { Cloud }
+import ./drains { Drains }
+import ./grid
+import ./physics { step_seconds }
+import ./space
+import ./specks { Speck, point }
+
+const most_ducks = 3
+const seconds_apart = 2.5
+
+// How fast a duck bobs up through still water.
+const buoyancy = 9.0
+
+pub type Ducks { pub readonly all: List<Speck> = [], wait: F64 = 0.3 }
+
+pub fn Ducks.new() -> Ducks { Ducks {} }
+
+pub fn Ducks.step(edit self, street: Drains, rain: Cloud) {
+  @all.retain(
+    duck => duck.at.y < drains.canal_level and space.region_at(street.room.plan, duck.at) != :earth
+  )
+  for edit duck in @all { float(edit duck, street) }
+
+  if rain.strength < 0.5 or @all.size >= most_ducks { return }
+  @wait -= step_seconds
+  if @wait <= 0.0 {
+    @wait = seconds_apart
+    @all.push(Speck { at: point(rain.x + F64(@all.size - 1) * 5.0, cloud.base - 2.0), shade: 1.0 })
+  }
+}
+
+// A duck falls and rides a geyser as a drop does. The wetter its cell, the more it goes with the
+// flow.
+fn float(edit duck: Speck, street: Drains) {
+  street.push_drop(edit duck)
+  if grid.cell_at(duck.at) is some(own) {
+    current = street.flow.water.current_at(street.room.regions, own, duck.at).after
+    wetness = min(street.flow.wetness(own), 1.0)
+    duck.velocity = duck.velocity.mix(current - point(0.0, buoyancy * wetness), wetness * 0.4)
+  }
+
+  duck.velocity = physics.limited(duck.velocity)
+  street.room.slide(edit duck, :water, duck.velocity * step_seconds)
+}
