@@ -14,7 +14,7 @@ table note_for(scene: Scene) -> Str {
   :cloudburst => "Drag the cloud to make it pour. Trapped air glows amber, and red as it's squeezed."
   :chorus     => "Each dip seals off the next pocket, so the lids hop in turn. Will lighter ones keep step?"
   :sleepless  => "The lids keep everyone awake. Two well-placed vents will calm the whole street."
-  :geysers    => "Air gathers in the vaults, and the water follows it out. Try a lighter lid."
+  :geysers    => "The air in the vaults is a giant spring. Try a lighter lid, or vent a vault."
   :bare       => "Dig a tunnel, give it a grate and some lids, and drag the cloud over the grate."
 }
 

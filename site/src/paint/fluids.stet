@@ -31,7 +31,7 @@ pub fn draw_density(edit pass: RenderPass, water: gpu.Buffer<Drop>) {
   pass.draw_quads(
     water,
     :sum,
-    drop => streak(drop.at, drop.velocity, 1.05, 0.008),
+    drop => streak(drop.at, drop.velocity, blob_radius(drop), 0.008),
     (pixel, drop) => {
       // Rain is too fine to run together.
       fineness = smoothstep(24.0, 33.0, drop.velocity.y) * smoothstep(0.0, -3.0, drop.at.y)
@@ -41,16 +41,22 @@ pub fn draw_density(edit pass: RenderPass, water: gpu.Buffer<Drop>) {
   )
 }
 
-// The body of the water, from a pixel of the density.
+// Water that's thrown high breaks up into drops of all sizes.
+fn blob_radius(drop: Drop) -> F32 { 1.05 - airiness(drop.at) * (0.55 - drop.shade * 0.5) }
+
+fn airiness(at: Vec2) -> F32 { smoothstep(-3.0, -14.0, at.y) }
+
+// The body of the water, from a pixel of the density. It's paler where it's fast or thin, and in
+// the street it lets the houses show through.
 pub fn water_color(sums: Rgba, at: Vec2) -> Rgba {
   speed = sums.g / max(sums.r, 0.01)
-  body = (deep_water * (1.0 - saturate(at.y / 90.0))).mix(quick_water, smoothstep(4.0, 50.0, speed))
-  surface = smoothstep(2.0, 0.9, sums.r) * (0.45 + smoothstep(5.0, 40.0, speed) * 0.4)
-  spray = smoothstep(-2.0, -14.0, at.y)
-  body
-    .mix(quick_water, spray)
-    .mix(foam, max(surface, spray * 0.45))
-    .with_alpha(smoothstep(0.7, 0.95, sums.r) * 0.9)
+  calm =
+    (deep_water * (1.0 - saturate(at.y / 90.0))).mix(quick_water, smoothstep(0.0, -3.0, at.y) * 0.3)
+  body = calm.mix(quick_water, max(smoothstep(4.0, 50.0, speed), airiness(at) * 0.7))
+  thinness = smoothstep(2.0 + airiness(at) * 1.6, 0.9, sums.r)
+  froth = thinness * (0.45 + max(smoothstep(5.0, 40.0, speed), airiness(at)) * 0.45)
+  body.mix(foam, froth)
+    .with_alpha(smoothstep(0.7, 0.95, sums.r) * (if at.y < 0.0 { 0.8 } else { 0.9 }))
 }
 
 pub fn draw_water_specks(edit pass: RenderPass, stage: Stage, water: gpu.Buffer<Drop>) {

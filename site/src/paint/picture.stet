@@ -87,7 +87,12 @@ fn draw_fluids(
   fluids.draw_mist(edit pass, seen.mist)
   fluids.draw_water_specks(edit pass, stage, water)
   fluids.draw_air_specks(edit pass, Buffer.of(seen.air))
-  pass.draw_quads(Buffer.of(seen.ducks), :alpha, it => duck.quad(it), (pixel, it) => duck.color_at(stage, it, pixel.position_2d()))
+  pass.draw_quads(
+    Buffer.of(seen.ducks),
+    :alpha,
+    it => duck.quad(it),
+    (pixel, it) => duck.color_at(stage, it, pixel.position_2d()),
+  )
 }
 
 fn draw_foreground(edit pass: RenderPass, stage: Stage, seen: Snapshot, tiles: Tiles) {
