@@ -16,8 +16,9 @@ pub const base = -35.0
 pub const reach = 14.0
 
 const most_drops_per_step = 11.0
-const burst_seconds = 13.0
-const lull_seconds = 12.0
+
+// A cloudburst begins this often.
+const cycle_seconds = 25.0
 
 // `strength` runs from 0.0 to 1.0. The cloud glides toward `goal`, and pours for as long as it's
 // held, whatever the weather.
@@ -26,11 +27,12 @@ pub type Cloud {
   pub readonly strength: F64 = 0.0,
   pub goal: F64,
   pub is_held: Bool = false,
+  burst_seconds: F64,
   age: F64 = 0.0,
   rng: random.Rng = random.new(7),
 }
 
-pub fn Cloud.new(x: F64) -> Cloud { Cloud { x, goal: x } }
+pub fn Cloud.new(x: F64, burst_seconds: F64 = 13.0) -> Cloud { Cloud { x, goal: x, burst_seconds } }
 
 // Returns where this step's raindrops start.
 pub fn Cloud.step(edit self, weather: Weather) -> List<Point> {
@@ -53,7 +55,7 @@ fn Cloud.wanted_strength(self, weather: Weather) -> F64 {
   match weather {
     :dry => 0.0
     :drizzle => 0.15
-    :bursts => if @age % (burst_seconds + lull_seconds) < burst_seconds { 1.0 } else { 0.0 }
+    :bursts => if @age % cycle_seconds < @burst_seconds { 1.0 } else { 0.0 }
     :deluge => 1.0
   }
 }

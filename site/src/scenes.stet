@@ -2,12 +2,13 @@
 // is a tile that starts full of water.
 import ./ground { Ground, Tile }
 
-pub table Scene | title: Str         | cloud_x: F64 | drawing: Str {
-  cloudburst    | "Cloudburst Row"   | 20.0         | cloudburst_row
-  chorus        | "Chorus Line"      | 18.0         | chorus_line
-  sleepless     | "Sleepless Street" | 72.0         | sleepless_street
-  geysers       | "Geyser Square"    | 72.0         | geyser_square
-  bare          | "Bare Street"      | 72.0         | ""
+// Each street's cloudbursts last about as long as its drains can bear.
+pub table Scene | title: Str         | cloud_x: F64 | burst_seconds: F64 | drawing: Str {
+  cloudburst    | "Cloudburst Row"   | 20.0         | 11.0               | cloudburst_row
+  chorus        | "Chorus Line"      | 18.0         | 13.0               | chorus_line
+  sleepless     | "Sleepless Street" | 72.0         | 13.0               | sleepless_street
+  geysers       | "Geyser Square"    | 72.0         | 11.0               | geyser_square
+  bare          | "Bare Street"      | 72.0         | 11.0               | ""
 }
 
 table note_for(scene: Scene) -> Str {

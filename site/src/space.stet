@@ -75,10 +75,10 @@ inline fn Space.lets_through(self, fluid: Fluid, from: Point, to: Point) -> Bool
 }
 
 // Moves a speck by less than a tile, first across and then down. It stops short of any wall.
-pub fn Space.slide(self, edit speck: Speck, fluid: Fluid, by: Point) {
+pub fn Space.slide(self, edit speck: Speck, fluid: Fluid, by: Point, half_width: F64 = 0.0) {
   // If specks all kept the same distance from a wall, they'd gather there in a line.
   clearance = 0.1 + speck.shade * 0.2
-  (reach_x, reach_y) = (clearance * sign(by.x), clearance * sign(by.y))
+  (reach_x, reach_y) = ((clearance + half_width) * sign(by.x), clearance * sign(by.y))
   if @lets_through(fluid, speck.at, point(speck.at.x + by.x + reach_x, speck.at.y)) {
     speck.at.x += by.x
   } else {

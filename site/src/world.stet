@@ -28,7 +28,11 @@ pub unique type World {
 const head_start = 60
 
 export fn World.new(scene: Scene, weather: Weather) -> World {
-  var world = World { drains: Drains(scene.plan()), cloud: Cloud(scene.cloud_x) }
+  var world = World {
+    drains: Drains(scene.plan()),
+    cloud: Cloud(scene.cloud_x, scene.burst_seconds),
+  }
+
   for tile in scene.flooded_tiles() { world.drains.flood(tile) }
   for _ in 0..head_start { world.step(weather, none) }
   world
