@@ -41,5 +41,5 @@ fn float(edit duck: Speck, street: Drains) {
   }
 
   duck.velocity = physics.limited(duck.velocity)
-  street.room.slide(edit duck, :water, duck.velocity * step_seconds, half_width: 0.9)
+  street.room.slide(edit duck, :water, duck.velocity * step_seconds, girth: 1.0)
 }

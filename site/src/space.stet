@@ -74,11 +74,13 @@ inline fn Space.lets_through(self, fluid: Fluid, from: Point, to: Point) -> Bool
       or @gate_to_outdoors(from, from.x == to.x).to(fluid) > 0.0)
 }
 
-// Moves a speck by less than a tile, first across and then down. It stops short of any wall.
-pub fn Space.slide(self, edit speck: Speck, fluid: Fluid, by: Point, half_width: F64 = 0.0) {
+// Moves a speck by less than a tile, first across and then down. It stops short of any wall, and
+// something with a `girth` keeps that much further from walls and ceilings.
+pub fn Space.slide(self, edit speck: Speck, fluid: Fluid, by: Point, girth: F64 = 0.0) {
   // If specks all kept the same distance from a wall, they'd gather there in a line.
   clearance = 0.1 + speck.shade * 0.2
-  (reach_x, reach_y) = ((clearance + half_width) * sign(by.x), clearance * sign(by.y))
+  reach_x = (clearance + girth) * sign(by.x)
+  reach_y = if by.y < 0.0 { -clearance - girth } else { clearance }
   if @lets_through(fluid, speck.at, point(speck.at.x + by.x + reach_x, speck.at.y)) {
     speck.at.x += by.x
   } else {
