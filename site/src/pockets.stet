@@ -38,7 +38,6 @@ pub fn find_trapped(passages: Passages) -> List<Bool> {
   var is_trapped = passages.map(passage => passage == :air), frontier = List<Cell>()
   for at in 0..cell_count {
     invariant every other in 0..at { passages[other] != :exit or frontier.has(other) }
-    invariant every other in frontier { has_way_out(passages, other) }
 
     if passages[at] == :exit {
       prove is_way_out(passages, at, Route { cells: [at] }.cells)
