@@ -3,20 +3,19 @@ import browser
 import gpu
 import graphics
 import site
-import widgets/shortcuts
 import widgets/tooltips
+import ./chime { Chime }
+import ./controls { ToolBar, TopBar }
 import ./framing
+import ./keyboard
+import ./paint/cursor { Cursor }
 import ./paint/picture
 import ./physics { step_seconds }
 import ./pointing
 import ./session
 import ./sound
-import ./chime { Chime }
-import ./world { World }
-import ./controls { ToolBar, TopBar }
-import ./paint/cursor { Cursor }
 import ./tally { Tally }
-import ./tools { Tool }
+import ./world { World }
 
 const config = site.Config { wasm: ["site/src/world"] }
 
@@ -51,7 +50,7 @@ task play {
     last_frame = now
     if @has_gpu != true { continue }
     world.rebuild(session.plan)
-    if session.is_paused { unspent = 0.0 }
+    if session.is_paused { unspent = step_seconds / 4.0 }
     while unspent >= step_seconds {
       for clang in world.step(session.weather, session.hand_x) { sound.ring(Chime.of(clang)) }
       unspent -= step_seconds
@@ -70,30 +69,8 @@ live cursor_shown = if not session.is_at_cloud and session.pointer is some(at) {
   none
 }
 
-type Command = choose(Tool) | undo | pause
-
-const commands = Tool.all.map(tool => shortcuts.Command {
-  id: Command.choose(tool),
-  label: tool.label,
-  keys: tool.key,
-})
-  + [
-    shortcuts.Command { id: Command.undo, label: "Undo", keys: "mod+z" },
-    shortcuts.Command { id: Command.pause, label: "Pause", keys: "p" },
-  ]
-
-fn run(command: Command) {
-  match command {
-    :choose(tool) => session.choose_tool(tool)
-    :undo => session.take_back()
-    :pause => session.toggle_pause()
-  }
-}
-
 view Page() {
-  var keys = shortcuts.Listener()
-
-  <main class="dark" on.keydown={if @keys.press(event, commands) is some(command) { run(command) }}>
+  <main class="dark" on.keydown={keyboard.press(event)}>
     <TopBar figures={@figures}/>
     <canvas
       role="img"

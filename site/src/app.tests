@@ -127,6 +127,16 @@ test "the figures start from the air in the drains, and add up as the storm goes
   expect figure(tab, "hops")[0] > figure(tab, "turns")[1] > 1
 }
 
+test "the storm carries on when a lost GPU comes back" {
+  set_time_limit(12m)
+  tab = open_street()
+  wait(2s)
+  before = figure(tab, "water")[0]
+  tab.lose_gpu(missing_for: 1s)
+  look_after(tab, 3s)
+  expect figure(tab, "water")[0] > before and is_soil(color(tab, 58.0, 10.0))
+}
+
 test "a browser with no GPU is told so" {
   tab = open_tab("/")
   wait(1s)

@@ -1,0 +1,25 @@
+// The keyboard's shortcuts.
+import widgets/shortcuts { Command, Listener }
+import ./session
+import ./tools { Tool }
+
+type Deed = choose(Tool) | undo | pause
+
+const for_tools =
+  Tool.all.map(tool => Command { id: Deed.choose(tool), label: tool.label, keys: tool.key })
+
+const commands = for_tools + [
+  Command { id: Deed.undo, label: "Undo", keys: "mod+z" },
+  Command { id: Deed.pause, label: "Pause", keys: "p" },
+]
+
+var listener = Listener()
+
+pub fn press(event: KeyEvent) {
+  deed = @listener.press(event, commands) else return
+  match deed {
+    :choose(tool) => session.choose_tool(tool)
+    :undo => session.take_back()
+    :pause => session.toggle_pause()
+  }
+}
