@@ -1,4 +1,5 @@
-import ./ground { Column }
+import ./ground { Column, Cover, Row, Tile }
+import ./lid { Weight }
 import ./space
 import ./specks { point }
 import ./tools { Tool }
@@ -106,4 +107,65 @@ test "sealing a flooded drain, and then digging out all the ground, breaks no ru
   world.rebuild(plan)
   run(edit world, 1)
   expect world.tally().air.here > 8000
+}
+
+// The 19th tile from the left, where Bare Street's cloud starts.
+const middle = 18
+
+fn set_cover(edit world: World, column: Column, cover: Cover) {
+  var plan = copy world.drains.room.plan
+  plan.set_cover(column, cover)
+  world.rebuild(plan)
+}
+
+// Bare Street, with a tunnel that runs `reach` tiles each way from the middle.
+fn with_tunnel(weather: Weather, row: Row, reach: Int) -> World {
+  var world = World(:bare, weather), plan = Ground()
+  for column in middle - reach..=middle + reach { plan.dig(Tile { column, row }) }
+  world.rebuild(plan)
+  world
+}
+
+fn let_pass(edit world: World, weather: Weather, steps: Int) {
+  for _ in 0..steps { world.step(weather, none) }
+}
+
+// The middle lid has to stay on its seat, and the count of air to stay at `air`.
+fn expect_calm(edit world: World, weather: Weather, seconds: Int, air: Count) {
+  hops = world.tally().hops
+  for _ in 0..seconds * 60 {
+    world.step(weather, none)
+    expect world.drains.mouths[middle].lift() == 0.0 and Count.of(world.drains.air) == air
+  }
+
+  expect world.tally().hops == hops
+}
+
+test "a minute of rain neither lifts the lid of a sealed pit nor adds to its air" {
+  set_time_limit(10m)
+  weather = each(Weather.bursts, Weather.deluge)
+  var world = World(:bare, weather)
+  set_cover(edit world, middle, :lid(each(Weight.all)))
+  expect_calm(edit world, weather, 60, Count { entered: 32, left: 0, here: 32 })
+}
+
+test "a minute of rain neither lifts the lid of a long sealed tunnel nor adds to its air" {
+  set_time_limit(10m)
+  var world = with_tunnel(:bursts, 5, 8)
+  set_cover(edit world, middle, :lid(each(Weight.light, Weight.heavy)))
+  expect_calm(edit world, :bursts, 60, Count { entered: 704, left: 0, here: 704 })
+}
+
+test "a deluge doesn't lift the lid of a pit that's full of water" {
+  set_time_limit(10m)
+  var world = World(:bare, :deluge)
+  set_cover(edit world, middle, :grate)
+
+  // A step more or less leaves the pit a speck or two over or under full.
+  let_pass(edit world, :deluge, 5 * 60 + each(-1, 0, 1))
+  let_pass(edit world, :dry, 20 * 60)
+  set_cover(edit world, middle, :lid(:light))
+  let_pass(edit world, :dry, 5 * 60)
+  expect world.drains.water.all.count(speck => speck.at.y > 0.0) >= 60
+  expect_calm(edit world, :deluge, 30, world.tally().air)
 }
