@@ -1,4 +1,5 @@
 import ./ground { Tile }
+import ./lid { Weight }
 
 // Rains on the third column of tiles.
 fn pour(edit drains: Drains, steps: Int, drops_per_step: Int) {
@@ -97,4 +98,98 @@ test "a flooded drain with no outfall comes to rest once the rain stops" {
   }
 
   expect drains.water.all.count(speck => speck.at.y < -3.0) == 0
+}
+
+// A shaft under a lid, and a tunnel from its foot, with perhaps a second lid at the far end.
+type Depth = Int where 1 <= it <= 4
+type Length = Int where 0 <= it <= 4
+data Cellar { depth: Depth, length: Length, near: Weight, far: Weight? }
+
+fn Cellar.plan(self) -> Ground {
+  var plan = Ground()
+  for column in 2..=2 + @length { plan.dig(Tile { column, row: @depth - 1 }) }
+  plan.set_cover(2, :lid(@near))
+  if @far is some(weight) { plan.set_cover(2 + @length, :lid(weight)) }
+  plan
+}
+
+// Drains that are full of still water from one row down.
+fn flooded_from(plan: Ground, row: Int) -> Drains {
+  var drains = Drains(plan)
+  for tile in ground.all_tiles() {
+    if tile.row >= row and plan.is_dug(tile) { drains.flood(tile) }
+  }
+
+  drains
+}
+
+// Half a second of rain on three columns of tiles. A deluge has 11 drops in each step.
+type Drops = Int where 0 <= it <= 24
+type Left = Int where 0 <= it <= 24
+data Shower { drops: Drops, left: Left }
+type Showers = List<Shower> where it.size <= 3
+
+const soaking = Shower { drops: 24, left: 4 }
+
+fn Shower.fall(self, edit drains: Drains, step: Int) {
+  for drop in 0..@drops {
+    drains.add_raindrop(point(F64(@left) + F64((step * @drops + drop) * 17 % 41) * 0.3, -6.0))
+  }
+}
+
+fn underground(fluid: Specks) -> List<Speck> {
+  fluid.all.filter(speck => speck.at.y >= 0.0 and speck.at.x > 4.0)
+}
+
+type Level = Int where 0 <= it <= 4
+
+test "a still, sealed drain does just the same in any rain as in none" (
+  cellar: Cellar,
+  water_level: Level,
+  showers: Showers,
+) {
+  set_time_limit(5m)
+  var rainy = flooded_from(cellar.plan(), water_level), dry = copy rainy
+  for shower in [soaking] + showers {
+    for step in 0..30 {
+      shower.fall(edit rainy, step)
+      rainy.step()
+      dry.step()
+      expect rainy.mouths.all(mouth => mouth.lift() == 0.0)
+      expect rainy.air.entered == dry.air.entered
+      expect underground(rainy.water) == underground(dry.water) and rainy.air.all == dry.air.all
+
+      // The rain may hold a lid down, but it never helps to lift one.
+      for column, mouth in rainy.mouths { expect mouth.push <= dry.mouths[column].push }
+    }
+  }
+}
+
+test "water that drains from under a shut lid sucks in air, unless the lid is under water" {
+  is_raining = each(false, true)
+  var drains = Drains(Ground.from_drawing("..H\n..#\n..#\n###"))
+  for step in 0..90 {
+    if step == 60 {
+      for row in 0..4 { drains.flood(Tile { column: 2, row }) }
+    }
+
+    if is_raining { soaking.fall(edit drains, step) }
+    drains.step()
+    expect drains.mouths[2].lift() == 0.0
+  }
+
+  under_lid = drains.air.all.count(speck => speck.at.y < 4.0)
+  expect if is_raining { under_lid == 0 } else { under_lid > 10 }
+}
+
+test "a lid that's under water lifts when the drain pushes hard enough" {
+  var drains = u_bend("L"), was_under_water = false
+  for step in 0..300 {
+    Shower { drops: 16, left: 10 }.fall(edit drains, step)
+    drains.step()
+    if drains.mouths[4].lift() > 0.0 { break }
+    was_under_water = [16, 17, 18, 19].all(x => drains.flow.is_wet(grid.cell(x, -1)))
+  }
+
+  expect was_under_water and drains.mouths[4].lift() > 0.0
 }
