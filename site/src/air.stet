@@ -44,11 +44,17 @@ pub fn breathe_in(edit air: Specks, edit rng: Rng, flow: Flow, room: Space) {
 
 // Lets in the air that's dragged down a grate, or sucked past a lid.
 pub fn draw_down(edit air: Specks, edit rng: Rng, mouth: Mouth, column: Column) {
+  // No air gets past a lid that's under water, or into a drain that isn't below the open air's
+  // pressure.
+  claim if mouth.cover is :lid(_) and (mouth.draft.is_under_water or mouth.draft.pressure >= 0.0) {
+    air.entered == old air.entered
+  }
+
   falling = max(-mouth.draft.water, 0.0)
   rate = match mouth.cover {
     :grate => falling * F64(tile_size) * gulp * air_per_cell
-    :lid(_) => (-mouth.draft.pressure - 0.5) * seepage
-    :vent | :paving => 0.0
+    :lid(_) if not mouth.draft.is_under_water => (-mouth.draft.pressure - 0.5) * seepage
+    :lid(_) | :vent | :paving => 0.0
   }
 
   below = ground.mouth_of(column) + point(0.0, 1.5)

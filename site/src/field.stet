@@ -91,6 +91,11 @@ pub fn Field.gather(edit self, all: [Speck], regions: [Region]) {
   @after.copy_from(@before)
 }
 
+// Makes a cell's top face take after the one below it, and so forget the specks that are above it.
+pub fn Field.screen_from_above(edit self, at: Cell) {
+  @before[top_of(at)] = @before[top_of(at + 1)]
+}
+
 // The fluid's velocity at one place, before the pressure acted and after.
 pub data Current { before: Point, after: Point }
 

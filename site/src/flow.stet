@@ -2,6 +2,7 @@
 // whatever keeps each cell just full. Water hardly gives way, and air shrinks by Boyle's law.
 import ./field { Field, face_between }
 import ./grid { Cell, cell_count, rows }
+import ./ground { tile_size }
 import ./network { Network, Pipe }
 import ./physics { air_per_cell, atmosphere, step_seconds, water_per_cell }
 import ./slip { Slip }
@@ -45,6 +46,14 @@ type Crossing { from: Cell, to: Cell, slip: Slip }
 pub fn Flow.survey(edit self, room: Space, water: [Speck], air: [Speck]) {
   @water.gather(water, room.regions)
   @air.gather(air, room.regions)
+
+  // A cover is one face thick, so the rain on top of it would stir the water beneath.
+  for column, gate in room.mouths {
+    if gate.water > 0.0 or room.plan.covers[column] == :paving { continue }
+    for x in column * tile_size..(column + 1) * tile_size {
+      @water.screen_from_above(grid.cell(x, 0))
+    }
+  }
 }
 
 pub fn Flow.solve(edit self, room: Space, water: [Speck], air: [Speck]) {

@@ -26,9 +26,17 @@ const shortest_reach = 5.0
 // What has burst out goes on pushing for a moment. This much of it is left after each step.
 const lingering = 0.92
 
-// What's crossing a mouth. `pressure` is the excess below it over that above it. `air` and `water`
-// are how fast each fluid is rising, scaled by its share of the mouth. `wetness` is water's share.
-pub data Draft { pressure: F64 = 0.0, air: F64 = 0.0, water: F64 = 0.0, wetness: F64 = 0.0 }
+// What's crossing a mouth. `pressure` is that of the drain just below it, and `overhead` is that of
+// the water on top. `air` and `water` are how fast each fluid is rising, scaled by its share of the
+// mouth. `wetness` is water's share.
+pub data Draft {
+  pressure: F64 = 0.0,
+  overhead: F64 = 0.0,
+  is_under_water: Bool = false,
+  air: F64 = 0.0,
+  water: F64 = 0.0,
+  wetness: F64 = 0.0,
+}
 
 pub fn Draft.at(flow: Flow, column: Column) -> Draft {
   var draft = Draft {}
@@ -36,13 +44,18 @@ pub fn Draft.at(flow: Flow, column: Column) -> Draft {
     below = grid.cell(x, 0)
     wet = min(flow.wetness(below), 1.0)
     draft.wetness += wet / F64(tile_size)
-    draft.pressure += (flow.pressures[below] - flow.pressures[below - 1]) / F64(tile_size)
+    draft.pressure += flow.pressures[below] / F64(tile_size)
+    draft.overhead += flow.pressures[below - 1] / F64(tile_size)
+    if flow.is_wet(below - 1) { draft.is_under_water = true }
     draft.air -= flow.air.after[top_of(below)] * (1.0 - wet) / F64(tile_size)
     draft.water -= flow.water.after[top_of(below)] * wet / F64(tile_size)
   }
 
   draft
 }
+
+// Water on top of a lid weighs it down. It can't pull it up, however it sloshes.
+fn Draft.net_pressure(self) -> F64 { @pressure - max(@overhead, 0.0) }
 
 // The pressure that it would take to stop what's coming out.
 fn Draft.ram_pressure(self) -> F64 {
@@ -89,6 +102,11 @@ pub fn Mouth.step(edit self, draft: Draft) {
     @lid is some(after) and (after.height <= before.height or @push > before.weight.kilograms)
   }
 
+  // Whatever is on top of it, a lid leaves its seat only if the drain alone could have lifted it.
+  claim if (old @lid) is some(before) and before.is_shut() and @lift() > 0.0 {
+    draft.pressure * kilograms_per_pressure > F64(before.weight.kilograms)
+  }
+
   @draft = draft
   @breath += draft.air * step_seconds
   if @cover != :vent {
@@ -104,7 +122,7 @@ fn Mouth.feel_push(edit self, draft: Draft) -> Push {
 
   pressure = if @lift() == 0.0 {
     @blast = 0.0
-    draft.pressure
+    draft.net_pressure()
   } else {
     @blast = max(@blast * lingering, @pressure_under_rim(draft) + draft.ram_pressure())
 
@@ -119,5 +137,5 @@ fn Mouth.feel_push(edit self, draft: Draft) -> Push {
 // A lid that's on its way down gets no such help, so it slams shut and has to pop again.
 fn Mouth.pressure_under_rim(self, draft: Draft) -> F64 {
   if (@lid?.speed else 0) <= 0 { return 0.0 }
-  draft.pressure * rim_leverage * max(1.0 - @lift() / fully_open, 0.0)
+  draft.net_pressure() * rim_leverage * max(1.0 - @lift() / fully_open, 0.0)
 }

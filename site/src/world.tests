@@ -72,6 +72,26 @@ test "two vents calm Sleepless Street, and one doesn't" {
   }
 }
 
+test "Geyser Square has tall geysers, in its second cloudburst as well as its first" {
+  set_time_limit(10m)
+  var world = World(:geysers, :bursts)
+  for _ in 0..2 {
+    var highest = 0.0, spray = 0
+    for _ in 0..24 * 60 {
+      world.step(:bursts, none)
+      for mouth in world.drains.mouths { highest = max(highest, mouth.lift()) }
+
+      // The rain doesn't reach this far from the cloud.
+      far_and_high = world.drains.water.all.count(
+        speck => (speck.at.x - 72.0).abs() > 25.0 and speck.at.y < -10.0
+      )
+      spray = max(spray, far_and_high)
+    }
+
+    expect highest > 10.0 and spray > 100
+  }
+}
+
 type Across = Int where -4 <= it < 148
 type Down = Int where -4 <= it < 40
 data Move { tool: Tool, from: (Across, Down), to: (Across, Down), cloud_x: Across }
