@@ -193,3 +193,19 @@ test "a lid that's under water lifts when the drain pushes hard enough" {
 
   expect was_under_water and drains.mouths[4].lift() > 0.0
 }
+
+// Drains that are full of water, all but `missing` specks.
+fn nearly_full(plan: Ground, missing: Int) -> Drains {
+  var drains = flooded_from(plan, 0)
+  taken = drains.water.all[..missing].map(speck => speck.at)
+  drains.water.remove_where(speck => taken.has(speck.at))
+  drains
+}
+
+test "a lid sits still over a sealed pit that's one speck short of full" {
+  var drains = nearly_full(Ground.from_drawing("..L"), 1)
+  for _ in 0..120 {
+    drains.step()
+    expect drains.mouths[2].lift() == 0.0
+  }
+}
