@@ -209,3 +209,27 @@ test "a lid sits still over a sealed pit that's one speck short of full" {
     expect drains.mouths[2].lift() == 0.0
   }
 }
+
+type Shortfall = Int where 0 <= it <= 40
+
+test "suction fills the gap in a sealed drain and no more, so it never throws a lone lid" (
+  cellar: Cellar,
+  missing: Shortfall,
+) {
+  set_time_limit(5m)
+  var drains = nearly_full(cellar.plan(), missing)
+  for _ in 0..90 {
+    drains.step()
+
+    // Between two shafts, the water can swing away from the gap and knock the other lid open.
+    if drains.mouths.any(mouth => mouth.lift() > 0.0) {
+      expect drains.mouths.count(mouth => mouth.lid is not none) == 2
+      return
+    }
+
+    // A speck of air takes the room of two of water.
+    expect drains.air.all.size <= missing / 2
+  }
+
+  expect drains.air.all.size >= missing / 2 - 1
+}
