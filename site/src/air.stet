@@ -3,9 +3,9 @@ import random { Rng }
 import ./field { face_between }
 import ./flow { Flow }
 import ./grid { Cell }
-import ./ground { Column, tile_size }
-import ./mouth { Mouth }
-import ./physics { air_per_cell, step_seconds }
+import ./ground { Column, Ground, tile_size }
+import ./mouth { Draft, Mouth }
+import ./physics { air_per_cell, step_seconds, water_per_cell }
 import ./space { Space }
 import ./specks { Point, Speck, Specks, point }
 
@@ -43,7 +43,14 @@ pub fn breathe_in(edit air: Specks, edit rng: Rng, flow: Flow, room: Space) {
 }
 
 // Lets in the air that's dragged down a grate, or sucked past a lid.
-pub fn draw_down(edit air: Specks, edit rng: Rng, mouth: Mouth, column: Column) {
+pub fn draw_down(
+  edit air: Specks,
+  edit rng: Rng,
+  mouth: Mouth,
+  column: Column,
+  plan: Ground,
+  water: Specks,
+) {
   // No air gets past a lid that's under water, or into a drain that isn't below the open air's
   // pressure.
   claim if mouth.cover is :lid(_) and (mouth.draft.is_under_water or mouth.draft.pressure >= 0.0) {
@@ -53,12 +60,29 @@ pub fn draw_down(edit air: Specks, edit rng: Rng, mouth: Mouth, column: Column) 
   falling = max(-mouth.draft.water, 0.0)
   rate = match mouth.cover {
     :grate => falling * F64(tile_size) * gulp * air_per_cell
-    :lid(_) if not mouth.draft.is_under_water => (-mouth.draft.pressure - 0.5) * seepage
-    :lid(_) | :vent | :paving => 0.0
+    :lid(_) => seepage_rate(mouth.draft, column, plan, water, air)
+    :vent | :paving => 0.0
   }
 
   below = ground.mouth_of(column) + point(0.0, 1.5)
   admit(edit air, edit rng, rate, below, point(0.0, falling), width: 2.6)
+}
+
+// Water is so stiff that a speck of air too many would throw the lid. So a sealed drain sucks in no
+// more than it has room for at the open air's pressure.
+fn seepage_rate(draft: Draft, column: Column, plan: Ground, water: Specks, air: Specks) -> F64 {
+  rate = (-draft.pressure - 0.5) * seepage
+  if rate <= 0.0 or draft.is_under_water { return 0.0 }
+  drain = plan.drain_under(column)
+  if not drain.is_sealed() { return rate }
+
+  cells = F64(drain.dug.count(is_dug => is_dug) * tile_size * tile_size)
+  room = (cells - count_in(drain, water) / water_per_cell) * air_per_cell - count_in(drain, air)
+  min(rate, room.floor() / step_seconds)
+}
+
+fn count_in(drain: Ground, fluid: Specks) -> F64 {
+  F64(fluid.all.count(speck => space.region_at(drain, speck.at) == :drain))
 }
 
 // Adds one step's worth of specks, in a square. `rate` is how many come in a second.

@@ -95,7 +95,7 @@ pub fn Drains.step(edit self) {
     edit mouth = @mouths[column]
     if mouth.cover == :paving { continue }
     mouth.step(Draft.at(@flow, column))
-    air.draw_down(edit @air, edit @rng, mouth, column)
+    air.draw_down(edit @air, edit @rng, mouth, column, @room.plan, @water)
     @room.mouths[column] = mouth.gate()
   }
 }

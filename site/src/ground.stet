@@ -97,3 +97,25 @@ fn Ground.first_dug_row(self, column: Column) -> Row? {
 
   none
 }
+
+// A plan of just the tiles that are joined to the top of one shaft, and of their covers.
+pub fn Ground.drain_under(self, column: Column) -> Ground {
+  var drain = Ground(), frontier: List<Tile> = [Tile { column, row: 0 }]
+  while frontier.pop() is some(tile) {
+    if drain.is_dug(tile) or not @is_dug(tile) { continue }
+    drain.dig(tile)
+    if tile.row == 0 { drain.covers[tile.column] = @covers[tile.column] }
+    for (across, down) in [(-1, 0), (1, 0), (0, -1), (0, 1)] {
+      if Tile.of(tile.column + across, tile.row + down) is some(next) { frontier.push(next) }
+    }
+  }
+
+  drain
+}
+
+// Whether lids are the only way in or out: there's no grate or vent, and nothing reaches a quay.
+pub fn Ground.is_sealed(self) -> Bool {
+  not @covers.any(cover => cover is :grate | :vent)
+    and not all_tiles()
+      .any(tile => @is_dug(tile) and (tile.column == 0 or tile.column == tiles_across - 1))
+}

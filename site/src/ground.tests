@@ -42,3 +42,15 @@ test "a point is in a tile only when it's under the street and between the quays
     expect tile_at(outside) is none
   }
 }
+
+test "a drain is sealed unless it has a grate, a vent or an outfall of its own" {
+  plan = Ground.from_drawing("""
+    .L.L.H..L.G.L.V.L..................L
+    ##.###..###.###.#..................#
+    .................#..................
+    """)
+  expect [1, 3, 8, 12, 16, 35].map(column => plan.drain_under(column).is_sealed())
+    == [false, true, false, false, true, false]
+  expect plan.drain_under(3) == Ground.from_drawing("...L.H\n...###")
+  expect plan.drain_under(16).dug.count(is_dug => is_dug) == 2
+}
