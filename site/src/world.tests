@@ -1,7 +1,8 @@
+import ./grid { Cell }
 import ./ground { Column, Cover, Row, Tile }
 import ./lid { Weight }
 import ./space
-import ./specks { point }
+import ./specks { Point, point }
 import ./tools { Tool }
 
 // The three rules, as they can be seen from outside.
@@ -188,4 +189,80 @@ test "a deluge doesn't lift the lid of a pit that's full of water" {
   let_pass(edit world, :dry, 5 * 60)
   expect world.drains.water.all.count(speck => speck.at.y > 0.0) >= 60
   expect_calm(edit world, :deluge, 30, world.tally().air)
+}
+
+fn is_puddle_over(world: World, column: Column) -> Bool {
+  world.drains.flow.is_wet(grid.cell(column * 4 + 1, -1))
+}
+
+test "air under a vent isn't trapped by a flood, but is when the shaft is filled in" {
+  set_time_limit(10m)
+  var world = with_tunnel(:deluge, 3, 4)
+  set_cover(edit world, middle, :vent)
+  for _ in 0..25 * 60 {
+    world.step(:deluge, none)
+    expect world.tally().trapped == 0 and world.snapshot().pockets.is_empty()
+    expect not world.drains.water.all.any(speck => speck.at.y >= 0.0 and 0.0 <= speck.at.x < 144.0)
+  }
+
+  expect is_puddle_over(world, middle) and (world.tally().air.here - 384).abs() < 10
+
+  var plan = copy world.drains.room.plan
+  plan.fill(Tile { column: middle, row: 1 })
+  world.rebuild(plan)
+  for _ in 0..30 {
+    // Ten tiles of 16 cells glow, all of them below the one that was filled.
+    glows = world.snapshot().pockets
+    expect glows.size == 160 and glows.all(glow => glow.at.y > 8.0)
+    expect world.tally().trapped == world.drains.air.all.count(speck => speck.at.y > 8.0) > 300
+    world.step(:deluge, none)
+  }
+}
+
+// The cells that are joined to a vent by cells that are less than half full of water.
+fn cells_that_reach_a_vent(drains: Drains) -> Set<Cell> {
+  var reached = Set<Cell>(), frontier = List<Cell>()
+  for column, cover in drains.room.plan.covers {
+    if cover == :vent {
+      frontier.extend(List.filled_by(4, k => grid.cell(column * 4 + k, 0)))
+    }
+  }
+
+  while frontier.pop() is some(at) {
+    if drains.room.regions[at] == :drain and drains.flow.wetness(at) < 0.5 and reached.add(at) {
+      frontier.extend(grid.neighbors(at))
+    }
+  }
+
+  reached
+}
+
+fn expect_vented_air_is_gray(world: World) {
+  vented = cells_that_reach_a_vent(world.drains)
+  if vented.is_empty() { return }
+  seen = world.snapshot()
+  expect not seen.pockets.any(glow => vented.has(cell_of(glow.at.to_f64())))
+
+  var elsewhere = 0
+  for k, speck in world.drains.air.all {
+    if vented.has(cell_of(speck.at)) { expect seen.air[k].haze == 0.0 } else { elsewhere += 1 }
+  }
+
+  expect world.tally().trapped <= elsewhere
+}
+
+fn cell_of(at: Point) -> Cell { grid.cell_at(at) else panic("it's in the drains") }
+
+test "on Cloudburst Row, air that can reach a vent never glows" {
+  set_time_limit(10m)
+  var world = World(:cloudburst, :bursts), puddled = Set<Column>()
+  vents: List<Column> = [9, 15, 20]
+  for column in vents { set_cover(edit world, column, :vent) }
+  for _ in 0..25 * 60 {
+    world.step(:bursts, none)
+    expect_vented_air_is_gray(world)
+    for column in vents.filter(column => is_puddle_over(world, column)) { puddled.add(column) }
+  }
+
+  expect puddled.size == 3
 }
