@@ -233,3 +233,29 @@ test "suction fills the gap in a sealed drain and no more, so it never throws a 
 
   expect drains.air.all.size >= missing / 2 - 1
 }
+
+test "vents breathe in and out under a flood just as on a dry street, and pass no water" (
+  cellar: Cellar,
+  showers: Showers,
+) {
+  set_time_limit(5m)
+  var plan = cellar.plan()
+  for column in [2, 2 + cellar.length] { plan.set_cover(column, :vent) }
+
+  // The water in one shaft falls, which draws air in there and drives it out at the other.
+  var rainy = Drains(plan)
+  for row in 0..cellar.depth { rainy.flood(Tile { column: 2, row }) }
+  var dry = copy rainy
+  for shower in [soaking] + showers {
+    for step in 0..30 {
+      shower.fall(edit rainy, step)
+
+      // The twin's rain falls in the canal, so that the two draw the same random numbers.
+      for _ in 0..shower.drops { dry.add_raindrop(point(-20.0, -6.0)) }
+      rainy.step()
+      dry.step()
+      expect rainy.air == dry.air and underground(rainy.water) == underground(dry.water)
+      expect underground(rainy.water).size == 64 * cellar.depth
+    }
+  }
+}

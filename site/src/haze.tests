@@ -47,3 +47,20 @@ test "a plug of water that's dug out traps nothing, even before the next step" {
   drains.rebuild(plan)
   expect haze_of(drains).count_trapped(drains) == 0
 }
+
+test "a puddle blocks a grate, but not a vent" {
+  var drains = Drains(Ground.from_drawing("..G.V\n..#.#"))
+  for k in 0..24 * 8 {
+    drains.add_raindrop(point(8.25 + F64(k / 8) / 2.0, -0.25 - F64(k % 8) / 2.0))
+  }
+
+  drains.step()
+  expect [10, 18].map(x => haze_of(drains).cells[grid.cell(x, 6)] > 0) == [true, false]
+}
+
+test "water in the drain cuts air off from a vent" {
+  var drains = Drains(Ground.from_drawing("..V\n..#\n..#"))
+  drains.flood(ground.Tile { column: 2, row: 1 })
+  drains.step()
+  expect [1, 10].map(y => haze_of(drains).cells[grid.cell(10, y)] > 0) == [false, true]
+}

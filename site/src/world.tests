@@ -25,6 +25,7 @@ fn step_and_check(edit world: World, hand_x: F64? = none) {
   }
 
   expect drains.flow.pressures.all(pressure => pressure.abs() < 1000.0)
+  expect_vented_air_is_gray(world)
 }
 
 fn run(edit world: World, seconds: Int) {
@@ -265,4 +266,31 @@ test "on Cloudburst Row, air that can reach a vent never glows" {
   }
 
   expect puddled.size == 3
+}
+
+type Columns = List<Column> where 1 <= it.size <= 4
+type FloodDepth = Int where 1 <= it <= 8
+
+// Lays water along the whole street, this many cells deep.
+fn flood_street(edit world: World, depth: FloodDepth) {
+  for across in 0..2 * grid.street_length {
+    for up in 0..2 * depth {
+      world.drains.add_raindrop(point(F64(across) + 0.5, -F64(up) - 0.5) / 2.0)
+    }
+  }
+}
+
+test "wherever the vents are, and however deep the flood, air that can reach one is gray" (
+  scene: Scene,
+  vents: Columns,
+  depth: FloodDepth,
+) {
+  set_time_limit(5m)
+  var world = World(scene, :bursts)
+  for column in vents { set_cover(edit world, column, :vent) }
+  flood_street(edit world, depth)
+  for _ in 0..10 {
+    world.step(:bursts, none)
+    expect_vented_air_is_gray(world)
+  }
 }
