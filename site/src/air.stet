@@ -36,8 +36,8 @@ pub fn breathe_in(edit air: Specks, edit rng: Rng, flow: Flow, room: Space) {
     (inside, outside) = (grid.center_of(opening.inside), grid.center_of(opening.outside))
     inward = inside - outside
     speed = flow.air.after[face_between(opening.inside, opening.outside)] * (inward.x + inward.y)
-    if flow.is_wet(opening.outside) { continue }
-    rate = speed * air_per_cell * (1.0 - flow.wetness(opening.outside))
+    if flow.is_under_puddle(room, opening) { continue }
+    rate = speed * air_per_cell * (1.0 - flow.puddle_at(room, opening))
     admit(edit air, edit rng, rate, inside, inward * speed, width: 0.8)
   }
 }

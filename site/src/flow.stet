@@ -6,7 +6,7 @@ import ./ground { tile_size }
 import ./network { Network, Pipe }
 import ./physics { air_per_cell, atmosphere, step_seconds, water_per_cell }
 import ./slip { Slip }
-import ./space { Space }
+import ./space { Opening, Space }
 import ./specks { Speck }
 
 // Specks are never spread quite evenly. Each step evens out this share of the crowding.
@@ -19,6 +19,9 @@ const water_give = 0.0003
 // Under more suction than this, a fluid tears and leaves a gap.
 const strongest_suction = -0.7 * atmosphere
 
+// This much water blocks the air.
+const half_full = 0.5
+
 pub type Flow {
   pub readonly water: Field = Field(),
   pub readonly air: Field = Field(),
@@ -30,7 +33,17 @@ pub fn Flow.new() -> Flow { Flow {} }
 // The share of a cell that water fills. It can be a little over 1.0.
 pub inline fn Flow.wetness(self, at: Cell) -> F64 { @water.counts[at] / water_per_cell }
 
-pub inline fn Flow.is_wet(self, at: Cell) -> Bool { @wetness(at) >= 0.5 }
+pub inline fn Flow.is_wet(self, at: Cell) -> Bool { @wetness(at) >= half_full }
+
+// How much of an opening's outside is water that's in the air's way.
+pub fn Flow.puddle_at(self, room: Space, opening: Opening) -> F64 {
+  is_vent = room.gate_between(opening.inside, opening.outside) == space.vent
+  if is_vent { 0.0 } else { @wetness(opening.outside) }
+}
+
+pub fn Flow.is_under_puddle(self, room: Space, opening: Opening) -> Bool {
+  @puddle_at(room, opening) >= half_full
+}
 
 inline fn Flow.air_volume(self, at: Cell) -> F64 {
   @air.counts[at] / air_per_cell / (1.0 + @pressures[at] / atmosphere)
@@ -39,8 +52,9 @@ inline fn Flow.air_volume(self, at: Cell) -> F64 {
 // The cells whose pressure has to be found. `numbers` gives each cell's place among them, or -1.
 type Unknowns { cells: List<Cell>, numbers: List<Int> }
 
-// An open face, from the cell on its left or above it to the other.
-type Crossing { from: Cell, to: Cell, slip: Slip }
+// An open face, from the cell on its left or above it to the other. A vent bypasses that
+// first cell, and joins the other straight to the open air.
+type Crossing { from: Cell, to: Cell, slip: Slip, is_vent: Bool }
 
 // Notes where the specks are, and how they're moving.
 pub fn Flow.survey(edit self, room: Space, water: [Speck], air: [Speck]) {
@@ -74,7 +88,8 @@ pub fn Flow.solve(edit self, room: Space, water: [Speck], air: [Speck]) {
 
   for crossing in crossings {
     face = face_between(crossing.from, crossing.to)
-    drop = @pressures[crossing.from] - @pressures[crossing.to]
+    upstream = if crossing.is_vent { 0.0 } else { @pressures[crossing.from] }
+    drop = upstream - @pressures[crossing.to]
     @water.after[face] = crossing.slip.water.velocity(drop)
     @air.after[face] = crossing.slip.air.velocity(drop)
   }
@@ -99,8 +114,10 @@ fn Flow.find_unknowns(self, room: Space) -> Unknowns {
 fn Flow.add_face(edit self, edit crossings: List<Crossing>, room: Space, from: Cell, to: Cell) {
   (face, gate) = (face_between(from, to), room.gate_between(from, to))
   if gate != space.shut {
-    slip = Slip(@water_share(room, from, to), @water.before[face], @air.before[face], gate)
-    crossings.push(Crossing { from, to, slip })
+    is_vent = gate == space.vent
+    share = if is_vent { @share_at_vent(to) } else { @water_share(room, from, to) }
+    slip = Slip(share, @water.before[face], @air.before[face], gate)
+    crossings.push(Crossing { from, to, slip, is_vent })
     return
   }
 
@@ -125,6 +142,11 @@ fn Flow.water_share(self, room: Space, from: Cell, to: Cell) -> F64 {
   }
 }
 
+// A vent sucks in nothing but air.
+fn Flow.share_at_vent(self, below: Cell) -> F64 {
+  if @pressures[below] < 0.0 { 0.0 } else { @share_in(below, below) }
+}
+
 // How much of what's in two cells is water. If they're both empty, they count as air.
 inline fn Flow.share_in(self, a: Cell, b: Cell) -> F64 {
   water = @wetness(a) + @wetness(b)
@@ -142,7 +164,8 @@ fn Flow.find_pressures(self, unknowns: Unknowns, crossings: [Crossing]) -> List<
   }
 
   for crossing in crossings {
-    (from, to) = (unknowns.numbers[crossing.from], unknowns.numbers[crossing.to])
+    from = if crossing.is_vent { -1 } else { unknowns.numbers[crossing.from] }
+    to = unknowns.numbers[crossing.to]
     both = crossing.slip.blend()
     if from >= 0 { inflows[from] -= both.coasting }
     if to >= 0 { inflows[to] += both.coasting }

@@ -27,7 +27,7 @@ pub fn Haze.count_trapped(self, drains: Drains) -> Int {
   drains.air.all.count(speck => grid.cell_at(speck.at) is some(at) and @cells[at] > 0)
 }
 
-// A cell blocks the air once it's half full of water. So does a puddle over an opening.
+// A cell blocks the air once it's half full of water. So does a puddle over any opening but a vent.
 pub fn passages_of(drains: Drains) -> Passages {
   var passages = List.filled(cell_count, Passage.blocked)
   for at in drains.room.drain_cells {
@@ -36,7 +36,9 @@ pub fn passages_of(drains: Drains) -> Passages {
 
   for opening in drains.room.openings {
     is_open = drains.room.gate_between(opening.inside, opening.outside).air > 0.0
-    if is_open and passages[opening.inside] == :air and not drains.flow.is_wet(opening.outside) {
+    if is_open
+        and passages[opening.inside] == :air
+        and not drains.flow.is_under_puddle(drains.room, opening) {
       passages[opening.inside] = :exit
     }
   }

@@ -64,3 +64,23 @@ test "water in the drain cuts air off from a vent" {
   drains.step()
   expect [1, 10].map(y => haze_of(drains).cells[grid.cell(10, y)] > 0) == [false, true]
 }
+
+test "a puddle blocks a raised lid" {
+  var drains = Drains(Ground.from_drawing("..G.L\n..#.#\n..#.#\n..#.#\n..###")), blocked_steps = 0
+  for step in 0..200 {
+    for drop in 0..16 {
+      drains.add_raindrop(point(10.0 + F64((step * 16 + drop) % 41) * 0.3, -6.0))
+    }
+
+    drains.step()
+    below = grid.cell(18, 0)
+    if drains.mouths[4].lift() > 0.5
+        and drains.flow.is_wet(below - 1)
+        and not drains.flow.is_wet(below) {
+      expect passages_of(drains)[below] == :air
+      blocked_steps += 1
+    }
+  }
+
+  expect blocked_steps > 0
+}

@@ -91,7 +91,7 @@ pub fn Mouth.gate(self) -> Gate {
   match @cover {
     :paving => space.shut
     :grate => space.wide_open
-    :vent => Gate { water: 0.0, air: 1.0 }
+    :vent => space.vent
     :lid(_) => Gate { water: gap, air: gap }
   }
 }

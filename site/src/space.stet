@@ -12,6 +12,9 @@ pub data Gate { water: F64, air: F64 }
 pub const shut = Gate { water: 0.0, air: 0.0 }
 pub const wide_open = Gate { water: 1.0, air: 1.0 }
 
+// A vent breathes through its cowl, so the water on the street makes no difference to it.
+pub const vent = Gate { water: 0.0, air: 1.0 }
+
 // A tunnel that reaches a quay wall drains through a barred slot, this many cells high, at its
 // floor.
 pub const outfall_height = 2
