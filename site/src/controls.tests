@@ -108,3 +108,21 @@ test "the page fits a phone" {
   expect not tab.overflows_horizontally(css("main"))
   expect tab.bounding_box(css("canvas")).height > 400.0
 }
+
+test "in a deluge, a sealed pit's lid sits still, and a flooded vent's air stays gray" {
+  set_time_limit(12m)
+  tab = open_bare_street()
+  tab.click("Lid")
+  tap(tab, 74.0, -1.0)
+  tab.type("Weather", "Deluge")
+  look_after(tab, 3s)
+  expect tab.texts(css(".air dd")) == ["32 in − 0 out = 32"] and tab.texts(css(".hops dd")) == ["0"]
+  expect tab.texts(css(".trapped dd")) == ["32"] and is_amber(color(tab, 74.0, 2.5))
+
+  tab.click("Vent")
+  tap(tab, 74.0, -1.0)
+  look_after(tab, 500ms)
+  expect colors(tab, (72.2, -1.2), (72.8, -1.2)).any(is_water)
+  expect tab.texts(css(".trapped dd")) == ["0"]
+  expect not colors(tab, (72.5, 2.5), (75.5, 2.5)).any(is_amber)
+}
