@@ -294,3 +294,61 @@ test "wherever the vents are, and however deep the flood, air that can reach one
     expect_vented_air_is_gray(world)
   }
 }
+
+// Bare Street with one tunnel. Rows and tiles are counted from 1, as a player would count them.
+fn with_drain(row: Int, from: Int, to: Int, covers: [(Int, Cover)]) -> World {
+  var world = World(:bare, :bursts), plan = Ground()
+  for tile in from..=to { plan.dig(Tile { column: tile - 1, row: row - 1 }) }
+  world.rebuild(plan)
+  for (tile, cover) in covers { set_cover(edit world, tile - 1, cover) }
+  world
+}
+
+// After a dry minute, every lid has to stay on its seat for two more.
+fn expect_rest(edit world: World) {
+  let_pass(edit world, :dry, 60 * 60)
+  hops = world.tally().hops
+  for _ in 0..120 * 60 {
+    expect world.drains.mouths.all(mouth => mouth.lift() == 0.0)
+    world.step(:dry, none)
+  }
+
+  expect world.tally().hops == hops
+}
+
+test "the lids of a deep tunnel hop in a storm, and come to rest after it" {
+  set_time_limit(10m)
+  (light, medium) = (Cover.lid(:light), Cover.lid(:medium))
+  var world = match each(1..=4) {
+    1 => with_drain(6, 11, 27, [(19, :grate), (11, light)])
+    2 => with_drain(6, 10, 32, [(19, :grate), (10, light), (14, light), (23, medium)])
+    3 => with_drain(8, 6, 30, [(19, :grate), (23, light)])
+    else => with_drain(6, 14, 30, [(19, :grate), (20, medium)])
+  }
+
+  let_pass(edit world, :bursts, 40 * 60)
+  expect world.tally().hops > 0
+  expect_rest(edit world)
+}
+
+test "a brim-full drain with only a lid and a vent comes to rest" {
+  set_time_limit(10m)
+  var world = with_drain(3, 17, 21, [(19, :grate), (21, :vent)])
+  let_pass(edit world, :bursts, 40 * 60)
+  let_pass(edit world, :dry, 10 * 60)
+  set_cover(edit world, middle, :lid(:light))
+  expect_rest(edit world)
+}
+
+test "each ready-made street comes to rest, and a deluge starts Cloudburst Row dancing again" {
+  set_time_limit(10m)
+  scene = each(Scene.cloudburst, Scene.chorus, Scene.sleepless, Scene.geysers)
+  var world = World(scene, :bursts)
+  let_pass(edit world, :bursts, 40 * 60)
+  expect_rest(edit world)
+  if scene != :cloudburst { return }
+
+  hops = world.tally().hops
+  let_pass(edit world, :deluge, 25 * 60)
+  expect world.tally().hops >= hops + 10
+}
