@@ -259,3 +259,40 @@ test "vents breathe in and out under a flood just as on a dry street, and pass n
     }
   }
 }
+
+// Columns that are clear of both quays, and rows that are clear of the street.
+type Inland = Int where 0 < it < ground.tiles_across - 1
+type Buried = Int where 0 < it < ground.tiles_down
+
+fn dig_tunnel(edit plan: Ground, row: Buried, from: Int, to: Int) {
+  for column in min(from, to)..=max(from, to) { plan.dig(Tile { column, row }) }
+}
+
+// How far the pressure in a cell swings over the next three seconds.
+fn swing(edit drains: Drains, at: grid.Cell) -> F64 {
+  var lowest = 1000.0, highest = -1000.0
+  for _ in 0..3 * 60 {
+    drains.step()
+    lowest = min(lowest, drains.flow.pressures[at])
+    highest = max(highest, drains.flow.pressures[at])
+  }
+
+  highest - lowest
+}
+
+test "a bounce in the water dies away, however deep and long its drain is" (
+  row: Buried,
+  grate: Inland,
+  dead_end: Inland,
+) {
+  set_time_limit(5m)
+  var plan = Ground()
+  dig_tunnel(edit plan, row, grate, dead_end)
+  plan.set_cover(grate, :grate)
+  var drains = flooded_from(plan, 1)
+
+  // The water bounces as it first takes its own weight.
+  at = grid.cell(dead_end * 4 + 1, row * 4 + 2)
+  first = swing(edit drains, at)
+  expect swing(edit drains, at) < 0.8 * first
+}
