@@ -45,6 +45,11 @@ pub fn Flow.is_under_puddle(self, room: Space, opening: Opening) -> Bool {
   @puddle_at(room, opening) >= half_full
 }
 
+// The room that each fluid takes up in a cell, once the pressure has squeezed it.
+inline fn Flow.water_volume(self, at: Cell) -> F64 {
+  @wetness(at) * (1.0 - water_give * @pressures[at])
+}
+
 inline fn Flow.air_volume(self, at: Cell) -> F64 {
   @air.counts[at] / air_per_cell / (1.0 + @pressures[at] / atmosphere)
 }
@@ -158,7 +163,7 @@ fn Flow.find_pressures(self, unknowns: Unknowns, crossings: [Crossing]) -> List<
   var leaks = List<F64>(), inflows = List<F64>(), pipes = List<Pipe>()
   for at in unknowns.cells {
     give = water_give + @air_volume(at) / (atmosphere + @pressures[at])
-    crowding = @wetness(at) + @air_volume(at) - 1.0
+    crowding = @water_volume(at) + @air_volume(at) - 1.0
     leaks.push(give / step_seconds)
     inflows.push((give * @pressures[at] + crowding * evening_out) / step_seconds)
   }

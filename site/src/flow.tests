@@ -12,8 +12,16 @@ fn packed(room: Space, per_cell: Int, falling: F64) -> List<Speck> {
 test "in a shaft of still water, the pressure is the depth" {
   var room = Space(Ground.from_drawing(".G\n.#\n.#")), flow = Flow()
   room.mouths[1] = space.wide_open
-  water = packed(room, 4, physics.gravity * step_seconds)
-  for _ in 0..20 { flow.solve(room, water, []) }
+  for _ in 0..40 {
+    // Still water has sunk a little, by as much as all that's below it is squeezed.
+    var water = packed(room, 4, physics.gravity * step_seconds)
+    for edit speck in water {
+      own = grid.cell_at(speck.at) else panic("it's in the shaft")
+      speck.at.y += water_give * flow.pressures[own + 1..grid.cell(grid.x_of(own), 12)].sum()
+    }
+
+    flow.solve(room, water, [])
+  }
 
   expect (flow.pressures[grid.cell(5, 11)] - flow.pressures[grid.cell(5, 1)] - 10.0).abs() < 0.01
   expect flow.water.after[field.top_of(grid.cell(5, 6))].abs() < 0.01
