@@ -352,3 +352,20 @@ test "each ready-made street comes to rest, and a deluge starts Cloudburst Row d
   let_pass(edit world, :deluge, 25 * 60)
   expect world.tally().hops >= hops + 10
 }
+
+test "the gutters don't keep a long, shallow tunnel sloshing" {
+  set_time_limit(10m)
+  var world = with_drain(2, 3, 34, [(19, :grate), (17, :lid(:heavy))])
+  let_pass(edit world, :bursts, 40 * 60)
+  expect_rest(edit world)
+}
+
+test "a geyser that falls back into grates doesn't become a fountain" {
+  set_time_limit(10m)
+  covers: List<(Int, Cover)> = [
+    (19, :grate), (22, :grate), (24, :lid(:light)), (28, :grate), (29, :grate),
+  ]
+  var world = with_drain(3, 17, 29, covers)
+  let_pass(edit world, :deluge, 15 * 60)
+  expect_rest(edit world)
+}
