@@ -1,3 +1,4 @@
+import random { Rng }
 import ./grid { Cell }
 import ./ground { Column, Cover, Row, Tile }
 import ./lid { Weight }
@@ -368,4 +369,28 @@ test "a geyser that falls back into grates doesn't become a fountain" {
   var world = with_drain(3, 17, 29, covers)
   let_pass(edit world, :deluge, 15 * 60)
   expect_rest(edit world)
+}
+
+// A tunnel under the cloud with a grate in the middle, and up to `most` other covers of these
+// kinds.
+fn any_drain(edit rng: Rng, most: Int, kinds: [Cover]) -> World {
+  (from, to) = (19 - rng.below(12), 20 + rng.below(12))
+  covers = List.filled_by(
+    1 + rng.below(most),
+    _ => (from + rng.below(to - from + 1), kinds[rng.below(kinds.size)]),
+  )
+  with_drain(2 + rng.below(8), from, to, covers + [(19, :grate)])
+}
+
+test "whatever its covers, a drain has stopped spilling onto the street after a dry minute" {
+  set_time_limit(20m)
+  var rng = random.new(each(0..12))
+  var world = any_drain(edit rng, 10, [:grate, :grate, :grate, :vent, :lid(:light), :lid(:medium)])
+  let_pass(edit world, :deluge, (10 + rng.below(10)) * 60)
+  let_pass(edit world, :dry, 60 * 60)
+  for _ in 0..60 {
+    world.step(:dry, none)
+    expect world.drains.mouths.all(mouth => mouth.lift() == 0.0)
+    expect world.drains.water.all.all(speck => speck.at.y > -1.0)
+  }
 }
