@@ -42,7 +42,7 @@ pub fn breathe_in(edit air: Specks, edit rng: Rng, flow: Flow, room: Space) {
   }
 }
 
-// Lets in the air that's dragged down a grate, or sucked past a lid.
+// Lets in the air that a surge drags down a grate, or that's sucked past a lid.
 pub fn draw_down(
   edit air: Specks,
   edit rng: Rng,
@@ -50,6 +50,7 @@ pub fn draw_down(
   column: Column,
   plan: Ground,
   water: Specks,
+  is_surging: Bool,
 ) {
   // No air gets past a lid that's under water, or into a drain that isn't below the open air's
   // pressure.
@@ -59,9 +60,9 @@ pub fn draw_down(
 
   falling = max(-mouth.draft.water, 0.0)
   rate = match mouth.cover {
-    :grate => falling * F64(tile_size) * gulp * air_per_cell
+    :grate if is_surging => falling * F64(tile_size) * gulp * air_per_cell
     :lid(_) => seepage_rate(mouth.draft, column, plan, water, air)
-    :vent | :paving => 0.0
+    :grate | :vent | :paving => 0.0
   }
 
   below = ground.mouth_of(column) + point(0.0, 1.5)

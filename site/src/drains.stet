@@ -8,15 +8,19 @@ import ./mouth { Draft, Mouth }
 import ./physics
 import ./space { Space }
 import ./specks { Point, Speck, Specks, point }
-import ./water
+import ./water { Street }
 
 // Water leaves the world when it falls this far, which it can only do beside the quays.
 pub const canal_level = F64(grid.ground_depth) + 1.5
 
 const drops_in_downpour = 500.0
 
+// A surge lasts this long after the last raindrop or the last change to the ground. That's time
+// enough for a drop to run from one quay to the other.
+const surge_seconds = 12.0
+
 // `escaped` and `spilled` are the air and the water that left in the last step. `recent_drops`
-// is about how much rain fell in the last second.
+// is about how much rain fell in the last second, and `surge_left` is in seconds.
 pub type Drains {
   pub readonly room: Space,
   pub readonly flow: Flow = Flow(),
@@ -26,6 +30,7 @@ pub type Drains {
   pub readonly escaped: List<Speck> = [],
   pub readonly spilled: List<Speck> = [],
   recent_drops: F64 = 0.0,
+  surge_left: F64 = 0.0,
   rng: random.Rng,
 }
 
@@ -38,6 +43,7 @@ pub fn Drains.new(plan: Ground, seed: u32 = 1) -> Drains {
 
 // Air enters with each tile that's dug, and whatever was in a tile leaves when it's filled.
 pub fn Drains.rebuild(edit self, plan: Ground) {
+  @surge_left = surge_seconds
   before = replace(edit @room, Space(plan))
   for at in @room.drain_cells {
     if before.regions[at] == :earth { air.fill(edit @air, edit @rng, at) }
@@ -69,20 +75,26 @@ pub fn Drains.flood(edit self, tile: Tile) {
 pub fn Drains.add_raindrop(edit self, at: Point) {
   if at.y >= 0.0 { return }
   @recent_drops += 1.0
+  @surge_left = surge_seconds
   @water.add(Speck { at, velocity: point(0.0, water.rain_speed), shade: @rng.float() })
 }
 
 // Pushes something that isn't water as it would a drop.
 pub fn Drains.push_drop(self, edit speck: Speck) {
-  water.push(edit speck, @flow, @mouths, water.slopes(@mouths), @downpour())
+  water.push(edit speck, @flow, @mouths, @street())
 }
 
-fn Drains.downpour(self) -> F64 { min(@recent_drops / drops_in_downpour, 1.0) }
+fn Drains.street(self) -> Street {
+  is_surging = @surge_left > 0.0
+  downpour = min(@recent_drops / drops_in_downpour, 1.0)
+  Street { is_surging, downpour, downhill: water.slopes(@mouths, is_surging) }
+}
 
 pub fn Drains.step(edit self) {
-  (downhill, downpour) = (water.slopes(@mouths), @downpour())
+  street = @street()
   @recent_drops *= 1.0 - physics.step_seconds
-  @water.move_each((edit speck) => water.push(edit speck, @flow, @mouths, downhill, downpour))
+  @surge_left = max(@surge_left - physics.step_seconds, 0.0)
+  @water.move_each((edit speck) => water.push(edit speck, @flow, @mouths, street))
   @flow.solve(@room, @water.all, @air.all)
   @water.move_each((edit speck) => water.move(edit speck, @flow, @room))
   @air.move_each((edit speck) => air.move(edit speck, @flow, @room))
@@ -95,7 +107,7 @@ pub fn Drains.step(edit self) {
     edit mouth = @mouths[column]
     if mouth.cover == :paving { continue }
     mouth.step(Draft.at(@flow, column))
-    air.draw_down(edit @air, edit @rng, mouth, column, @room.plan, @water)
+    air.draw_down(edit @air, edit @rng, mouth, column, @room.plan, @water, street.is_surging)
     @room.mouths[column] = mouth.gate()
   }
 }

@@ -296,3 +296,24 @@ test "a bounce in the water dies away, however deep and long its drain is" (
   first = swing(edit drains, at)
   expect swing(edit drains, at) < 0.8 * first
 }
+
+test "after a dry spell, the last drops of a shower still run the length of the street to a grate" {
+  var drains = Drains(Ground.from_drawing("................................G"))
+  pour(edit drains, 15 * 60, 0)
+  pour(edit drains, 10, 2)
+  pour(edit drains, 15 * 60, 0)
+  expect drains.water.left == 0 and underground(drains.water).size == 20
+}
+
+test "a surge dies away, and a change to the ground starts another" {
+  var drains = u_bend("L")
+  pour(edit drains, 1, 1)
+  pour(edit drains, 13 * 60, 0)
+  expect not drains.street().is_surging
+
+  var plan = copy drains.room.plan
+  plan.set_cover(4, :lid(:heavy))
+  drains.rebuild(plan)
+  pour(edit drains, 11 * 60, 0)
+  expect drains.street().is_surging
+}

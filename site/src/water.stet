@@ -25,9 +25,12 @@ const spout_height = 5.0
 const thickness_in_drains = 0.1
 const thickness_outdoors = 0.03
 
-// `downhill` says which way the street slopes at each column, as -1.0 or 1.0. `downpour` runs from
-// 0.0 to 1.0.
-pub fn push(edit speck: Speck, flow: Flow, mouths: [Mouth], downhill: [F64], downpour: F64) {
+// Grates draw water in, and spouts throw it up, with energy that comes from nowhere. Between them
+// they could pump it round through the lids for ever, so they only do that in a surge. `downhill`
+// says which way the street slopes at each column, as -1.0 or 1.0. `downpour` runs from 0.0 to 1.0.
+pub data Street { is_surging: Bool, downhill: List<F64>, downpour: F64 }
+
+pub fn push(edit speck: Speck, flow: Flow, mouths: [Mouth], street: Street) {
   height = -speck.at.y
   speck.velocity.y = if height > spray_height {
     min(speck.velocity.y + spray_gravity * step_seconds, rain_speed)
@@ -37,14 +40,16 @@ pub fn push(edit speck: Speck, flow: Flow, mouths: [Mouth], downhill: [F64], dow
 
   if height <= 0.0 { return }
   column = Column.of(ground.tiles_to(speck.at.x)) else return
-  if mouths[column].cover == :grate and height < spray_height {
+  if street.is_surging and mouths[column].cover == :grate and height < spray_height {
     speck.velocity.x *= 0.8
-    speck.velocity.y += whirlpool * downpour * gravity * step_seconds
+    speck.velocity.y += whirlpool * street.downpour * gravity * step_seconds
   } else {
-    run_along_street(edit speck, flow, downhill[column])
+    run_along_street(edit speck, flow, street.downhill[column])
   }
 
-  ride_spout(edit speck, mouths[column], speck.at.x - ground.mouth_of(column).x)
+  if street.is_surging {
+    ride_spout(edit speck, mouths[column], speck.at.x - ground.mouth_of(column).x)
+  }
 }
 
 fn run_along_street(edit speck: Speck, flow: Flow, downhill: F64) {
@@ -88,10 +93,11 @@ pub fn move(edit speck: Speck, flow: Flow, room: Space) {
   room.slide(edit speck, :water, physics.limited(heading) * step_seconds)
 }
 
-// The gutters lead to the nearest grate that takes the rain, or else to the nearer quay.
-pub fn slopes(mouths: [Mouth]) -> List<F64> {
-  grates =
-    List.filled_by(mouths.size, column => Int(column)).filter(column => mouths[column].takes_rain())
+// In a surge, the gutters lead to the nearest grate that takes the rain. Otherwise they lead to the
+// nearer quay.
+pub fn slopes(mouths: [Mouth], is_surging: Bool) -> List<F64> {
+  columns = List.filled_by(mouths.size, column => Int(column))
+  grates = columns.filter(column => is_surging and mouths[column].takes_rain())
   List.filled_by(mouths.size, column => {
     quay = if column < mouths.size / 2 { -1 } else { mouths.size }
     lowest = grates.min_by(grate => (grate - column).abs()) else quay
