@@ -394,3 +394,24 @@ test "whatever its covers, a drain has stopped spilling onto the street after a 
     expect world.drains.water.all.all(speck => speck.at.y > -1.0)
   }
 }
+
+// Fills a drain through its grate, lets it stand, and then sets a lid in place of the grate.
+fn fill_and_cap(edit world: World, rainy_seconds: Int, dry_seconds: Int) {
+  let_pass(edit world, :deluge, rainy_seconds * 60)
+  let_pass(edit world, :dry, dry_seconds * 60)
+  set_cover(edit world, middle, :lid(:light))
+}
+
+test "a vent doesn't rattle the lid of a small, full drain" {
+  set_time_limit(10m)
+  var world = with_drain(2, 18, 20, [(19, :grate), (18, :vent)])
+  fill_and_cap(edit world, 4, 5)
+  expect_rest(edit world)
+}
+
+test "air that's left along a ceiling doesn't creep under a lid minutes later" {
+  set_time_limit(10m)
+  var world = with_drain(9, 15, 31, [(19, :grate), (16, :lid(:light))])
+  fill_and_cap(edit world, 10, 15)
+  expect_rest(edit world)
+}
