@@ -415,3 +415,28 @@ test "air that's left along a ceiling doesn't creep under a lid minutes later" {
   fill_and_cap(edit world, 10, 15)
   expect_rest(edit world)
 }
+
+// A late hop is rare, so this looks for anything that could lead to one.
+test "after a dry minute the water is still, no air comes in, and the push on each lid is steady" {
+  set_time_limit(20m)
+  var rng = random.new(each(0..12))
+  var world = any_drain(edit rng, 3, [:vent, :lid(:light), :lid(:medium), :lid(:heavy)])
+  if rng.below(3) == 0 {
+    let_pass(edit world, :bursts, 40 * 60)
+  } else {
+    fill_and_cap(edit world, 4 + rng.below(12), rng.below(15))
+  }
+
+  let_pass(edit world, :dry, 60 * 60)
+  calm = copy world.drains
+  for _ in 0..20 * 60 {
+    world.step(:dry, none)
+    for column, mouth in world.drains.mouths {
+      if mouth.lid is none { continue }
+      expect mouth.lift() == 0.0 and (mouth.push - calm.mouths[column].push).abs() <= 2
+    }
+  }
+
+  expect world.drains.air.entered == calm.air.entered and world.drains.water.left == calm.water.left
+  for k, speck in world.drains.water.all { expect (speck.at - calm.water.all[k].at).length() < 0.5 }
+}
