@@ -6,7 +6,7 @@ import ./grid { Cell }
 import ./ground { Column, Ground, tile_size }
 import ./mouth { Draft, Mouth }
 import ./physics { air_per_cell, step_seconds, water_per_cell }
-import ./space { Space }
+import ./space { Fluid, Space }
 import ./specks { Point, Speck, Specks, point }
 
 // The volume of air that a grate's whirlpool drags down, for each volume of water.
@@ -20,7 +20,11 @@ const seepage = 24.0
 pub fn move(edit speck: Speck, flow: Flow, room: Space) {
   own = grid.cell_at(speck.at) else return
   speck.velocity = physics.limited(flow.air.current_at(room.regions, own, speck.at).after)
-  room.slide(edit speck, :air, speck.velocity * step_seconds)
+  if room.clings(:air, speck.at, speck.velocity) {
+    speck.velocity = point(0.0, 0.0)
+  } else {
+    room.slide(edit speck, :air, speck.velocity * step_seconds)
+  }
 }
 
 // A cell that has just been dug is full of air.
@@ -36,7 +40,7 @@ pub fn breathe_in(edit air: Specks, edit rng: Rng, flow: Flow, room: Space) {
     (inside, outside) = (grid.center_of(opening.inside), grid.center_of(opening.outside))
     inward = inside - outside
     speed = flow.air.after[face_between(opening.inside, opening.outside)] * (inward.x + inward.y)
-    if flow.is_under_puddle(room, opening) { continue }
+    if speed < Fluid.air.slowest or flow.is_under_puddle(room, opening) { continue }
     rate = speed * air_per_cell * (1.0 - flow.puddle_at(room, opening))
     admit(edit air, edit rng, rate, inside, inward * speed, width: 0.8)
   }

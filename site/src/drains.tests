@@ -317,3 +317,25 @@ test "a surge dies away, and a change to the ground starts another" {
   pour(edit drains, 11 * 60, 0)
   expect drains.street().is_surging
 }
+
+type Surplus = Int where 1 <= it <= 12
+
+test "a lid over an overfull drain lets the surplus out, however little it is, and settles" (
+  cellar: Cellar,
+  water_level: Level,
+  surplus: Surplus,
+  is_air: Bool,
+) {
+  set_time_limit(5m)
+  var drains = flooded_from(cellar.plan(), water_level)
+  for k in 0..surplus {
+    speck = Speck { at: point(8.2 + F64(k) * 0.3, 0.7) }
+    if is_air { drains.air.add(speck) } else { drains.water.add(speck) }
+  }
+
+  pour(edit drains, 30 * 60, 0)
+  for _ in 0..120 {
+    drains.step()
+    expect drains.mouths.all(mouth => mouth.lift() == 0.0)
+  }
+}

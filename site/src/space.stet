@@ -3,7 +3,14 @@ import ./grid { Cell }
 import ./ground { Column, Ground, tile_size, tiles_across }
 import ./specks { Point, Speck, point }
 
-pub type Fluid = water | air
+// A speck clings where it is in any current that's slower than its fluid's `slowest`. Specks are
+// too coarse ever to fill their cells evenly, so they'd otherwise jostle for good. That shakes the
+// lids, and lets air creep along a ceiling for minutes, until it gets under one.
+pub table Fluid | slowest: F64 {
+  water         | 0.3
+  air           | 2.0
+}
+
 pub type Region = earth | drain | outdoors
 
 // How far an opening is open to each fluid, from 0.0 to 1.0.
@@ -75,6 +82,17 @@ inline fn Space.lets_through(self, fluid: Fluid, from: Point, to: Point) -> Bool
   region != :earth
     and (region == region_at(@plan, from)
       or @gate_to_outdoors(from, from.x == to.x).to(fluid) > 0.0)
+}
+
+// Whether a current is too slow to move a speck. Nothing clings just under an open lid, since what
+// lifted the lid has to get out, or it would lift it again and again.
+pub inline fn Space.clings(self, fluid: Fluid, at: Point, current: Point) -> Bool {
+  current.dot(current) < fluid.slowest * fluid.slowest and not @is_under_open_lid(at)
+}
+
+fn Space.is_under_open_lid(self, at: Point) -> Bool {
+  tile = ground.tile_at(at) else return false
+  tile.row == 0 and @plan.covers[tile.column] is :lid(_) and @mouths[tile.column] != shut
 }
 
 // Moves a speck by less than a tile, first across and then down. It stops short of any wall, and
