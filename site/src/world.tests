@@ -305,11 +305,11 @@ fn with_drain(row: Int, from: Int, to: Int, covers: [(Int, Cover)]) -> World {
   world
 }
 
-// After a dry minute, every lid has to stay on its seat for two more.
-fn expect_rest(edit world: World) {
+// After a dry minute, every lid has to stay on its seat for this much longer.
+fn expect_rest(edit world: World, seconds: Int = 120) {
   let_pass(edit world, :dry, 60 * 60)
   hops = world.tally().hops
-  for _ in 0..120 * 60 {
+  for _ in 0..seconds * 60 {
     expect world.drains.mouths.all(mouth => mouth.lift() == 0.0)
     world.step(:dry, none)
   }
@@ -439,4 +439,28 @@ test "after a dry minute the water is still, no air comes in, and the push on ea
 
   expect world.drains.air.entered == calm.air.entered and world.drains.water.left == calm.water.left
   for k, speck in world.drains.water.all { expect (speck.at - calm.water.all[k].at).length() < 0.5 }
+}
+
+test "a huge cavern that empties into another is at rest within two minutes" {
+  set_time_limit(20m)
+  var world = World(:bare, :dry), plan = Ground()
+  for tile in ground.all_tiles() {
+    if 3 <= tile.column <= 34 and 1 <= tile.row <= 4 { plan.dig(tile) }
+  }
+
+  plan.set_cover(middle, :lid(:light))
+  plan.set_cover(34, :lid(:heavy))
+  world.rebuild(plan)
+  for tile in ground.all_tiles().filter(tile => plan.is_dug(tile)) { world.drains.flood(tile) }
+
+  for tile in ground.all_tiles() {
+    if 1 <= tile.column <= 34 and tile.row >= 6 { plan.dig(tile) }
+  }
+
+  plan.set_cover(1, :lid(:light))
+  plan.dig(Tile { column: 4, row: 5 })
+  world.rebuild(plan)
+  let_pass(edit world, :dry, 60 * 60)
+  expect world.tally().hops > 0
+  expect_rest(edit world, seconds: 20)
 }
