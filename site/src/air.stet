@@ -20,11 +20,7 @@ const seepage = 24.0
 pub fn move(edit speck: Speck, flow: Flow, room: Space) {
   own = grid.cell_at(speck.at) else return
   speck.velocity = physics.limited(flow.air.current_at(room.regions, own, speck.at).after)
-  if room.clings(:air, speck.at, speck.velocity) {
-    speck.velocity = point(0.0, 0.0)
-  } else {
-    room.slide(edit speck, :air, speck.velocity * step_seconds)
-  }
+  room.carry(edit speck, :air, speck.velocity)
 }
 
 // A cell that has just been dug is full of air.

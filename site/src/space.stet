@@ -1,6 +1,7 @@
 // The room that the fluids have to move in: which cells are open, and how they meet the outdoors.
 import ./grid { Cell }
 import ./ground { Column, Ground, tile_size, tiles_across }
+import ./physics
 import ./specks { Point, Speck, point }
 
 // A speck clings where it is in any current that's slower than its fluid's `slowest`. Specks are
@@ -10,6 +11,10 @@ pub table Fluid | slowest: F64 {
   water         | 0.3
   air           | 2.0
 }
+
+// A speck that clings still gathers speed, so a steady push frees it. It loses this share of that
+// speed in each step.
+const clinging_drag = 0.02
 
 pub type Region = earth | drain | outdoors
 
@@ -84,10 +89,14 @@ inline fn Space.lets_through(self, fluid: Fluid, from: Point, to: Point) -> Bool
       or @gate_to_outdoors(from, from.x == to.x).to(fluid) > 0.0)
 }
 
-// Whether a current is too slow to move a speck. Nothing clings just under an open lid, since what
-// lifted the lid has to get out, or it would lift it again and again.
-pub inline fn Space.clings(self, fluid: Fluid, at: Point, current: Point) -> Bool {
-  current.dot(current) < fluid.slowest * fluid.slowest and not @is_under_open_lid(at)
+// Moves a speck along a current for one step, unless it clings. Nothing clings just under an open
+// lid, since what lifted the lid has to get out, or it would lift it again and again.
+pub inline fn Space.carry(self, edit speck: Speck, fluid: Fluid, current: Point) {
+  if current.dot(current) < fluid.slowest * fluid.slowest and not @is_under_open_lid(speck.at) {
+    speck.velocity *= 1.0 - clinging_drag
+  } else {
+    @slide(edit speck, fluid, current * physics.step_seconds)
+  }
 }
 
 fn Space.is_under_open_lid(self, at: Point) -> Bool {

@@ -25,10 +25,6 @@ const spout_height = 5.0
 const thickness_in_drains = 0.1
 const thickness_outdoors = 0.03
 
-// A speck that clings still gathers speed, so a steady push frees it. It loses this share each
-// step.
-const clinging_drag = 0.02
-
 // Grates draw water in, and spouts throw it up, with energy that comes from nowhere. Between them
 // they could pump it round through the lids for ever, so they only do that in a surge. `downhill`
 // says which way the street slopes at each column, as -1.0 or 1.0. `downpour` runs from 0.0 to 1.0.
@@ -94,11 +90,7 @@ pub fn move(edit speck: Speck, flow: Flow, room: Space) {
   }
 
   speck.velocity = physics.limited(speck.velocity)
-  if room.clings(:water, speck.at, heading) {
-    speck.velocity *= 1.0 - clinging_drag
-  } else {
-    room.slide(edit speck, :water, physics.limited(heading) * step_seconds)
-  }
+  room.carry(edit speck, :water, physics.limited(heading))
 }
 
 // In a surge, the gutters lead to the nearest grate that takes the rain. Otherwise they lead to the

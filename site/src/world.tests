@@ -75,6 +75,16 @@ test "two vents calm Sleepless Street, and one doesn't" {
   }
 }
 
+test "Sleepless Street and the Chorus Line are lively in their second cloudburst too" {
+  set_time_limit(10m)
+  (scene, fewest_hops) = each((Scene.sleepless, 35), (Scene.chorus, 5))
+  var world = World(scene, :bursts)
+  let_pass(edit world, :bursts, 24 * 60)
+  earlier_hops = world.tally().hops
+  let_pass(edit world, :bursts, 25 * 60)
+  expect world.tally().hops - earlier_hops >= fewest_hops
+}
+
 test "Geyser Square has tall geysers, in its second cloudburst as well as its first" {
   set_time_limit(10m)
   var world = World(:geysers, :bursts)
