@@ -51,7 +51,6 @@ pub fn Drains.rebuild(edit self, plan: Ground) {
 
   @water.remove_where(speck => space.region_at(plan, speck.at) == :earth)
   @air.remove_where(speck => space.region_at(plan, speck.at) == :earth)
-  @flow.survey(@room, @water.all, @air.all)
   for column, cover in plan.covers {
     if @mouths[column].cover != cover { @mouths[column] = Mouth(cover) }
     @room.mouths[column] = @mouths[column].gate()

@@ -70,6 +70,17 @@ inline fn footprint(regions: [Region], own: Cell, at: Point) -> Footprint {
   }
 }
 
+// Just the `counts` that `gather` would find.
+pub fn counts_of(all: [Speck], regions: [Region]) -> List<F64> {
+  var counts = List.filled(cell_count, 0.0)
+  for speck in all {
+    own = grid.cell_at(speck.at) else continue
+    footprint(regions, own, speck.at).cells.add(edit counts, 1.0)
+  }
+
+  counts
+}
+
 pub fn Field.gather(edit self, all: [Speck], regions: [Region]) {
   @counts.fill(0.0)
   @before.fill(0.0)

@@ -35,6 +35,11 @@ pub inline fn Flow.wetness(self, at: Cell) -> F64 { @water.counts[at] / water_pe
 
 pub inline fn Flow.is_wet(self, at: Cell) -> Bool { @wetness(at) >= half_full }
 
+// Which cells this water blocks. A Flow only knows where the water was before it last moved.
+pub fn wet_cells(room: Space, water: [Speck]) -> List<Bool> {
+  field.counts_of(water, room.regions).map(count => count >= half_full * water_per_cell)
+}
+
 // How much of an opening's outside is water that's in the air's way.
 pub fn Flow.puddle_at(self, room: Space, opening: Opening) -> F64 {
   is_vent = room.gate_between(opening.inside, opening.outside) == space.vent
@@ -62,7 +67,7 @@ type Unknowns { cells: List<Cell>, numbers: List<Int> }
 type Crossing { from: Cell, to: Cell, slip: Slip, is_vent: Bool }
 
 // Notes where the specks are, and how they're moving.
-pub fn Flow.survey(edit self, room: Space, water: [Speck], air: [Speck]) {
+fn Flow.survey(edit self, room: Space, water: [Speck], air: [Speck]) {
   @water.gather(water, room.regions)
   @air.gather(air, room.regions)
 

@@ -2,6 +2,8 @@
 import ./drains { Drains }
 import ./grid { Cell, cell_count }
 import ./pockets { Passage, Passages, find_trapped, has_way_out }
+import ./flow
+import ./space
 
 pub const thickest = 12
 
@@ -29,18 +31,16 @@ pub fn Haze.count_trapped(self, drains: Drains) -> Int {
 
 // A cell blocks the air once it's half full of water. So does a puddle over any opening but a vent.
 pub fn passages_of(drains: Drains) -> Passages {
+  is_wet = flow.wet_cells(drains.room, drains.water.all)
   var passages = List.filled(cell_count, Passage.blocked)
   for at in drains.room.drain_cells {
-    if not drains.flow.is_wet(at) { passages[at] = :air }
+    if not is_wet[at] { passages[at] = :air }
   }
 
   for opening in drains.room.openings {
-    is_open = drains.room.gate_between(opening.inside, opening.outside).air > 0.0
-    if is_open
-        and passages[opening.inside] == :air
-        and not drains.flow.is_under_puddle(drains.room, opening) {
-      passages[opening.inside] = :exit
-    }
+    gate = drains.room.gate_between(opening.inside, opening.outside)
+    is_open = gate == space.vent or (gate.air > 0.0 and not is_wet[opening.outside])
+    if is_open and passages[opening.inside] == :air { passages[opening.inside] = :exit }
   }
 
   passages

@@ -1,11 +1,14 @@
 import ./ground { Ground }
 import ./specks { point }
+import ./flow
 
 fn haze_of(drains: Drains) -> Haze {
   var haze = Haze()
   haze.update(passages_of(drains))
   haze
 }
+
+fn is_wet(drains: Drains, at: Cell) -> Bool { flow.wet_cells(drains.room, drains.water.all)[at] }
 
 test "air is trapped under a shut lid, but not under a grate or a vent, or beside an outfall" {
   drains = Drains(Ground.from_drawing("..L.G.V\n#.#.#.#"))
@@ -26,7 +29,7 @@ test "water in a bend traps the air beyond it, until the lid lifts" {
     drains.step()
     is_hazy = haze_of(drains).cells[under_lid] > 0
     if states.last() != is_hazy { states.push(is_hazy) }
-    if drains.mouths[4].lift() > 0.5 and not drains.flow.is_wet(grid.cell(18, -1)) {
+    if drains.mouths[4].lift() > 0.5 and not is_wet(drains, grid.cell(18, -1)) {
       expect not is_hazy
     }
   }
@@ -74,9 +77,7 @@ test "a puddle blocks a raised lid" {
 
     drains.step()
     below = grid.cell(18, 0)
-    if drains.mouths[4].lift() > 0.5
-        and drains.flow.is_wet(below - 1)
-        and not drains.flow.is_wet(below) {
+    if drains.mouths[4].lift() > 0.5 and is_wet(drains, below - 1) and not is_wet(drains, below) {
       expect passages_of(drains)[below] == :air
       blocked_steps += 1
     }

@@ -2,6 +2,7 @@ import random { Rng }
 import ./grid { Cell }
 import ./ground { Column, Cover, Row, Tile }
 import ./lid { Weight }
+import ./plain_pockets
 import ./space
 import ./specks { Point, point }
 import ./tools { Tool }
@@ -26,7 +27,11 @@ fn step_and_check(edit world: World, hand_x: F64? = none) {
   }
 
   expect drains.flow.pressures.all(pressure => pressure.abs() < 1000.0)
-  expect_vented_air_is_gray(world)
+  expect_true_marks(world)
+}
+
+fn expect_true_marks(world: World) {
+  plain_pockets.expect_true_marks(world.drains, world.snapshot(), world.tally().trapped)
 }
 
 fn run(edit world: World, seconds: Int) {
@@ -121,6 +126,9 @@ test "the rules hold while a player digs, fills and drags in the middle of a sto
     move.tool.press(edit plan, from)
     move.tool.drag(edit plan, from, point(F64(move.to.0), F64(move.to.1)))
     world.rebuild(plan)
+
+    // The page draws this as it is if the world is paused.
+    expect_true_marks(world)
     for _ in 0..25 { step_and_check(edit world, hand_x: F64(move.cloud_x)) }
   }
 
@@ -231,40 +239,6 @@ test "air under a vent isn't trapped by a flood, but is when the shaft is filled
   }
 }
 
-// The cells that are joined to a vent by cells that are less than half full of water.
-fn cells_that_reach_a_vent(drains: Drains) -> Set<Cell> {
-  var reached = Set<Cell>(), frontier = List<Cell>()
-  for column, cover in drains.room.plan.covers {
-    if cover == :vent {
-      frontier.extend(List.filled_by(4, k => grid.cell(column * 4 + k, 0)))
-    }
-  }
-
-  while frontier.pop() is some(at) {
-    if drains.room.regions[at] == :drain and drains.flow.wetness(at) < 0.5 and reached.add(at) {
-      frontier.extend(grid.neighbors(at))
-    }
-  }
-
-  reached
-}
-
-fn expect_vented_air_is_gray(world: World) {
-  vented = cells_that_reach_a_vent(world.drains)
-  if vented.is_empty() { return }
-  seen = world.snapshot()
-  expect not seen.pockets.any(glow => vented.has(cell_of(glow.at.to_f64())))
-
-  var elsewhere = 0
-  for k, speck in world.drains.air.all {
-    if vented.has(cell_of(speck.at)) { expect seen.air[k].haze == 0.0 } else { elsewhere += 1 }
-  }
-
-  expect world.tally().trapped <= elsewhere
-}
-
-fn cell_of(at: Point) -> Cell { grid.cell_at(at) else panic("it's in the drains") }
-
 test "on Cloudburst Row, air that can reach a vent never glows" {
   set_time_limit(10m)
   var world = World(:cloudburst, :bursts), puddled = Set<Column>()
@@ -272,7 +246,7 @@ test "on Cloudburst Row, air that can reach a vent never glows" {
   for column in vents { set_cover(edit world, column, :vent) }
   for _ in 0..25 * 60 {
     world.step(:bursts, none)
-    expect_vented_air_is_gray(world)
+    expect_true_marks(world)
     for column in vents.filter(column => is_puddle_over(world, column)) { puddled.add(column) }
   }
 
@@ -302,7 +276,7 @@ test "wherever the vents are, and however deep the flood, air that can reach one
   flood_street(edit world, depth)
   for _ in 0..10 {
     world.step(:bursts, none)
-    expect_vented_air_is_gray(world)
+    expect_true_marks(world)
   }
 }
 
