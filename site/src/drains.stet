@@ -3,7 +3,7 @@ import random
 import ./air
 import ./flow { Flow }
 import ./grid
-import ./ground { Ground, Tile }
+import ./ground { Column, Ground, Tile }
 import ./mouth { Draft, Mouth }
 import ./physics
 import ./space { Space }
@@ -33,6 +33,12 @@ pub type Drains {
   surge_left: F64 = 0.0,
   rng: random.Rng,
 }
+  // Each shaft has the cover that the player set, and the fluids find it as open as it's drawn.
+  claim @mouths.size == ground.tiles_across and @room.mouths.size == ground.tiles_across
+  claim every column: Column {
+    @mouths[column].cover == @room.plan.covers[column]
+      and identical(@room.mouths[column], @mouths[column].gate())
+  }
 
 pub fn Drains.new(plan: Ground, seed: u32 = 1) -> Drains {
   mouths = List.filled(ground.tiles_across, Mouth(:paving))

@@ -1,9 +1,7 @@
 // Which air is shown as trapped. A pocket's haze fades in, but is gone the moment it has a way out.
 import ./drains { Drains }
 import ./grid { Cell, cell_count }
-import ./pockets { Passage, Passages, find_trapped, has_way_out }
-import ./flow
-import ./space
+import ./pockets { Passages, find_trapped, has_way_out }
 
 pub const thickest = 12
 
@@ -27,21 +25,4 @@ pub fn Haze.update(edit self, passages: Passages) {
 // How many specks of air are in pockets.
 pub fn Haze.count_trapped(self, drains: Drains) -> Int {
   drains.air.all.count(speck => grid.cell_at(speck.at) is some(at) and @cells[at] > 0)
-}
-
-// A cell blocks the air once it's half full of water. So does a puddle over any opening but a vent.
-pub fn passages_of(drains: Drains) -> Passages {
-  is_wet = flow.wet_cells(drains.room, drains.water.all)
-  var passages = List.filled(cell_count, Passage.blocked)
-  for at in drains.room.drain_cells {
-    if not is_wet[at] { passages[at] = :air }
-  }
-
-  for opening in drains.room.openings {
-    gate = drains.room.gate_between(opening.inside, opening.outside)
-    is_open = gate == space.vent or (gate.air > 0.0 and not is_wet[opening.outside])
-    if is_open and passages[opening.inside] == :air { passages[opening.inside] = :exit }
-  }
-
-  passages
 }

@@ -1,5 +1,6 @@
 import ./ground { Ground }
 import ./specks { point }
+import ./airways { passages_of }
 import ./flow
 
 fn haze_of(drains: Drains) -> Haze {
@@ -84,4 +85,23 @@ test "a puddle blocks a raised lid" {
   }
 
   expect blocked_steps > 0
+}
+
+test "an outfall at either quay is a way out, until the water outside it stands in the way" {
+  (column, inside, outside): (ground.Column, Int, F64) = each((0, 0, -0.5), (35, 143, 144.5))
+  var plan = Ground()
+  plan.dig(ground.Tile { column, row: 1 })
+  var drains = Drains(plan)
+  expect [4, 5, 6, 7].map(y => passages_of(drains)[grid.cell(inside, y)])
+    == [:air, :air, :exit, :exit]
+
+  // Rain can't start below the street, so this pours it past the quay.
+  var was_blocked = false
+  for _ in 0..30 {
+    for k in 0..6 { drains.add_raindrop(point(outside, -0.1 - F64(k) * 0.1)) }
+    drains.step()
+    if haze_of(drains).count_trapped(drains) > 0 { was_blocked = true }
+  }
+
+  expect was_blocked
 }

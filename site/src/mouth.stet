@@ -73,6 +73,8 @@ pub type Mouth {
   pub readonly breath: F64 = 0.0,
   blast: F64 = 0.0,
 }
+  // There's a lid just where the player set one, and it has the weight that they chose.
+  claim if @lid is some(iron) { @cover == :lid(iron.weight) } else { @cover is not :lid(_) }
 
 pub fn Mouth.new(cover: Cover) -> Mouth {
   Mouth { cover, lid: if cover is :lid(weight) { Lid(weight) } else { none } }
@@ -87,6 +89,10 @@ pub fn Mouth.takes_rain(self) -> Bool {
 }
 
 pub fn Mouth.gate(self) -> Gate {
+  claim (result.air > 0.0) == @is_open()
+  claim (result.water > 0.0) == (@is_open() and @cover != :vent)
+  claim (result == space.vent) == (@cover == :vent)
+
   gap = ((@lift() - frame_depth) / (fully_open - frame_depth)).clamp(0.0, 1.0)
   match @cover {
     :paving => space.shut
@@ -96,7 +102,14 @@ pub fn Mouth.gate(self) -> Gate {
   }
 }
 
+// A lid is open once it's more than a tenth of a cell off its seat.
+pub spec fn Mouth.is_open(self) -> Bool {
+  @cover is :grate | :vent or (@lid is some(iron) and iron.height > 100)
+}
+
 pub fn Mouth.step(edit self, draft: Draft) {
+  claim @cover == old @cover
+
   // `push` is what the page shows, and the lid rises only if that's more than it weighs.
   claim if (old @lid) is some(before) {
     @lid is some(after) and (after.height <= before.height or @push > before.weight.kilograms)
@@ -118,7 +131,7 @@ pub fn Mouth.step(edit self, draft: Draft) {
 }
 
 fn Mouth.feel_push(edit self, draft: Draft) -> Push {
-  claim @lid == old @lid
+  claim @lid == old @lid and @cover == old @cover
 
   pressure = if @lift() == 0.0 {
     @blast = 0.0

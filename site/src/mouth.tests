@@ -26,3 +26,13 @@ test "a lid rides higher on a faster geyser" {
 
   expect fast.lift() > slow.lift() + 3.0 and slow.lift() > 2.0
 }
+
+test "a lid that's still within its frame is shut to air and water" {
+  var mouth = Mouth(:lid(:light))
+  mouth.step(Draft { pressure: 5.6 })
+  expect mouth.lift() == 0.1 and mouth.gate() == space.shut
+
+  mouth = Mouth(:lid(:light))
+  mouth.step(Draft { pressure: 5.7 })
+  expect mouth.gate().air > 0.0 and mouth.gate().water > 0.0
+}

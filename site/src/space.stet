@@ -1,6 +1,6 @@
 // The room that the fluids have to move in: which cells are open, and how they meet the outdoors.
 import ./grid { Cell }
-import ./ground { Column, Ground, tile_size, tiles_across }
+import ./ground { Column, Ground, Tile, tile_size, tiles_across }
 import ./physics
 import ./specks { Point, Speck, point }
 
@@ -47,9 +47,16 @@ pub type Space {
   pub readonly openings: List<Opening> = [],
   pub mouths: List<Gate>,
 }
+  claim @regions.size == grid.cell_count
+  claim every at: Cell {
+    @regions[at] == region_of(@plan, grid.x_of(at), grid.y_of(at))
+  }
+  claim every at: Cell { @drain_cells.has(at) == (@regions[at] == :drain) }
 
 pub fn Space.new(plan: Ground) -> Space {
-  regions = List.filled_by(grid.cell_count, at => region_at(plan, grid.center_of(at)))
+  claim result.plan == plan and result.mouths.size == tiles_across
+
+  regions = List.filled_by(grid.cell_count, at => region_of(plan, grid.x_of(at), grid.y_of(at)))
   var drain_cells = List<Cell>(), openings = List<Opening>()
   for inside, region in regions {
     if region != :drain { continue }
@@ -63,8 +70,13 @@ pub fn Space.new(plan: Ground) -> Space {
 }
 
 pub inline fn region_at(plan: Ground, at: Point) -> Region {
-  if at.y < 0.0 or at.x < 0.0 or at.x >= F64(grid.street_length) { return :outdoors }
-  tile = ground.tile_at(at) else return :earth
+  region_of(plan, at.x.floor().to_int_clamped(), at.y.floor().to_int_clamped())
+}
+
+// The region of the cell whose top left corner is at (x, y).
+pub inline fn region_of(plan: Ground, x: Int, y: Int) -> Region {
+  if y < 0 or x < 0 or x >= grid.street_length { return :outdoors }
+  tile = Tile.of(x / tile_size, y / tile_size) else return :earth
   if plan.is_dug(tile) { :drain } else { :earth }
 }
 
@@ -72,21 +84,21 @@ pub inline fn region_at(plan: Ground, at: Point) -> Region {
 pub inline fn Space.gate_between(self, a: Cell, b: Cell) -> Gate {
   if @regions[a] == :earth or @regions[b] == :earth { return shut }
   if @regions[a] == @regions[b] { return wide_open }
-  @gate_to_outdoors(grid.center_of(a), is_upright: (a - b).abs() == 1)
+  @gate_to_outdoors(grid.x_of(a), grid.y_of(a), is_upright: (a - b).abs() == 1)
 }
 
-// The gate that's straight above or below a place, or else straight beside it.
-fn Space.gate_to_outdoors(self, at: Point, is_upright: Bool) -> Gate {
-  if is_upright { return @mouths[ground.tiles_to(at.x)] }
-  above_floor = F64((ground.tiles_to(at.y) + 1) * tile_size) - at.y
-  if above_floor <= F64(outfall_height) { outfall } else { shut }
+// The gate that's straight above or below the cell at (x, y), or else straight beside it.
+fn Space.gate_to_outdoors(self, x: Int, y: Int, is_upright: Bool) -> Gate {
+  if is_upright { return @mouths[x / tile_size] }
+  if tile_size - y.floor_mod(tile_size) <= outfall_height { outfall } else { shut }
 }
 
 inline fn Space.lets_through(self, fluid: Fluid, from: Point, to: Point) -> Bool {
   region = region_at(@plan, to)
-  region != :earth
-    and (region == region_at(@plan, from)
-      or @gate_to_outdoors(from, from.x == to.x).to(fluid) > 0.0)
+  if region == :earth { return false }
+  if region == region_at(@plan, from) { return true }
+  (x, y) = (from.x.floor().to_int_clamped(), from.y.floor().to_int_clamped())
+  @gate_to_outdoors(x, y, is_upright: from.x == to.x).to(fluid) > 0.0
 }
 
 // Moves a speck along a current for one step, unless it clings. Nothing clings just under an open

@@ -1,5 +1,6 @@
 // Everything that changes as time passes. It knows nothing of the page or the GPU, and runs as
 // Wasm.
+import ./airways
 import ./cloud { Cloud, Weather }
 import ./dance { Clang, Dance }
 import ./drains { Drains }
@@ -41,7 +42,7 @@ export fn World.new(scene: Scene, weather: Weather) -> World {
 export fn World.rebuild(edit self, plan: Ground) {
   if plan == @drains.room.plan { return }
   @drains.rebuild(plan)
-  @haze.update(haze.passages_of(@drains))
+  @haze.update(airways.passages_of(@drains))
 }
 
 // `hand_x` is where the player is holding the cloud. It returns the lids that have landed.
@@ -52,7 +53,7 @@ export fn World.step(edit self, weather: Weather, hand_x: F64?) -> ignorable Lis
   @drains.step()
   @ducks.step(@drains, @cloud)
   @mist.step(@drains.escaped, @drains.spilled)
-  @haze.update(haze.passages_of(@drains))
+  @haze.update(airways.passages_of(@drains))
   clangs = @dance.watch(@drains.mouths)
   @neighbors.step(clangs)
   clangs
