@@ -2,8 +2,18 @@
 import ./drains { Drains }
 import ./flow
 import ./grid { Cell, cell_count, rows }
-import ./pockets { Passage, Passages }
+import ./pockets { Passage, Passages, has_way_out }
 import ./space { Space }
+import ./specks { Speck }
+
+// The cell holds air, and no path through air leads from it to the sky.
+pub spec fn is_trapped(drains: Drains, at: Cell) -> Bool {
+  passages_of(drains)[at] == :air and not has_way_out(passages_of(drains), at)
+}
+
+pub spec fn is_in_pocket(drains: Drains, speck: Speck) -> Bool {
+  grid.cell_at(speck.at) is some(at) and is_trapped(drains, at)
+}
 
 // The map, for the water as it lies now.
 pub fn passages_of(drains: Drains) -> Passages {

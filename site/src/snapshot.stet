@@ -84,6 +84,8 @@ pub fn Bubble.of(speck: Speck, drains: Drains, pockets: Haze) -> Bubble {
 
 // The squeeze is 1.0 at the pressure that lifts a heavy lid.
 fn Glow.of(cell: Cell, drains: Drains, pockets: Haze) -> Glow {
+  claim (result.haze > 0.0) == (pockets.cells[cell] > 0)
+
   Glow {
     at: grid.center_of(cell).to_f32(),
     haze: F32(pockets.cells[cell]) / F32(haze.thickest),
@@ -91,7 +93,21 @@ fn Glow.of(cell: Cell, drains: Drains, pockets: Haze) -> Glow {
   }
 }
 
+pub spec fn is_over(glow: Glow, cell: Cell) -> Bool {
+  identical(glow.at, grid.center_of(cell).to_f32()) and glow.haze > 0.0
+}
+
 pub fn glows_of(drains: Drains, pockets: Haze) -> List<Glow> {
+  claim every glow in result {
+    any cell: Cell { pockets.cells[cell] > 0 and is_over(glow, cell) }
+  }
+
+  claim every cell in drains.room.drain_cells {
+    if pockets.cells[cell] > 0 {
+      any glow in result { is_over(glow, cell) }
+    }
+  }
+
   drains.room.drain_cells
     .filter(cell => pockets.cells[cell] > 0)
     .map(cell => Glow.of(cell, drains, pockets))

@@ -5,6 +5,7 @@ import ./cloud { Cloud, Weather }
 import ./dance { Clang, Dance }
 import ./drains { Drains }
 import ./ducks { Ducks }
+import ./grid { Cell }
 import ./ground { Ground }
 import ./haze { Haze }
 import ./mist { Mist }
@@ -16,7 +17,7 @@ import ./tally { Count, Tally }
 
 pub unique type World {
   drains: Drains,
-  haze: Haze = Haze(),
+  haze: Haze,
   dance: Dance = Dance(),
   neighbors: Neighbors = Neighbors(),
   mist: Mist = Mist(),
@@ -24,22 +25,25 @@ pub unique type World {
   cloud: Cloud,
   time: F64 = 0.0,
 }
+  // The marks are never out of date, whatever has just changed the drains.
+  claim every at: Cell { (@haze.cells[at] > 0) == airways.is_trapped(@drains, at) }
 
 // The rain takes a moment to reach the street, so a new world starts this far in.
 const head_start = 60
 
 export fn World.new(scene: Scene, weather: Weather) -> World {
-  var world = World {
-    drains: Drains(scene.plan()),
-    cloud: Cloud(scene.cloud_x, scene.burst_seconds),
-  }
+  var drains = Drains(scene.plan()), haze = Haze()
+  for tile in scene.flooded_tiles() { drains.flood(tile) }
+  haze.update(airways.passages_of(drains))
 
-  for tile in scene.flooded_tiles() { world.drains.flood(tile) }
+  var world = World { drains, haze, cloud: Cloud(scene.cloud_x, scene.burst_seconds) }
   for _ in 0..head_start { world.step(weather, none) }
   world
 }
 
 export fn World.rebuild(edit self, plan: Ground) {
+  claim @drains.room.plan == plan
+
   if plan == @drains.room.plan { return }
   @drains.rebuild(plan)
   @haze.update(airways.passages_of(@drains))
@@ -60,6 +64,29 @@ export fn World.step(edit self, weather: Weather, hand_x: F64?) -> ignorable Lis
 }
 
 export fn World.snapshot(self) -> Snapshot {
+  // The water is drawn where it is, and the cells that glow are just those that it traps.
+  claim identical(
+    result.water.map(drop => drop.at),
+    @drains.water.all.map(speck => speck.at.to_f32()),
+  )
+  claim every glow in result.pockets {
+    any at: Cell {
+      airways.is_trapped(@drains, at) and snapshot.is_over(glow, at)
+    }
+  }
+
+  claim every at: Cell {
+    if airways.is_trapped(@drains, at) {
+      any glow in result.pockets { snapshot.is_over(glow, at) }
+    }
+  }
+
+  // A speck of air is tinted only in such a cell.
+  claim result.air.size == @drains.air.all.size
+  claim every k in 0..result.air.size {
+    (result.air[k].haze > 0.0) == airways.is_in_pocket(@drains, @drains.air.all[k])
+  }
+
   Snapshot {
     time: F32(@time),
     cloud_x: F32(@cloud.x),
@@ -76,6 +103,9 @@ export fn World.snapshot(self) -> Snapshot {
 }
 
 export fn World.tally(self) -> Tally {
+  claim result.water == Count.of(@drains.water) and result.air == Count.of(@drains.air)
+  claim result.trapped == @drains.air.all.count(speck => airways.is_in_pocket(@drains, speck))
+
   Tally {
     water: Count.of(@drains.water),
     air: Count.of(@drains.air),
