@@ -3,7 +3,7 @@ import ./field { top_of }
 import ./flow { Flow }
 import ./grid
 import ./ground { Column, Cover, tile_size }
-import ./lid { Lid, Push }
+import ./lid { Lid, Push, Weight }
 import ./physics { air_density, gravity, step_seconds }
 import ./space { Gate }
 
@@ -25,6 +25,9 @@ const shortest_reach = 5.0
 
 // What has burst out goes on pushing for a moment. This much of it is left after each step.
 const lingering = 0.92
+
+// It does so only while the drain is still behind it. Anything slower than this isn't a jet.
+const slowest_jet = 2.0
 
 // What's crossing a mouth. `pressure` is that of the drain just below it, and `overhead` is that of
 // the water on top. `air` and `water` are how fast each fluid is rising, scaled by its share of the
@@ -120,6 +123,11 @@ pub fn Mouth.step(edit self, draft: Draft) {
     draft.pressure * kilograms_per_pressure > F64(before.weight.kilograms)
   }
 
+  // Nor does it go on climbing on what has pushed it before.
+  claim if (old @lid) is some(before) and @lid is some(after) and after.height > before.height {
+    is_pushing(draft, before.weight)
+  }
+
   @draft = draft
   @breath += draft.air * step_seconds
   if @cover != :vent {
@@ -130,12 +138,21 @@ pub fn Mouth.step(edit self, draft: Draft) {
   if edit @lid is some(iron) { iron.step(@push) }
 }
 
+// A jet is coming out, or the pressure under a lid and its rim outweighs it.
+pub spec fn is_pushing(draft: Draft, weight: Weight) -> Bool {
+  draft.air >= 2.0 or draft.water >= 2.0 or draft.pressure * 28.0 > F64(weight.kilograms)
+}
+
 fn Mouth.feel_push(edit self, draft: Draft) -> Push {
   claim @lid == old @lid and @cover == old @cover
+  claim if @lid is some(iron) and result > iron.weight.kilograms { is_pushing(draft, iron.weight) }
 
   pressure = if @lift() == 0.0 {
     @blast = 0.0
     draft.net_pressure()
+  } else if not @is_driven_by(draft) {
+    @blast = 0.0
+    0.0
   } else {
     @blast = max(@blast * lingering, @pressure_under_rim(draft) + draft.ram_pressure())
 
@@ -145,6 +162,13 @@ fn Mouth.feel_push(edit self, draft: Draft) -> Push {
   }
 
   (pressure * kilograms_per_pressure).to_int_clamped(-lid.strongest_push, lid.strongest_push)
+}
+
+fn Mouth.is_driven_by(self, draft: Draft) -> Bool {
+  iron = @lid else return false
+  draft.air >= slowest_jet
+    or draft.water >= slowest_jet
+    or draft.net_pressure() * (rim_leverage * kilograms_per_pressure) > F64(iron.weight.kilograms)
 }
 
 // A lid that's on its way down gets no such help, so it slams shut and has to pop again.

@@ -36,3 +36,34 @@ test "a lid that's still within its frame is shut to air and water" {
   mouth.step(Draft { pressure: 5.7 })
   expect mouth.gate().air > 0.0 and mouth.gate().water > 0.0
 }
+
+test "a lid that has just popped stops climbing the moment the drain stops pushing" {
+  var mouth = Mouth(:lid(each(lid.Weight.all)))
+  for _ in 0..2 { mouth.step(Draft { pressure: 14.0 }) }
+  mouth.step(Draft { pressure: 5.0, air: 45.0 })
+
+  height = mouth.lift()
+  mouth.step(each(Draft {}, Draft { pressure: -0.3, air: -3.0 }, Draft { pressure: 0.1, air: 0.5 }))
+  expect mouth.lift() < height and mouth.push == 0
+}
+
+type Reading = Int where -10 <= it <= 30
+data Gust { pressure: Reading, overhead: Reading, air: Reading, water: Reading }
+
+test "a lid never feels more than the drain has lately pushed with" (
+  weight: lid.Weight,
+  gusts: List<Gust>,
+) {
+  var mouth = Mouth(:lid(weight)), most_kilograms = 0.0
+  for gust in [Gust { pressure: 14, overhead: 0, air: 0, water: 0 }] + gusts {
+    (pressure, air, water) = (F64(gust.pressure), F64(gust.air) * 3.0, F64(gust.water))
+
+    // The pressure acts on the lid and its rim, and each jet by its density and its speed squared.
+    jets = (0.06 * max(air, 0.0).powi(2) + (2.6 * max(water, 0.0)).powi(2)) / 6.0
+    for _ in 0..3 {
+      most_kilograms = max(most_kilograms * 0.92, 28.0 * max(pressure, 0.0) + jets)
+      mouth.step(Draft { pressure, overhead: F64(gust.overhead), air, water })
+      expect F64(mouth.push) <= most_kilograms + 1e-6
+    }
+  }
+}

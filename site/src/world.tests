@@ -6,6 +6,7 @@ import ./plain_pockets
 import ./space
 import ./specks { Point, point }
 import ./tools { Tool }
+import ./field
 
 // The three rules, as they can be seen from outside.
 fn step_and_check(edit world: World, hand_x: F64? = none) {
@@ -23,11 +24,23 @@ fn step_and_check(edit world: World, hand_x: F64? = none) {
   for column, mouth in drains.mouths {
     if mouth.lid is some(iron) and mouth.lift() > before[column] {
       expect mouth.push > iron.weight.kilograms
+      expect is_pushing_up(drains, column, iron.weight, was_shut: before[column] == 0.0)
     }
   }
 
   expect drains.flow.pressures.all(pressure => pressure.abs() < 1000.0)
   expect_true_marks(world)
+}
+
+// This reads the grid under a lid for itself, and doesn't take the mouth's word for it.
+fn is_pushing_up(drains: Drains, column: Column, weight: Weight, was_shut: Bool) -> Bool {
+  below = List.filled_by(4, k => grid.cell(column * 4 + k, 0))
+  kilograms = below.sum(at => drains.flow.pressures[at]) / 4.0 * 10.0
+  if was_shut { return kilograms > F64(weight.kilograms) }
+
+  (air, water) = (drains.flow.air.after, drains.flow.water.after)
+  kilograms * 2.8 > F64(weight.kilograms)
+    or below.any(at => min(air[field.top_of(at)], water[field.top_of(at)]) <= -2.0)
 }
 
 fn expect_true_marks(world: World) {
