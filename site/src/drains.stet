@@ -96,6 +96,13 @@ fn Drains.street(self) -> Street {
 }
 
 pub fn Drains.step(edit self) {
+  // Each lid moves once, by the flow that's under its own mouth.
+  claim every column: Column {
+    mouth.moved_by_the_rules(old @mouths[column], @mouths[column])
+      and (@mouths[column].cover == :paving
+        or identical(@mouths[column].draft, Draft.at(@flow, column)))
+  }
+
   street = @street()
   @recent_drops *= 1.0 - physics.step_seconds
   @surge_left = max(@surge_left - physics.step_seconds, 0.0)

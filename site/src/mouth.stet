@@ -42,9 +42,22 @@ pub data Draft {
 }
 
 pub fn Draft.at(flow: Flow, column: Column) -> Draft {
+  // The pressure is the mean of the four cells beneath, and one wet cell on top is enough to put a
+  // lid under water.
+  claim identical(
+    result.pressure,
+    0.0
+      + quarter_of_pressure(flow, column, 0)
+      + quarter_of_pressure(flow, column, 1)
+      + quarter_of_pressure(flow, column, 2)
+      + quarter_of_pressure(flow, column, 3),
+  )
+  claim result.is_under_water
+    == any across in 0..4 { flow.wetness(grid.cell(column * 4 + across, -1)) >= 0.5 }
+
   var draft = Draft {}
-  for x in column * tile_size..(column + 1) * tile_size {
-    below = grid.cell(x, 0)
+  for across in 0..tile_size {
+    below = grid.cell(column * tile_size + across, 0)
     wet = min(flow.wetness(below), 1.0)
     draft.wetness += wet / F64(tile_size)
     draft.pressure += flow.pressures[below] / F64(tile_size)
@@ -55,6 +68,12 @@ pub fn Draft.at(flow: Flow, column: Column) -> Draft {
   }
 
   draft
+}
+
+spec fn quarter_of_pressure(flow: Flow, column: Column, across: Int) -> F64 {
+  require 0 <= across < 4
+
+  flow.pressures[grid.cell(column * 4 + across, 0)] / 4.0
 }
 
 // Water on top of a lid weighs it down. It can't pull it up, however it sloshes.
@@ -111,22 +130,8 @@ pub spec fn Mouth.is_open(self) -> Bool {
 }
 
 pub fn Mouth.step(edit self, draft: Draft) {
-  claim @cover == old @cover
-
-  // `push` is what the page shows, and the lid rises only if that's more than it weighs.
-  claim if (old @lid) is some(before) {
-    @lid is some(after) and (after.height <= before.height or @push > before.weight.kilograms)
-  }
-
-  // Whatever is on top of it, a lid leaves its seat only if the drain alone could have lifted it.
-  claim if (old @lid) is some(before) and before.is_shut() and @lift() > 0.0 {
-    draft.pressure * kilograms_per_pressure > F64(before.weight.kilograms)
-  }
-
-  // Nor does it go on climbing on what has pushed it before.
-  claim if (old @lid) is some(before) and @lid is some(after) and after.height > before.height {
-    is_pushing(draft, before.weight)
-  }
+  claim @cover == old @cover and identical(@draft, draft)
+  claim moved_by_the_rules(old self, self)
 
   @draft = draft
   @breath += draft.air * step_seconds
@@ -139,8 +144,21 @@ pub fn Mouth.step(edit self, draft: Draft) {
 }
 
 // A jet is coming out, or the pressure under a lid and its rim outweighs it.
-pub spec fn is_pushing(draft: Draft, weight: Weight) -> Bool {
+spec fn is_pushing(draft: Draft, weight: Weight) -> Bool {
   draft.air >= 2.0 or draft.water >= 2.0 or draft.pressure * 28.0 > F64(weight.kilograms)
+}
+
+pub spec fn moved_by_the_rules(before: Mouth, after: Mouth) -> Bool {
+  iron = before.lid else return after.lid is none
+  moved = after.lid else return false
+  if moved.height <= iron.height { return true }
+
+  // `push` is what the page shows, and a lid rises only if that's more than it weighs.
+  after.push > iron.weight.kilograms
+    // It never goes on climbing just on what has pushed it before.
+    and is_pushing(after.draft, iron.weight)
+    // Whatever is on top of it, it leaves its seat only if the drain alone could have lifted it.
+    and (iron.height > 0 or after.draft.pressure * 10.0 > F64(iron.weight.kilograms))
 }
 
 fn Mouth.feel_push(edit self, draft: Draft) -> Push {

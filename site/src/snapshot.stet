@@ -53,6 +53,11 @@ table kind_of(cover: Cover) -> Kind? {
 }
 
 pub fn Fitting.of(column: Column, mouth: Mouth) -> Fitting? {
+  // A lid's strip is full exactly when the push has reached its weight.
+  claim if mouth.lid is some(iron) {
+    result is some(fitting) and (fitting.load >= 1.0) == (mouth.push >= iron.weight.kilograms)
+  }
+
   Fitting {
     kind: try kind_of(mouth.cover),
     x: F32(ground.mouth_of(column).x),

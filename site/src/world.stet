@@ -6,7 +6,7 @@ import ./dance { Clang, Dance }
 import ./drains { Drains }
 import ./ducks { Ducks }
 import ./grid { Cell }
-import ./ground { Ground }
+import ./ground { Column, Ground }
 import ./haze { Haze }
 import ./mist { Mist }
 import ./neighbors { Neighbors }
@@ -14,6 +14,7 @@ import ./physics { step_seconds }
 import ./scenes { Scene }
 import ./snapshot { Bubble, Drop, Snapshot, Wisp }
 import ./tally { Count, Tally }
+import ./mouth
 
 pub unique type World {
   drains: Drains,
@@ -44,6 +45,11 @@ export fn World.new(scene: Scene, weather: Weather) -> World {
 export fn World.rebuild(edit self, plan: Ground) {
   claim @drains.room.plan == plan
 
+  // No change to the ground raises a lid.
+  claim every column: Column {
+    (@drains.mouths[column].lid?.height else 0) <= (old @drains.mouths[column].lid?.height else 0)
+  }
+
   if plan == @drains.room.plan { return }
   @drains.rebuild(plan)
   @haze.update(airways.passages_of(@drains))
@@ -51,6 +57,10 @@ export fn World.rebuild(edit self, plan: Ground) {
 
 // `hand_x` is where the player is holding the cloud. It returns the lids that have landed.
 export fn World.step(edit self, weather: Weather, hand_x: F64?) -> ignorable List<Clang> {
+  claim every column: Column {
+    mouth.moved_by_the_rules(old @drains.mouths[column], @drains.mouths[column])
+  }
+
   @time += step_seconds
   (@cloud.goal, @cloud.is_held) = (hand_x else @cloud.goal, hand_x is not none)
   for drop in @cloud.step(weather) { @drains.add_raindrop(drop) }
