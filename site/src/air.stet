@@ -6,7 +6,7 @@ import ./grid { Cell }
 import ./ground { Column, Ground, tile_size }
 import ./mouth { Draft, Mouth }
 import ./physics { air_per_cell, step_seconds, water_per_cell }
-import ./space { Fluid, Space }
+import ./space { Fluid, Opening, Space }
 import ./specks { Point, Speck, Specks, point }
 
 // The volume of air that a grate's whirlpool drags down, for each volume of water.
@@ -25,6 +25,8 @@ pub fn move(edit speck: Speck, flow: Flow, room: Space) {
 
 // A cell that has just been dug is full of air.
 pub fn fill(edit air: Specks, edit rng: Rng, at: Cell) {
+  claim air.entered == old air.entered + 2 and air.left == old air.left
+
   for offset in [point(-0.25, -0.25), point(0.25, 0.25)] {
     air.add(Speck { at: grid.center_of(at) + offset + scatter(edit rng, 0.4), shade: rng.float() })
   }
@@ -32,13 +34,30 @@ pub fn fill(edit air: Specks, edit rng: Rng, at: Cell) {
 
 // Lets in the air that's blowing inward through the openings.
 pub fn breathe_in(edit air: Specks, edit rng: Rng, flow: Flow, room: Space) {
+  claim air.left == old air.left
+  claim air.entered == old air.entered or is_blown_in(flow, room)
+
   for opening in room.openings {
-    (inside, outside) = (grid.center_of(opening.inside), grid.center_of(opening.outside))
-    inward = inside - outside
-    speed = flow.air.after[face_between(opening.inside, opening.outside)] * (inward.x + inward.y)
+    if room.gate_between(opening.inside, opening.outside).air <= 0.0 { continue }
+    speed = inward_speed(flow, opening)
     if speed < Fluid.air.slowest or flow.is_under_puddle(room, opening) { continue }
     rate = speed * air_per_cell * (1.0 - flow.puddle_at(room, opening))
-    admit(edit air, edit rng, rate, inside, inward * speed, width: 0.8)
+    (inside, outside) = (grid.center_of(opening.inside), grid.center_of(opening.outside))
+    admit(edit air, edit rng, rate, inside, (inside - outside) * speed, width: 0.8)
+  }
+}
+
+fn inward_speed(flow: Flow, opening: Opening) -> F64 {
+  speed = flow.air.after[face_between(opening.inside, opening.outside)]
+  if opening.inside > opening.outside { speed } else { -speed }
+}
+
+// The air is moving inward at an opening that neither a cover nor a puddle blocks.
+pub spec fn is_blown_in(flow: Flow, room: Space) -> Bool {
+  any opening in room.openings {
+    not (room.gate_between(opening.inside, opening.outside).air <= 0.0
+      or flow.is_under_puddle(room, opening)
+      or inward_speed(flow, opening) <= 0.0)
   }
 }
 
@@ -58,6 +77,9 @@ pub fn draw_down(
     air.entered == old air.entered
   }
 
+  claim air.left == old air.left
+  claim air.entered == old air.entered or is_drawn_down(mouth, is_surging)
+
   falling = max(-mouth.draft.water, 0.0)
   rate = match mouth.cover {
     :grate if is_surging => falling * F64(tile_size) * gulp * air_per_cell
@@ -67,6 +89,15 @@ pub fn draw_down(
 
   below = ground.mouth_of(column) + point(0.0, 1.5)
   admit(edit air, edit rng, rate, below, point(0.0, falling), width: 2.6)
+}
+
+// Water is going down a grate in a surge, or a drain is sucking at a lid that isn't under water.
+pub spec fn is_drawn_down(mouth: Mouth, is_surging: Bool) -> Bool {
+  match mouth.cover {
+    :grate => is_surging and not (mouth.draft.water >= 0.0)
+    :lid(_) => not (mouth.draft.is_under_water or mouth.draft.pressure >= 0.0)
+    :vent | :paving => false
+  }
 }
 
 // Water is so stiff that a speck of air too many would throw the lid. So a sealed drain sucks in no

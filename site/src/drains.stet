@@ -49,6 +49,15 @@ pub fn Drains.new(plan: Ground, seed: u32 = 1) -> Drains {
 
 // Air enters with each tile that's dug, and whatever was in a tile leaves when it's filled.
 pub fn Drains.rebuild(edit self, plan: Ground) {
+  claim @room.plan == plan and @water.entered == old @water.entered
+  claim @air.entered
+    == old @air.entered + 2 * @room.drain_cells.count(at => old @room.regions[at] == :earth)
+  claim identical(@water.all, (old @water.all).filter(speck => not is_buried(plan, speck)))
+  claim every speck in @air.all { not is_buried(plan, speck) }
+  claim every speck in old @air.all {
+    is_buried(plan, speck) or any kept in @air.all { identical(kept, speck) }
+  }
+
   @surge_left = surge_seconds
   before = replace(edit @room, Space(plan))
   for at in @room.drain_cells {
@@ -62,6 +71,8 @@ pub fn Drains.rebuild(edit self, plan: Ground) {
     @room.mouths[column] = @mouths[column].gate()
   }
 }
+
+spec fn is_buried(plan: Ground, speck: Speck) -> Bool { space.region_at(plan, speck.at) == :earth }
 
 // Fills a tile with still water in place of its air.
 pub fn Drains.flood(edit self, tile: Tile) {
@@ -78,6 +89,9 @@ pub fn Drains.flood(edit self, tile: Tile) {
 
 // A drop that would start underground doesn't fall.
 pub fn Drains.add_raindrop(edit self, at: Point) {
+  claim @water.entered == old @water.entered + (if at.y >= 0.0 { 0 } else { 1 })
+  claim @water.left == old @water.left and identical(@air, old @air)
+
   if at.y >= 0.0 { return }
   @recent_drops += 1.0
   @surge_left = surge_seconds
@@ -103,6 +117,17 @@ pub fn Drains.step(edit self) {
         or identical(@mouths[column].draft, Draft.at(@flow, column)))
   }
 
+  // No water enters, and what's counted out has reached the canal's level.
+  claim @water.entered == old @water.entered and @water.left == old @water.left + @spilled.size
+  claim every speck in @spilled { speck.at.y > canal_level }
+
+  // The air that's counted out is outdoors, and none enters without a way in.
+  claim @air.left == old @air.left + @escaped.size
+  claim every speck in @escaped { space.region_at(@room.plan, speck.at) == :outdoors }
+  claim @air.entered == old @air.entered
+    or air.is_blown_in(@flow, old @room)
+    or any column: Column { air.is_drawn_down(@mouths[column], old @surge_left > 0.0) }
+
   street = @street()
   @recent_drops *= 1.0 - physics.step_seconds
   @surge_left = max(@surge_left - physics.step_seconds, 0.0)
@@ -115,7 +140,11 @@ pub fn Drains.step(edit self) {
   @escaped = @air.remove_where(speck => space.region_at(@room.plan, speck.at) == :outdoors)
   air.breathe_in(edit @air, edit @rng, @flow, @room)
 
+  spec blown_in = @air.entered
   for column in 0..ground.tiles_across {
+    invariant @air.entered == blown_in
+      or any done in 0..column { air.is_drawn_down(@mouths[done], street.is_surging) }
+
     edit mouth = @mouths[column]
     if mouth.cover == :paving { continue }
     mouth.step(Draft.at(@flow, column))
