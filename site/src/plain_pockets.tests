@@ -20,7 +20,7 @@ pub fn stuff_at(plan: Ground, square: Square) -> Stuff {
 }
 
 // How many specks of water are in each cell that's in the ground or touches it.
-type Soaking { specks: List<F64> = List.filled(146 * 37, 0.0) }
+pub type Soaking { specks: List<F64> = List.filled(146 * 37, 0.0) }
 
 fn place_of(square: Square) -> Int? {
   (x, y) = square
@@ -29,7 +29,7 @@ fn place_of(square: Square) -> Int? {
 
 // A speck is spread over a square that's the size of a cell, and is pushed clear of any wall or
 // opening. Four of them fill a cell.
-fn Soaking.of(drains: Drains) -> Soaking {
+pub fn Soaking.of(drains: Drains) -> Soaking {
   var soaking = Soaking {}
   plan = drains.room.plan
   for speck in drains.water.all {
@@ -54,7 +54,7 @@ fn Soaking.add(edit self, square: Square, share: F64) {
   if place_of(square) is some(place) { @specks[place] += share }
 }
 
-fn Soaking.is_dry(self, square: Square) -> Bool {
+pub fn Soaking.is_dry(self, square: Square) -> Bool {
   @specks[place_of(square) else panic("it's too far from the ground")] < 2.0
 }
 

@@ -6,29 +6,40 @@ import ./plain_pockets
 import ./space
 import ./specks { Point, point }
 import ./tools { Tool }
+import ./audit { Cause, Way }
 import ./field
+import ./random_play
 
-// The three rules, as they can be seen from outside.
-fn step_and_check(edit world: World, hand_x: F64? = none) {
-  before = world.drains.mouths.map(mouth => mouth.lift())
-  water_before = world.drains.water.left
-  air_before = world.drains.air.left
-  world.step(:bursts, hand_x)
+// The three rules, as they can be seen from outside. It returns why specks came and went.
+fn step_and_check(
+  edit world: World,
+  hand_x: F64? = none,
+  weather: Weather = :bursts,
+) -> ignorable Set<Cause> {
+  before = copy world.drains
+  world.step(weather, hand_x)
 
   drains = world.drains
-  expect drains.water.left - water_before == drains.spilled.size
-  expect drains.air.left - air_before == drains.escaped.size
-  expect drains.spilled.all(speck => speck.at.x < 0.0 or speck.at.x >= 144.0)
   expect drains.water.all.all(speck => space.region_at(drains.room.plan, speck.at) != :earth)
   expect drains.air.all.all(speck => space.region_at(drains.room.plan, speck.at) == :drain)
   for column, mouth in drains.mouths {
-    if mouth.lid is some(iron) and mouth.lift() > before[column] {
+    if mouth.lid is some(iron) and mouth.lift() > before.mouths[column].lift() {
       expect mouth.push > iron.weight.kilograms
-      expect is_pushing_up(drains, column, iron.weight, was_shut: before[column] == 0.0)
+      was_shut = before.mouths[column].lift() == 0.0
+      expect is_pushing_up(drains, column, iron.weight, was_shut)
     }
   }
 
   expect drains.flow.pressures.all(pressure => pressure.abs() < 1000.0)
+  expect_true_marks(world)
+  audit.audit_step(before, drains, world.cloud)
+}
+
+// The page draws the result as it is if the world is paused.
+fn rebuild_and_check(edit world: World, plan: Ground) {
+  before = copy world.drains
+  world.rebuild(plan)
+  audit.audit_rebuild(before, world.drains)
   expect_true_marks(world)
 }
 
@@ -138,14 +149,39 @@ test "the rules hold while a player digs, fills and drags in the middle of a sto
     from = point(F64(move.from.0), F64(move.from.1))
     move.tool.press(edit plan, from)
     move.tool.drag(edit plan, from, point(F64(move.to.0), F64(move.to.1)))
-    world.rebuild(plan)
-
-    // The page draws this as it is if the world is paused.
-    expect_true_marks(world)
+    rebuild_and_check(edit world, plan)
     for _ in 0..25 { step_and_check(edit world, hand_x: F64(move.cloud_x)) }
   }
 
   expect world.drains.water.entered > 0
+}
+
+// Ten seconds in which a player holds the cloud over a drain, lets go, and changes the ground.
+fn play_at_random(seed: u32) -> Set<Cause> {
+  var rng = random.new(seed), world = World(:bare, :dry), causes = Set<Cause>()
+  var plan = random_play.any_plan(edit rng)
+  for _ in 0..5 {
+    rebuild_and_check(edit world, plan)
+    hand_x: F64? = if rng.below(4) > 0 { random_play.any_cloud_x(edit rng, plan) } else { none }
+    for _ in 0..2 * 60 {
+      for cause in step_and_check(edit world, hand_x, weather: :dry) { causes.add(cause) }
+    }
+
+    random_play.meddle(edit rng, edit plan)
+  }
+
+  causes
+}
+
+test "the rules hold in long play on branching drains, which meets every way in and out" {
+  set_time_limit(20m)
+  causes =
+    Set.of(List.filled_by(24, seed => u32(seed)).flat_map(seed => play_at_random(seed).keys()))
+  expect [Cause.rained, :reached_canal, :dragged_down, :seeped].all(cause => causes.has(cause))
+  for way in Way.all {
+    expect causes.has(:blew_in(way)) and causes.has(:blew_out(way))
+    expect way == :vent or (causes.has(:flowed_in(way)) and causes.has(:flowed_out(way)))
+  }
 }
 
 test "sealing a flooded drain, and then digging out all the ground, breaks no rule" {
