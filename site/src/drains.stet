@@ -47,6 +47,16 @@ pub fn Drains.new(plan: Ground, seed: u32 = 1) -> Drains {
   drains
 }
 
+// Drains in which some tiles start full of water. No air was ever in those, so none is counted out.
+pub fn Drains.partly_flooded(plan: Ground, tiles: [Tile]) -> Drains {
+  claim result.air.left == 0
+
+  var drains = Drains(plan)
+  for tile in tiles { drains.flood(tile) }
+  for speck in replace(edit drains.air, Specks()).all { drains.air.add(speck) }
+  drains
+}
+
 // Air enters with each tile that's dug, and whatever was in a tile leaves when it's filled.
 pub fn Drains.rebuild(edit self, plan: Ground) {
   claim @room.plan == plan and @water.entered == old @water.entered

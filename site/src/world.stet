@@ -33,8 +33,8 @@ pub unique type World {
 const head_start = 60
 
 export fn World.new(scene: Scene, weather: Weather) -> World {
-  var drains = Drains(scene.plan()), haze = Haze()
-  for tile in scene.flooded_tiles() { drains.flood(tile) }
+  drains = Drains.partly_flooded(scene.plan(), scene.flooded_tiles())
+  var haze = Haze()
   haze.update(airways.passages_of(drains))
 
   var world = World { drains, haze, cloud: Cloud(scene.cloud_x, scene.burst_seconds) }

@@ -62,6 +62,11 @@ fn run(edit world: World, seconds: Int) {
   for _ in 0..seconds * 60 { step_and_check(edit world) }
 }
 
+test "a street that starts flooded counts no air in or out for its flooded tiles" {
+  // The Chorus Line has 66 tiles that start dry, and 16 that start flooded.
+  expect World(:chorus, :dry).tally().air == Count { entered: 66 * 32, left: 0, here: 66 * 32 }
+}
+
 test "on Cloudburst Row every lid hops, and a geyser throws one high" {
   set_time_limit(5m)
   var world = World(:cloudburst, :bursts)
