@@ -13,7 +13,7 @@ pub table Scene | title: Str         | cloud_x: F64 | burst_seconds: F64 | drawi
 
 table note_for(scene: Scene) -> Str {
   :cloudburst => "Drag the cloud to make it pour. Trapped air glows amber, and red as it's squeezed."
-  :chorus     => "Each dip seals off the next pocket, so the lids hop in turn. Will lighter ones keep step?"
+  :chorus     => "Each dip seals off the next pocket, so the lids hop in turn. A nudge of the cloud can upset them."
   :sleepless  => "The lids keep everyone awake. Two well-placed vents will calm the whole street."
   :geysers    => "The air in the vaults is a giant spring. Try a lighter lid, or vent a vault."
   :bare       => "Dig a tunnel, give it a grate and some lids, and drag the cloud over the grate."
