@@ -1,4 +1,5 @@
 import test_tabs { BrowserTab, TestColor, css, open_tab, wait }
+import ./scenes { Scene }
 import ./snapshot { Snapshot }
 import ./viewing {
   brightness, color, colors, drag, is_amber, is_dark, is_soil, is_water, look_after, open_street,
@@ -33,8 +34,8 @@ test "the first screen has the cloud, its rain, the covers and dry drains full o
 fn is_rust(seen: TestColor) -> Bool { seen.r > 140 and Int(seen.r) > Int(seen.g) + 60 }
 
 // The world always does the same, so a second one can be run to the step that the page has reached.
-fn twin_of(tab: BrowserTab) -> Snapshot {
-  var twin = World(:cloudburst, :bursts)
+fn twin_of(tab: BrowserTab, scene: Scene = :cloudburst) -> Snapshot {
+  var twin = World(scene, :bursts)
   rain = figure(tab, "water")[0]
   while twin.tally().water.entered < rain { twin.step(:bursts, none) }
   expect figure(tab, "water")[2] == twin.tally().water.here
@@ -76,6 +77,36 @@ test "in a storm, the water, the pockets, mist, ducks and a flying lid are drawn
     wisp => over_houses.count(other => (other.at - wisp.at).length() < 1.0)
   ) else panic("a lid has just popped")
   expect color(tab, F64(thickest.at.x), F64(thickest.at.y)).b > 130
+}
+
+// It's about 0.7 for amber, and 0.4 for red.
+fn greenness(seen: TestColor) -> F64 { F64(seen.g) / F64(seen.r) }
+
+// One of the darker colors in a shaft, since the brighter ones are the specks' rings.
+fn glow_in_shaft(tab: BrowserTab, x: F64) -> TestColor {
+  colors(tab, (x - 1.0, 3.0), (x + 1.0, 9.0), count: 9).sorted_by(brightness)[2]
+}
+
+test "each lid's strip shows its push, and the air beneath goes from amber to red with it" {
+  set_time_limit(12m)
+  tab = open_street()
+  tab.type("Street", "Chorus Line")
+  look_after(tab, 1950ms)
+  lids = twin_of(tab, :chorus).fittings.filter(fitting => fitting.kind == :heavy_lid)
+
+  // The push has reached the first lids, and not yet the last.
+  expect lids.all(lid => lid.lift == 0.0)
+  expect lids[0].load > 0.8 and 0.3 < lids[1].load < 0.7 and lids[3].load < 0.03
+  for lid in lids {
+    // These are the strip's 19 pixels.
+    strip = colors(tab, (F64(lid.x) - 1.8, -0.48), (F64(lid.x) + 1.8, -0.48), count: 19)
+    expect (F32(strip.count(seen => seen.g > 150)) - lid.load * 19.0).abs() <= 2.0
+  }
+
+  // The fifth lid's air can reach the vent.
+  glows = lids.map(lid => glow_in_shaft(tab, F64(lid.x)))
+  expect glows[..4].all(is_amber) and is_dark(glows[4])
+  expect greenness(glows[0]) < 0.47 < greenness(glows[1]) < 0.62 < greenness(glows[3]) < 0.8
 }
 
 // How many of the first-floor windows are lit, in the houses from `first` to `last`.
