@@ -37,9 +37,9 @@ fn branch_out(edit rng: Rng, edit plan: Ground) {
   dig_between(edit plan, from, to)
 }
 
-// A branching drain of up to 100 tiles, with at least one grate and one lid. About half of them
-// reach a quay.
-pub fn any_plan(edit rng: Rng) -> Ground {
+// A branching drain of up to 100 tiles, with at least one grate and one lid. It may reach a
+// quay by chance, and is sure to with `needs_outfall`.
+pub fn any_plan(edit rng: Rng, needs_outfall: Bool) -> Ground {
   var plan = Ground()
   (grate, row) = (rng.below(36), 1 + rng.below(8))
   length = 2 + rng.below(14)
@@ -47,18 +47,22 @@ pub fn any_plan(edit rng: Rng) -> Ground {
   dig_between(edit plan, Tile { column: grate, row }, Tile { column: lid_column, row })
   plan.set_cover(grate, :grate)
   plan.set_cover(lid_column, covers[3 + rng.below(3)])
-  if rng.below(3) == 0 {
+  if needs_outfall {
     from = any_dug_tile(edit rng, plan)
     dig_between(edit plan, from, Tile { ..from, column: if from.column < 18 { 0 } else { 35 } })
   }
 
-  for _ in 0..rng.below(24) {
+  grow(edit rng, edit plan, rng.below(24))
+  plan
+}
+
+// Branches out this many times, but never beyond 100 tiles.
+pub fn grow(edit rng: Rng, edit plan: Ground, times: Int) {
+  for _ in 0..times {
     var larger = copy plan
     branch_out(edit rng, edit larger)
     if tiles_in(larger) <= 100 { plan = larger }
   }
-
-  plan
 }
 
 // Somewhere over the drain.

@@ -164,7 +164,7 @@ test "the rules hold while a player digs, fills and drags in the middle of a sto
 // Ten seconds in which a player holds the cloud over a drain, lets go, and changes the ground.
 fn play_at_random(seed: u32) -> Set<Cause> {
   var rng = random.new(seed), world = World(:bare, :dry), causes = Set<Cause>()
-  var plan = random_play.any_plan(edit rng)
+  var plan = random_play.any_plan(edit rng, needs_outfall: rng.below(3) == 0)
   for _ in 0..5 {
     rebuild_and_check(edit world, plan)
     hand_x: F64? = if rng.below(4) > 0 { random_play.any_cloud_x(edit rng, plan) } else { none }
@@ -431,6 +431,26 @@ test "whatever its covers, a drain has stopped spilling onto the street after a 
     expect world.drains.mouths.all(mouth => mouth.lift() == 0.0)
     expect world.drains.water.all.all(speck => speck.at.y > -1.0)
   }
+}
+
+test "branching drains come to rest, with outfalls or without, wherever the cloud has been" {
+  set_time_limit(20m)
+  seed = u32(each(0..16))
+  var rng = random.new(seed), world = World(:bare, :dry)
+  var plan = random_play.any_plan(edit rng, needs_outfall: seed % 2 == 0)
+  world.rebuild(plan)
+  for _ in 0..3 {
+    hand_x = random_play.any_cloud_x(edit rng, plan)
+    for _ in 0..(2 + rng.below(6)) * 60 { world.step(:dry, hand_x) }
+  }
+
+  // A full drain is slowest to settle when it's given somewhere new to empty into.
+  if seed % 4 >= 2 {
+    random_play.grow(edit rng, edit plan, 12)
+    world.rebuild(plan)
+  }
+
+  expect_rest(edit world, seconds: 20)
 }
 
 // Fills a drain through its grate, lets it stand, and then sets a lid in place of the grate.
