@@ -17,6 +17,10 @@ pub spec fn is_in_pocket(drains: Drains, speck: Speck) -> Bool {
 
 // The map, for the water as it lies now.
 pub fn passages_of(drains: Drains) -> Passages {
+  claim every at: Cell {
+    result[at] == passage_by_the_rules(drains, flow.wet_cells(drains.room, drains.water.all), at)
+  }
+
   passages_through(drains, flow.wet_cells(drains.room, drains.water.all))
 }
 

@@ -151,6 +151,10 @@ spec fn is_pushing(draft: Draft, weight: Weight) -> Bool {
 pub spec fn moved_by_the_rules(before: Mouth, after: Mouth) -> Bool {
   iron = before.lid else return after.lid is none
   moved = after.lid else return false
+
+  // A push that outweighs a shut lid lifts it, and one that it outweighs lets a raised lid sink.
+  if iron.height == 0 and after.push > iron.weight.kilograms and moved.height == 0 { return false }
+  if iron.height > 0 and after.push < iron.weight.kilograms { return moved.height < iron.height }
   if moved.height <= iron.height { return true }
 
   // `push` is what the page shows, and a lid rises only if that's more than it weighs.

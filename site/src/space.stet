@@ -52,6 +52,7 @@ pub type Space {
     @regions[at] == region_of(@plan, grid.x_of(at), grid.y_of(at))
   }
   claim every at: Cell { @drain_cells.has(at) == (@regions[at] == :drain) }
+  claim every k in 1..@drain_cells.size { @drain_cells[k - 1] < @drain_cells[k] }
 
 pub fn Space.new(plan: Ground) -> Space {
   claim result.plan == plan and result.mouths.size == tiles_across
