@@ -204,6 +204,23 @@ test "sealing a flooded drain, and then digging out all the ground, breaks no ru
   expect world.tally().air.here > 8000
 }
 
+test "a pit that's dug in a pause, where a squeezed pocket has been filled in, leaves its lid still" {
+  set_time_limit(5m)
+  var world = World(:cloudburst, :bursts), plan = Scene.cloudburst.plan()
+  while world.drains.mouths[32].push < 100 { world.step(:bursts, none) }
+  for row in 0..2 { plan.fill(Tile { column: 32, row }) }
+  world.rebuild(plan)
+  plan.dig(Tile { column: 32, row: 0 })
+  world.rebuild(plan)
+
+  for _ in 0..30 {
+    in_pit = world.snapshot().pockets.filter(glow => glow.at.x > 128.0 and glow.at.y < 4.0)
+    expect in_pit.size == 16 and in_pit.all(glow => glow.squeeze < 0.1)
+    world.step(:bursts, none)
+    expect world.drains.mouths[32].lift() == 0.0
+  }
+}
+
 // The 19th tile from the left, where Bare Street's cloud starts.
 const middle = 18
 
