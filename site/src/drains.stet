@@ -39,6 +39,8 @@ pub type Drains {
     @mouths[column].cover == @room.plan.covers[column]
       and identical(@room.mouths[column], @mouths[column].gate())
   }
+  // The earth holds no pressure, so there's none waiting in a tile when it's dug.
+  claim @flow.is_clear_of_earth(@room)
 
 pub fn Drains.new(plan: Ground, seed: u32 = 1) -> Drains {
   mouths = List.filled(ground.tiles_across, Mouth(:paving))

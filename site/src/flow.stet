@@ -27,8 +27,13 @@ pub type Flow {
   pub readonly air: Field = Field(),
   pub readonly pressures: List<F64> = List.filled(cell_count, 0.0),
 }
+  claim @pressures.size == cell_count
 
 pub fn Flow.new() -> Flow { Flow {} }
+
+pub spec fn Flow.is_clear_of_earth(self, room: Space) -> Bool {
+  every at: Cell { room.regions[at] != :earth or @pressures[at] == 0.0 }
+}
 
 // The share of a cell that water fills. It can be a little over 1.0.
 pub inline fn Flow.wetness(self, at: Cell) -> F64 { @water.counts[at] / water_per_cell }
@@ -81,6 +86,8 @@ fn Flow.survey(edit self, room: Space, water: [Speck], air: [Speck]) {
 }
 
 pub fn Flow.solve(edit self, room: Space, water: [Speck], air: [Speck]) {
+  claim @is_clear_of_earth(room)
+
   @survey(room, water, air)
   unknowns = @find_unknowns(room)
 
@@ -109,6 +116,8 @@ pub fn Flow.solve(edit self, room: Space, water: [Speck], air: [Speck]) {
 
 // There's pressure in the drains, and wherever water lies deep outdoors.
 fn Flow.find_unknowns(self, room: Space) -> Unknowns {
+  claim every at in result.cells { room.regions[at] != :earth }
+
   var cells = List<Cell>(), numbers = List.filled(cell_count, -1)
   for at, region in room.regions {
     if region == :drain or (region == :outdoors and @wetness(at) >= 0.7 and grid.is_inner(at)) {
