@@ -72,6 +72,7 @@ pub fn Drains.rebuild(edit self, plan: Ground) {
 
   @surge_left = surge_seconds
   before = replace(edit @room, Space(plan))
+  @flow.clear_earth(@room)
   for at in @room.drain_cells {
     if before.regions[at] == :earth { air.fill(edit @air, edit @rng, at) }
   }
@@ -79,6 +80,11 @@ pub fn Drains.rebuild(edit self, plan: Ground) {
   @water.remove_where(speck => space.region_at(plan, speck.at) == :earth)
   @air.remove_where(speck => space.region_at(plan, speck.at) == :earth)
   for column, cover in plan.covers {
+    invariant every done in 0..column {
+      @mouths[done].cover == plan.covers[done]
+        and identical(@room.mouths[done], @mouths[done].gate())
+    }
+
     if @mouths[column].cover != cover { @mouths[column] = Mouth(cover) }
     @room.mouths[column] = @mouths[column].gate()
   }

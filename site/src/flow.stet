@@ -35,6 +35,15 @@ pub spec fn Flow.is_clear_of_earth(self, room: Space) -> Bool {
   every at: Cell { room.regions[at] != :earth or @pressures[at] == 0.0 }
 }
 
+// Forgets the pressure in the cells that have been filled in.
+pub fn Flow.clear_earth(edit self, room: Space) {
+  claim @is_clear_of_earth(room)
+
+  for at, edit pressure in @pressures {
+    if room.regions[at] == :earth { pressure = 0.0 }
+  }
+}
+
 // The share of a cell that water fills. It can be a little over 1.0.
 pub inline fn Flow.wetness(self, at: Cell) -> F64 { @water.counts[at] / water_per_cell }
 
