@@ -35,3 +35,28 @@ test "each landing is heard once, from the lid that landed" {
   expect clangs.map(clang => (Int(clang.column), clang.place)) == [(9, 3), (3, 1)]
   expect clangs.all(clang => clang.fall > 1.0)
 }
+
+// Pops the lids of these columns in the same step, and lets them land.
+fn pop_together(edit dance: Dance, edit mouths: List<Mouth>, columns: [Int]) {
+  for step in 0..90 {
+    for column in columns {
+      mouths[column].step(Draft { pressure: if step < 3 { 5.0 } else { 0.0 } })
+    }
+
+    _ = dance.watch(mouths)
+  }
+}
+
+test "lids that hop at the same moment aren't hopping in turn" {
+  var mouths = List.filled(5, Mouth(:lid(:light))), dance = Dance()
+  pop_together(edit dance, edit mouths, [0, 1, 2, 3, 4])
+  expect dance.hops == 5 and dance.longest_run <= 1
+}
+
+test "setting a lid further up the street doesn't make one lid's two hops a run" {
+  var mouths = [Mouth(:paving)] + List.filled(2, Mouth(:lid(:light))), dance = Dance()
+  pop_together(edit dance, edit mouths, [2])
+  mouths[0] = Mouth(:lid(:light))
+  pop_together(edit dance, edit mouths, [2])
+  expect dance.hops == 2 and dance.longest_run == 1
+}
