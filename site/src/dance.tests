@@ -60,3 +60,35 @@ test "setting a lid further up the street doesn't make one lid's two hops a run"
   pop_together(edit dance, edit mouths, [2])
   expect dance.hops == 2 and dance.longest_run == 1
 }
+
+// A lid may be set or taken away, and then some of the lids hop.
+type Spot = Int where 0 <= it <= 4
+data Beat { relaid: Spot?, popped: List<Spot> }
+
+fn play_beat(edit dance: Dance, edit mouths: List<Mouth>, relaid: Int?, popped: [Int]) {
+  if relaid is some(column) {
+    mouths[column] = Mouth(if mouths[column].lid is none { :lid(:light) } else { :paving })
+  }
+
+  pop_together(edit dance, edit mouths, Set.of(popped).keys())
+}
+
+test "a run gains one new lid at a time, and is the same from either end of the street" (
+  beats: List<Beat>,
+) {
+  var mouths = List.filled(5, Mouth(:lid(:light))), dance = Dance(), dancers = Set<Int>()
+  var mirrored = copy mouths, reflection = Dance()
+  for Beat { relaid, popped } in beats {
+    before = dance.in_turn()
+    play_beat(edit dance, edit mouths, relaid.map(spot => Int(spot)), popped.map(spot => Int(spot)))
+    play_beat(
+      edit reflection,
+      edit mirrored,
+      relaid.map(spot => 4 - spot),
+      popped.map(spot => 4 - spot),
+    )
+    for spot in popped { dancers.add(spot) }
+    expect dance.in_turn() <= min(before + 1, dancers.size)
+    expect dance.in_turn() == reflection.in_turn()
+  }
+}
