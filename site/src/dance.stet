@@ -10,23 +10,29 @@ const hop_height = 0.5
 pub data Clang { column: Column, place: Int, weight: Weight, fall: F64 }
 
 // A run of hops that goes from each lid to the next along the street. `heading` is 1 or -1.
-type Run { last_place: Int = 0, heading: Int = 1, length: Int = 0 }
+type Run { last_column: Int = 0, heading: Int = 1, length: Int = 0 }
 
-// A lid may hop again without breaking the run.
-fn Run.add(edit self, place: Int) {
-  stride = place - @last_place
-  @length = if @length == 0 or stride.abs() > 1 {
+// Takes the columns of the lids that hopped in one step. The latest lid may hop again without
+// breaking the run. If several others hop at once, none of them has taken a turn.
+fn Run.add(edit self, hopped: [Int], mouths: [Mouth]) {
+  newcomers = hopped.filter(column => @length == 0 or column != @last_column)
+  column = newcomers.first() else return
+  heading = if column < @last_column { -1 } else { 1 }
+  @length = if newcomers.size > 1 {
+    0
+  } else if @length == 0 or has_lid_between(mouths, column, @last_column) {
     1
-  } else if stride == 0 {
-    @length
-  } else if stride == @heading {
+  } else if heading == @heading {
     @length + 1
   } else {
     2
   }
 
-  @last_place = place
-  if stride != 0 { @heading = stride }
+  (@last_column, @heading) = (column, heading)
+}
+
+fn has_lid_between(mouths: [Mouth], a: Int, b: Int) -> Bool {
+  mouths[min(a, b) + 1..max(a, b)].any(mouth => mouth.lid is not none)
 }
 
 // `peaks` has how high each column's lid has been since it left its seat.
@@ -43,12 +49,12 @@ pub fn Dance.in_turn(self) -> Int { @run.length }
 
 // Call this after each step. It returns the lids that have just landed.
 pub fn Dance.watch(edit self, mouths: [Mouth]) -> List<Clang> {
-  var clangs = List<Clang>(), place = 0
+  var clangs = List<Clang>(), hopped = List<Int>(), place = 0
   for column, mouth in mouths {
     peak = @peaks[column]
     @peaks[column] = if mouth.lift() == 0.0 { 0.0 } else { max(peak, mouth.lift()) }
     iron = mouth.lid else continue
-    if peak < hop_height <= mouth.lift() { @count_hop(place) }
+    if peak < hop_height <= mouth.lift() { hopped.push(column) }
     if peak > 0.0 and iron.is_shut() {
       clangs.push(Clang { column, place, weight: iron.weight, fall: peak })
     }
@@ -56,11 +62,8 @@ pub fn Dance.watch(edit self, mouths: [Mouth]) -> List<Clang> {
     place += 1
   }
 
-  clangs
-}
-
-fn Dance.count_hop(edit self, place: Int) {
-  @hops += 1
-  @run.add(place)
+  @hops += hopped.size
+  @run.add(hopped, mouths)
   @longest_run = max(@longest_run, @run.length)
+  clangs
 }
