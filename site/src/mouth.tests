@@ -47,6 +47,16 @@ test "a lid that has just popped stops climbing the moment the drain stops pushi
   expect mouth.lift() < height and mouth.push == 0
 }
 
+test "a breath of air or a trickle of water doesn't keep a popped lid climbing" {
+  var mouth = Mouth(:lid(each(lid.Weight.all)))
+  for _ in 0..2 { mouth.step(Draft { pressure: 14.0 }) }
+
+  // Neither pushes with as much as 5 kg.
+  height = mouth.lift()
+  mouth.step(each(Draft { air: 2.0 }, Draft { water: 2.0 }))
+  expect mouth.lift() < height and mouth.push < 5
+}
+
 type Reading = Int where -10 <= it <= 30
 data Gust { pressure: Reading, overhead: Reading, air: Reading, water: Reading }
 
