@@ -143,9 +143,13 @@ pub fn Mouth.step(edit self, draft: Draft) {
   if edit @lid is some(iron) { iron.step(@push) }
 }
 
-// A jet is coming out, or the pressure under a lid and its rim outweighs it.
-spec fn is_pushing(draft: Draft, weight: Weight) -> Bool {
-  draft.air >= 2.0 or draft.water >= 2.0 or draft.pressure * 28.0 > F64(weight.kilograms)
+// The most that a draft can push with, in whole kilograms: its pressure on the lid and its rim, and
+// each jet's density times the square of its speed in the nozzle.
+spec fn full_force(draft: Draft) -> Int {
+  (air, water) = (max(draft.air, 0.0) * 2.6, max(draft.water, 0.0) * 2.6)
+  (draft.pressure * 28.0).to_int_clamped(0, 100_000)
+    + (air * air / 60.0 * 0.06 * 10.0).to_int_clamped(0, 100_000)
+    + (water * water / 60.0 * 10.0).to_int_clamped(0, 100_000)
 }
 
 pub spec fn moved_by_the_rules(before: Mouth, after: Mouth) -> Bool {
@@ -158,16 +162,26 @@ pub spec fn moved_by_the_rules(before: Mouth, after: Mouth) -> Bool {
   if moved.height <= iron.height { return true }
 
   // `push` is what the page shows, and a lid rises only if that's more than it weighs.
-  after.push > iron.weight.kilograms
-    // It never goes on climbing just on what has pushed it before.
-    and is_pushing(after.draft, iron.weight)
-    // Whatever is on top of it, it leaves its seat only if the drain alone could have lifted it.
-    and (iron.height > 0 or after.draft.pressure * 10.0 > F64(iron.weight.kilograms))
+  if after.push <= iron.weight.kilograms { return false }
+
+  // Whatever is on top of it, it leaves its seat only if the drain alone could have lifted it.
+  if iron.height == 0 {
+    return after.draft.pressure * 10.0 > F64(iron.weight.kilograms)
+  }
+
+  // What's pushing it now has to outweigh it, whatever has pushed it before.
+  full_force(after.draft) > iron.weight.kilograms
 }
 
 fn Mouth.feel_push(edit self, draft: Draft) -> Push {
   claim @lid == old @lid and @cover == old @cover
-  claim if @lid is some(iron) and result > iron.weight.kilograms { is_pushing(draft, iron.weight) }
+  claim if @lid is some(iron) and result > iron.weight.kilograms {
+    if iron.height == 0 {
+      draft.pressure * 10.0 > F64(iron.weight.kilograms)
+    } else {
+      result <= full_force(draft)
+    }
+  }
 
   pressure = if @lift() == 0.0 {
     @blast = 0.0

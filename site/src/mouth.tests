@@ -60,20 +60,19 @@ test "a breath of air or a trickle of water doesn't keep a popped lid climbing" 
 type Reading = Int where -10 <= it <= 30
 data Gust { pressure: Reading, overhead: Reading, air: Reading, water: Reading }
 
-test "a lid never feels more than the drain has lately pushed with" (
+test "a lid never feels more than the drain is pushing with" (
   weight: lid.Weight,
   gusts: List<Gust>,
 ) {
-  var mouth = Mouth(:lid(weight)), most_kilograms = 0.0
+  var mouth = Mouth(:lid(weight))
   for gust in [Gust { pressure: 14, overhead: 0, air: 0, water: 0 }] + gusts {
     (pressure, air, water) = (F64(gust.pressure), F64(gust.air) * 3.0, F64(gust.water))
 
     // The pressure acts on the lid and its rim, and each jet by its density and its speed squared.
-    jets = (0.06 * max(air, 0.0).powi(2) + (2.6 * max(water, 0.0)).powi(2)) / 6.0
+    jets = (0.06 * (2.6 * max(air, 0.0)).powi(2) + (2.6 * max(water, 0.0)).powi(2)) / 6.0
     for _ in 0..3 {
-      most_kilograms = max(most_kilograms * 0.92, 28.0 * max(pressure, 0.0) + jets)
       mouth.step(Draft { pressure, overhead: F64(gust.overhead), air, water })
-      expect F64(mouth.push) <= most_kilograms + 1e-6
+      expect F64(mouth.push) <= 28.0 * max(pressure, 0.0) + jets + 1e-6
     }
   }
 }

@@ -49,9 +49,13 @@ fn is_pushing_up(drains: Drains, column: Column, weight: Weight, was_shut: Bool)
   kilograms = below.sum(at => drains.flow.pressures[at]) / 4.0 * 10.0
   if was_shut { return kilograms > F64(weight.kilograms) }
 
+  // Each fluid's jet pushes by its density and the square of its speed in the nozzle.
   (air, water) = (drains.flow.air.after, drains.flow.water.after)
-  kilograms * 2.8 > F64(weight.kilograms)
-    or below.any(at => min(air[field.top_of(at)], water[field.top_of(at)]) <= -2.0)
+  wet = below.map(at => min(drains.flow.wetness(at), 1.0))
+  gust = -[0, 1, 2, 3].sum(k => air[field.top_of(below[k])] * (1.0 - wet[k])) / 4.0
+  gush = -[0, 1, 2, 3].sum(k => water[field.top_of(below[k])] * wet[k]) / 4.0
+  jets = (0.06 * (2.6 * max(gust, 0.0)).powi(2) + (2.6 * max(gush, 0.0)).powi(2)) / 6.0
+  max(kilograms, 0.0) * 2.8 + jets > F64(weight.kilograms)
 }
 
 fn expect_true_marks(world: World) {
