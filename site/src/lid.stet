@@ -18,8 +18,13 @@ const gravity = 20
 // How fast a lid climbs when the push is twice its weight.
 const liveliness = 250
 
+// A pocket empties in a step or two, so a lid that's near its seat climbs this many times as fast.
+// Higher up, that would let it outrun the geyser that carries it.
+const snap = 4
+const near_seat = 800
+
 pub type Height = Int where 0 <= it <= highest
-type Speed = Int where -fastest <= it <= fastest
+type Speed = Int where -fastest <= it <= snap * fastest
 
 // How hard the air and water below push up. It's negative when they suck.
 pub type Push = Int where -strongest_push <= it <= strongest_push
@@ -51,13 +56,13 @@ pub fn Lid.step(edit self, push: Push) {
   claim @weight == old @weight
 
   kilograms = @weight.kilograms
-  speed = if push > kilograms {
-    (liveliness * (push - kilograms)).ceil_div(kilograms)
+  @speed = if push > kilograms {
+    climb = min((liveliness * (push - kilograms)).ceil_div(kilograms), fastest)
+    if @height < near_seat { snap * climb } else { climb }
   } else {
-    min(@speed, 0) - (gravity * (kilograms - push)).ceil_div(kilograms)
+    max(min(@speed, 0) - (gravity * (kilograms - push)).ceil_div(kilograms), -fastest)
   }
 
-  @speed = speed.clamp(-fastest, fastest)
   @height = (@height + @speed).clamp(0, highest)
   if @height == 0 { @speed = 0 }
 }

@@ -18,16 +18,16 @@ const fully_open = 0.8
 // That's why a lid pops and doesn't just leak.
 const rim_leverage = 2.8
 
-// A mouth is narrower than its shaft, so water leaves it this much faster than it climbed.
+// A mouth is narrower than its shaft, so a jet leaves it this much faster than it climbed.
 const nozzle = 2.6
 const fastest_spout = 56.0
-const shortest_reach = 5.0
 
-// What has burst out goes on pushing for a moment. This much of it is left after each step.
+// A jet of air has spread out by this height. A geyser goes further, the faster it is.
+const air_reach = 3.0
+const shortest_geyser = 5.0
+
+// A geyser dies down over a moment. This much of its speed is left after each step.
 const lingering = 0.92
-
-// It does so only while the drain is still behind it. Anything slower than this isn't a jet.
-const slowest_jet = 2.0
 
 // What's crossing a mouth. `pressure` is that of the drain just below it, and `overhead` is that of
 // the water on top. `air` and `water` are how fast each fluid is rising, scaled by its share of the
@@ -79,13 +79,14 @@ spec fn quarter_of_pressure(flow: Flow, column: Column, across: Int) -> F64 {
 // Water on top of a lid weighs it down. It can't pull it up, however it sloshes.
 fn Draft.net_pressure(self) -> F64 { @pressure - max(@overhead, 0.0) }
 
-// The pressure that it would take to stop what's coming out.
-fn Draft.ram_pressure(self) -> F64 {
-  (max(@air, 0.0).powi(2) * air_density + (max(@water, 0.0) * nozzle).powi(2)) / gravity
+// The pressure that it would take to stop a jet of water that's climbing a shaft at this speed.
+fn ram_pressure(speed: F64) -> F64 {
+  jet = max(speed, 0.0) * nozzle
+  jet * jet / gravity
 }
 
-// `spout` is how fast a geyser leaves the mouth, and `blast` is the pressure that it carries.
-// `breath` is how far the air has moved out through it in all.
+// `spout` is how fast a geyser leaves the mouth. `breath` is how far the air has moved out through
+// it in all.
 pub type Mouth {
   pub readonly cover: Cover,
   pub readonly lid: Lid?,
@@ -93,7 +94,6 @@ pub type Mouth {
   pub readonly draft: Draft = Draft {},
   pub readonly spout: F64 = 0.0,
   pub readonly breath: F64 = 0.0,
-  blast: F64 = 0.0,
 }
   // There's a lid just where the player set one, and it has the weight that they chose.
   claim if @lid is some(iron) { @cover == :lid(iron.weight) } else { @cover is not :lid(_) }
@@ -173,8 +173,7 @@ pub spec fn moved_by_the_rules(before: Mouth, after: Mouth) -> Bool {
   full_force(after.draft) > iron.weight.kilograms
 }
 
-fn Mouth.feel_push(edit self, draft: Draft) -> Push {
-  claim @lid == old @lid and @cover == old @cover
+fn Mouth.feel_push(self, draft: Draft) -> Push {
   claim if @lid is some(iron) and result > iron.weight.kilograms {
     if iron.height == 0 {
       draft.pressure * 10.0 > F64(iron.weight.kilograms)
@@ -183,32 +182,29 @@ fn Mouth.feel_push(edit self, draft: Draft) -> Push {
     }
   }
 
-  pressure = if @lift() == 0.0 {
-    @blast = 0.0
-    draft.net_pressure()
-  } else if not @is_driven_by(draft) {
-    @blast = 0.0
-    0.0
-  } else {
-    @blast = max(@blast * lingering, @pressure_under_rim(draft) + draft.ram_pressure())
+  if @lift() == 0.0 { return push_of(draft.net_pressure()) }
 
-    // A jet slows as it rises, so less of it reaches a lid that's high up.
-    reach = shortest_reach + @spout.powi(2) / (2.0 * gravity)
-    @blast * max(1.0 - @lift() / reach, 0.0)
-  }
+  // A lid that's on its way down gets no help from its rim, so it slams shut and has to pop again.
+  rim = if (@lid?.speed else 0) > 0 { @faded(draft.push_under_rim(), fully_open) } else { 0 }
+  air = @faded(push_of(ram_pressure(draft.air) * air_density), air_reach)
+  geyser_reach = shortest_geyser + @spout.powi(2) / (2.0 * gravity)
+  water = @faded(push_of(ram_pressure(draft.water)), geyser_reach)
+  min(rim + air + water, lid.strongest_push)
+}
 
+fn push_of(pressure: F64) -> Push {
   (pressure * kilograms_per_pressure).to_int_clamped(-lid.strongest_push, lid.strongest_push)
 }
 
-fn Mouth.is_driven_by(self, draft: Draft) -> Bool {
-  iron = @lid else return false
-  draft.air >= slowest_jet
-    or draft.water >= slowest_jet
-    or draft.net_pressure() * (rim_leverage * kilograms_per_pressure) > F64(iron.weight.kilograms)
+fn Draft.push_under_rim(self) -> Push {
+  claim result <= (@pressure * 28.0).to_int_clamped(0, 100_000)
+
+  (@net_pressure() * (rim_leverage * kilograms_per_pressure)).to_int_clamped(0, lid.strongest_push)
 }
 
-// A lid that's on its way down gets no such help, so it slams shut and has to pop again.
-fn Mouth.pressure_under_rim(self, draft: Draft) -> F64 {
-  if (@lid?.speed else 0) <= 0 { return 0.0 }
-  draft.net_pressure() * rim_leverage * max(1.0 - @lift() / fully_open, 0.0)
+// What a raised lid feels of a push that fades to nothing at the height of `reach`.
+fn Mouth.faded(self, push: Push, reach: F64) -> Push {
+  claim 0 <= result <= max(push, 0)
+
+  (F64(push) * (1.0 - @lift() / reach)).to_int_clamped(0, max(push, 0))
 }

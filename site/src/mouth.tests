@@ -29,11 +29,11 @@ test "a lid rides higher on a faster geyser" {
 
 test "a lid that's still within its frame is shut to air and water" {
   var mouth = Mouth(:lid(:light))
-  mouth.step(Draft { pressure: 5.6 })
+  mouth.step(Draft { pressure: 4.4 })
   expect mouth.lift() == 0.1 and mouth.gate() == space.shut
 
   mouth = Mouth(:lid(:light))
-  mouth.step(Draft { pressure: 5.7 })
+  mouth.step(Draft { pressure: 4.5 })
   expect mouth.gate().air > 0.0 and mouth.gate().water > 0.0
 }
 

@@ -5,7 +5,7 @@ import ./ground { Ground, Tile }
 // Each street's cloudbursts last about as long as its drains can bear.
 pub table Scene | title: Str         | cloud_x: F64 | burst_seconds: F64 | drawing: Str {
   cloudburst    | "Cloudburst Row"   | 20.0         | 12.0               | cloudburst_row
-  chorus        | "Chorus Line"      | 17.0         | 13.0               | chorus_line
+  chorus        | "Chorus Line"      | 16.56        | 13.0               | chorus_line
   sleepless     | "Sleepless Street" | 72.0         | 13.0               | sleepless_street
   geysers       | "Geyser Square"    | 72.0         | 12.0               | geyser_square
   bare          | "Bare Street"      | 72.0         | 11.0               | ""
