@@ -126,3 +126,10 @@ test "in a deluge, a sealed pit's lid sits still, and a flooded vent's air stays
   expect tab.texts(css(".trapped dd")) == ["0"]
   expect not colors(tab, (72.5, 2.5), (75.5, 2.5)).any(is_amber)
 }
+
+test "G, just after a street is picked, chooses the grate and not Geyser Square" {
+  set_time_limit(12m)
+  tab = open_bare_street()
+  tab.press_in("Street", "g")
+  expect tab.value("Street") == "bare" and tab.attribute("Grate", "aria-pressed") == "true"
+}
