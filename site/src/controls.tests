@@ -1,4 +1,5 @@
 import test_tabs { BrowserTab, css, wait }
+import ./tools { Tool }
 import ./viewing {
   brightness, color, colors, drag, is_amber, is_dark, is_soil, is_water, look_after, open_street,
   point_to, tap,
@@ -132,4 +133,22 @@ test "G, just after a street is picked, chooses the grate and not Geyser Square"
   tab = open_bare_street()
   tab.press_in("Street", "g")
   expect tab.value("Street") == "bare" and tab.attribute("Grate", "aria-pressed") == "true"
+}
+
+test "each tool's key, and the key to pause, does just its own job wherever the focus is" {
+  set_time_limit(12m)
+  tab = open_bare_street()
+  for control in ["Street", "Start over", "Pause", "Fill", "Weather", "Sound"] {
+    for tool in Tool.all {
+      tab.press_in(control, tool.key)
+      expect tab.attribute(tool.label, "aria-pressed") == "true"
+    }
+
+    for is_paused in ["true", "false"] {
+      tab.press_in(control, "p")
+      expect tab.attribute("Pause", "aria-pressed") == is_paused
+    }
+
+    expect tab.value("Street") == "bare" and tab.value("Weather") == "dry"
+  }
 }
