@@ -16,7 +16,8 @@ const commands = for_tools + [
 var listener = Listener()
 
 pub fn press(event: KeyEvent) {
-  deed = @listener.press(event, commands) else return
+  // The page has no text fields, but a picker counts as one, and would keep the letters for itself.
+  deed = @listener.press(KeyEvent { ..event, in_text_field: false }, commands) else return
   match deed {
     :choose(tool) => session.choose_tool(tool)
     :undo => session.take_back()
