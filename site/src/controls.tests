@@ -1,18 +1,11 @@
 import test_tabs { BrowserTab, css, wait }
 import ./tools { Tool }
 import ./viewing {
-  brightness, color, colors, drag, is_amber, is_dark, is_soil, is_water, look_after, open_street,
-  point_to, tap,
+  brightness, color, colors, drag, is_amber, is_dark, is_soil, is_water, look_after,
+  open_bare_street, open_street, point_to, tap,
 }
 
 with test_tabs
-
-fn open_bare_street() -> BrowserTab {
-  tab = open_street()
-  tab.type("Weather", "Dry")
-  tab.type("Street", "Bare Street")
-  tab
-}
 
 test "a tunnel is dug, shown as trapped, vented, filled in and brought back" {
   set_time_limit(12m)

@@ -12,6 +12,13 @@ pub fn open_street() -> BrowserTab {
   tab
 }
 
+pub fn open_bare_street() -> BrowserTab {
+  tab = open_street()
+  tab.type("Weather", "Dry")
+  tab.type("Street", "Bare Street")
+  tab
+}
+
 // Lets time pass, and then draws a frame.
 pub fn look_after(tab: BrowserTab, time: Duration) {
   tab.set_gpu_drawing(false)

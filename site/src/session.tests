@@ -1,0 +1,55 @@
+// Nothing that the player has drawn should be lost.
+import test_tabs { BrowserTab, css, wait }
+import ./viewing { drag, open_bare_street, pixel_of, point_to }
+
+with test_tabs
+
+// Each tile of a sealed tunnel on a dry street holds 32 specks of air.
+fn has_tunnel(tab: BrowserTab, tiles: Int) -> Bool {
+  wait(200ms)
+  tab.value("Street") == "bare" and tab.texts(css(".air dd"))[0].ends_with("= {32 * tiles}")
+}
+
+test "Start over can be undone" {
+  set_time_limit(12m)
+  tab = open_bare_street()
+  drag(tab, (42.0, 14.0), (62.0, 14.0))
+  tab.click("Start over")
+  expect has_tunnel(tab, 0) and not tab.is_disabled("Undo")
+  tab.click("Undo")
+  expect has_tunnel(tab, 6)
+}
+
+test "a drawing is still there after a reload" {
+  set_time_limit(12m)
+  tab = open_bare_street()
+  drag(tab, (42.0, 14.0), (62.0, 14.0))
+  tab.reload()
+  expect has_tunnel(tab, 6)
+}
+
+// Draws a tunnel of six tiles, and leaves the finger down at its end.
+fn draw_with_finger(tab: BrowserTab) {
+  ((left, y), (right, _)) = (pixel_of(tab, 42.0, 14.0), pixel_of(tab, 62.0, 14.0))
+  tab.finger_down(css("canvas"), left, y)
+  tab.finger_move(css("canvas"), right, y)
+}
+
+test "a second finger that brushes the screen doesn't wipe out a long stroke" {
+  set_time_limit(12m)
+  tab = open_bare_street()
+  draw_with_finger(tab)
+  tab.finger_down(css("canvas"), 600.0, 400.0, finger: 2)
+  tab.finger_up(finger: 2)
+  tab.finger_up()
+  expect has_tunnel(tab, 6)
+}
+
+test "a mouse that's nudged while a finger draws digs nothing" {
+  set_time_limit(12m)
+  tab = open_bare_street()
+  draw_with_finger(tab)
+  point_to(tab, 120.0, 30.0)
+  tab.finger_up()
+  expect has_tunnel(tab, 6)
+}
