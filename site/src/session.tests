@@ -53,3 +53,26 @@ test "a mouse that's nudged while a finger draws digs nothing" {
   tab.finger_up()
   expect has_tunnel(tab, 6)
 }
+
+type Slip = start_over | pick_street | arrow_in_picker | undo_key
+
+test "whatever two slips follow a drawing, Undo or Redo brings it back" {
+  set_time_limit(12m)
+  tab = open_bare_street()
+  drag(tab, (42.0, 14.0), (62.0, 14.0))
+  for _ in 0..2 {
+    match each(Slip.all) {
+      :start_over => tab.click("Start over")
+      :pick_street => tab.type("Street", "Geyser Square")
+      :arrow_in_picker => tab.press_in("Street", "up")
+      :undo_key => tab.press("ctrl+z")
+    }
+  }
+
+  for key in ["ctrl+z", "ctrl+z", "ctrl+shift+z", "ctrl+shift+z", "ctrl+shift+z"] {
+    tab.press(key)
+    if has_tunnel(tab, 6) { break }
+  }
+
+  expect has_tunnel(tab, 6)
+}
