@@ -78,6 +78,15 @@ pub view ToolBar() {
     >
       <Icon name={icons.undo_2}/>
     </button>
+    <button
+      class="ghost icon"
+      aria-label="Redo"
+      data-tip="Redo"
+      disabled={not session.can_redo}
+      on.click={session.put_back()}
+    >
+      <Icon name={icons.redo_2}/>
+    </button>
     <p class="hint">
       <span>{session.scene.note()}</span><span class="muted">{session.tool.hint}</span>
     </p>

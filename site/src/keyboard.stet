@@ -3,13 +3,14 @@ import widgets/shortcuts { Command, Listener }
 import ./session
 import ./tools { Tool }
 
-type Deed = choose(Tool) | undo | pause
+type Deed = choose(Tool) | undo | redo | pause
 
 const for_tools =
   Tool.all.map(tool => Command { id: Deed.choose(tool), label: tool.label, keys: tool.key })
 
 const commands = for_tools + [
   Command { id: Deed.undo, label: "Undo", keys: "mod+z" },
+  Command { id: Deed.redo, label: "Redo", keys: "mod+shift+z" },
   Command { id: Deed.pause, label: "Pause", keys: "p" },
 ]
 
@@ -21,6 +22,7 @@ pub fn press(event: KeyEvent) {
   match deed {
     :choose(tool) => session.choose_tool(tool)
     :undo => session.take_back()
+    :redo => session.put_back()
     :pause => session.toggle_pause()
   }
 }

@@ -1,8 +1,8 @@
 // The page's state, and all that the player can do to it.
 import extra/undo
 import ./cloud { Weather }
-import ./ground { Ground }
 import ./scenes { Scene }
+import ./sketch { Sketch }
 import ./specks { Point }
 import ./tools { Tool }
 
@@ -10,21 +10,23 @@ import ./tools { Tool }
 const sky_line = -7.0
 
 // What a pressed pointer is doing. A stroke remembers the ground that it began with, for Undo.
-type Grip = cloud | stroke(before: Ground)
+type Grip = cloud | stroke(before: Sketch)
 
-pub var scene = Scene.cloudburst
+var drawing = Sketch.of(:cloudburst)
 pub var weather = Weather.bursts
 pub var is_paused = false
 pub var tool = Tool.dig
 pub var pointer: Point? = none
 var grip: Grip? = none
-pub var plan = Scene.cloudburst.plan()
-var history = undo.History<Ground>.new()
+var history = undo.History<Sketch>.new()
 
 // The world begins afresh whenever this changes.
 pub var starts = 0
 
+pub live scene = @drawing.scene
+pub live plan = @drawing.plan
 pub live can_undo = @history.can_undo()
+pub live can_redo = @history.can_redo()
 pub live hand_x = if @grip is some(:cloud) { @pointer?.x } else { none }
 
 pub live is_at_cloud = if @grip is some(held) {
@@ -39,11 +41,13 @@ pub fn choose_weather(chosen: Weather) { @weather = chosen }
 
 pub fn toggle_pause() { @is_paused = not @is_paused }
 
+// Undo brings back whatever the player had drawn.
 pub fn start(chosen: Scene) {
-  (@scene, @plan, @grip) = (chosen, chosen.plan(), none)
+  release()
+  if @drawing != Sketch.of(@scene) { @history.record(@drawing) }
+  @drawing = Sketch.of(chosen)
   @starts += 1
   @is_paused = false
-  @history.clear()
 }
 
 pub fn press(at: Point) {
@@ -51,25 +55,27 @@ pub fn press(at: Point) {
   if at.y < sky_line {
     @grip = :cloud
   } else {
-    @grip = :stroke(@plan)
-    @tool.press(edit @plan, at)
+    @grip = :stroke(@drawing)
+    @tool.press(edit @drawing.plan, at)
   }
 }
 
 pub fn move(to: Point) {
-  if @grip is some(:stroke(_)) and @pointer is some(from) { @tool.drag(edit @plan, from, to) }
+  if @grip is some(:stroke(_)) and @pointer is some(from) {
+    @tool.drag(edit @drawing.plan, from, to)
+  }
 
   @pointer = to
 }
 
 pub fn release() {
-  if @grip is some(:stroke(before)) and before != @plan { @history.record(before) }
+  if @grip is some(:stroke(before)) and before != @drawing { @history.record(before) }
   @grip = none
 }
 
 // The first finger of a pinch isn't meant to dig.
 pub fn abandon() {
-  if @grip is some(:stroke(before)) { @plan = before }
+  if @grip is some(:stroke(before)) { @drawing = before }
   (@grip, @pointer) = (none, none)
 }
 
@@ -77,8 +83,14 @@ pub fn leave() {
   if @grip is none { @pointer = none }
 }
 
-// This puts the ground back. The water and the air carry on from where they are.
-pub fn take_back() {
+pub fn take_back() { retrace(is_forward: false) }
+
+pub fn put_back() { retrace(is_forward: true) }
+
+// On the same street, the water and the air carry on from where they are.
+fn retrace(is_forward: Bool) {
   release()
-  @history.undo(edit @plan)
+  street = @scene
+  if is_forward { @history.redo(edit @drawing) } else { @history.undo(edit @drawing) }
+  if @scene != street { @starts += 1 }
 }

@@ -18,6 +18,8 @@ test "Start over can be undone" {
   expect has_tunnel(tab, 0) and not tab.is_disabled("Undo")
   tab.click("Undo")
   expect has_tunnel(tab, 6)
+  tab.click("Redo")
+  expect has_tunnel(tab, 0) and tab.is_disabled("Redo")
 }
 
 test "a drawing is still there after a reload" {
@@ -56,23 +58,28 @@ test "a mouse that's nudged while a finger draws digs nothing" {
 
 type Slip = start_over | pick_street | arrow_in_picker | undo_key
 
+fn Slip.make(self, tab: BrowserTab) {
+  match self {
+    :start_over => tab.click("Start over")
+    :pick_street => tab.type("Street", "Geyser Square")
+    :arrow_in_picker => tab.press_in("Street", "up")
+    :undo_key => tab.press("ctrl+z")
+  }
+}
+
+// A tab is slow to open, so the pairs share one, and each has a tunnel of its own length.
 test "whatever two slips follow a drawing, Undo or Redo brings it back" {
   set_time_limit(12m)
   tab = open_bare_street()
-  drag(tab, (42.0, 14.0), (62.0, 14.0))
-  for _ in 0..2 {
-    match each(Slip.all) {
-      :start_over => tab.click("Start over")
-      :pick_street => tab.type("Street", "Geyser Square")
-      :arrow_in_picker => tab.press_in("Street", "up")
-      :undo_key => tab.press("ctrl+z")
+  for pair in 0..Slip.all.size * Slip.all.size {
+    tab.click("Start over")
+    drag(tab, (42.0, 14.0), (42.0 + 4.0 * F64(pair), 14.0))
+    Slip.all[pair / Slip.all.size].make(tab)
+    Slip.all[pair % Slip.all.size].make(tab)
+    for key in ["ctrl+z", "ctrl+shift+z", "ctrl+shift+z", "ctrl+shift+z"] {
+      if not has_tunnel(tab, pair + 1) { tab.press(key) }
     }
-  }
 
-  for key in ["ctrl+z", "ctrl+z", "ctrl+shift+z", "ctrl+shift+z", "ctrl+shift+z"] {
-    tab.press(key)
-    if has_tunnel(tab, 6) { break }
+    expect has_tunnel(tab, pair + 1)
   }
-
-  expect has_tunnel(tab, 6)
 }
