@@ -9,8 +9,11 @@ import ./tools { Tool }
 // A press that's higher than this takes the cloud, whatever the tool.
 const sky_line = -7.0
 
+// A stroke that's shorter than this many cells may be just the first finger of a pinch.
+const shortest_stroke = 8.0
+
 // What a pressed pointer is doing. A stroke remembers the ground that it began with, for Undo.
-type Grip = cloud | stroke(before: Sketch)
+type Grip = cloud | stroke(before: Sketch, length: F64)
 
 var drawing = Sketch.of(:cloudburst)
 pub var weather = Weather.bursts
@@ -27,6 +30,7 @@ pub live scene = @drawing.scene
 pub live plan = @drawing.plan
 pub live can_undo = @history.can_undo()
 pub live can_redo = @history.can_redo()
+pub live is_pressed = @grip is not none
 pub live hand_x = if @grip is some(:cloud) { @pointer?.x } else { none }
 
 pub live is_at_cloud = if @grip is some(held) {
@@ -55,13 +59,14 @@ pub fn press(at: Point) {
   if at.y < sky_line {
     @grip = :cloud
   } else {
-    @grip = :stroke(@drawing)
+    @grip = :stroke(@drawing, 0.0)
     @tool.press(edit @drawing.plan, at)
   }
 }
 
 pub fn move(to: Point) {
-  if @grip is some(:stroke(_)) and @pointer is some(from) {
+  if edit @grip is some(:stroke(_, length)) and @pointer is some(from) {
+    length += (to - from).length()
     @tool.drag(edit @drawing.plan, from, to)
   }
 
@@ -69,14 +74,15 @@ pub fn move(to: Point) {
 }
 
 pub fn release() {
-  if @grip is some(:stroke(before)) and before != @drawing { @history.record(before) }
+  if @grip is some(:stroke(before, _)) and before != @drawing { @history.record(before) }
   @grip = none
 }
 
-// The first finger of a pinch isn't meant to dig.
+// The first finger of a pinch isn't meant to dig, but a stroke that's well under way is kept.
 pub fn abandon() {
-  if @grip is some(:stroke(before)) { @drawing = before }
-  (@grip, @pointer) = (none, none)
+  if @grip is some(:stroke(before, length)) and length < shortest_stroke { @drawing = before }
+  release()
+  @pointer = none
 }
 
 pub fn leave() {
