@@ -1,4 +1,5 @@
 // What has been dug under the street, in square tiles, and what covers each shaft.
+import json { Json }
 import ./grid
 import ./lid { Weight }
 import ./specks { Point, point }
@@ -16,6 +17,9 @@ pub type Cover = paving | grate | vent | lid(Weight)
 
 pub data Ground { dug: List<Bool>, covers: List<Cover> }
   where dug.size == tiles_across * tiles_down and covers.size == tiles_across
+
+Cover is Json
+Ground is Json
 
 pub fn Tile.of(column: Int, row: Int) -> Tile? {
   Tile { column: try Column.of(column), row: try Row.of(row) }
@@ -96,6 +100,11 @@ fn Ground.first_dug_row(self, column: Column) -> Row? {
   }
 
   none
+}
+
+// The street is paved exactly where there's no shaft.
+pub fn Ground.has_cover_on_each_shaft(self) -> Bool {
+  @covers.map(cover => cover != :paving) == @dug[..tiles_across]
 }
 
 // A plan of just the tiles that are joined to the top of one shaft, and of their covers.

@@ -2,11 +2,15 @@
 // of a cell, and speeds are in those thousandths for each step.
 must only panic explicitly
 
+import json { Json }
+
 pub table Weight | kilograms: Int {
   light          | 40
   medium         | 80
   heavy          | 130
 }
+
+Weight is Json
 
 pub const thousandths_per_cell = 1000
 const highest = 30_000

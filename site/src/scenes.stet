@@ -1,5 +1,6 @@
 // The streets that the player can start from. Ground.from_drawing says how to read them, and a ~
 // is a tile that starts full of water.
+import json { Json }
 import ./ground { Ground, Tile }
 
 // Each street's cloudbursts last about as long as its drains can bear.
@@ -10,6 +11,8 @@ pub table Scene | title: Str         | cloud_x: F64 | burst_seconds: F64 | drawi
   geysers       | "Geyser Square"    | 72.0         | 12.0               | geyser_square
   bare          | "Bare Street"      | 72.0         | 11.0               | ""
 }
+
+Scene is Json
 
 table note_for(scene: Scene) -> Str {
   :cloudburst => "Drag the cloud to make it pour. Trapped air glows amber, and red as it's squeezed."

@@ -1,4 +1,5 @@
 // The page's state, and all that the player can do to it.
+import storage
 import extra/undo
 import ./cloud { Weather }
 import ./scenes { Scene }
@@ -15,7 +16,8 @@ const shortest_stroke = 8.0
 // What a pressed pointer is doing. A stroke remembers the ground that it began with, for Undo.
 type Grip = cloud | stroke(before: Sketch, length: F64)
 
-var drawing = Sketch.of(:cloudburst)
+live saved = storage.slot("sketch", Sketch.of(:cloudburst))
+var drawing = @saved.value
 pub var weather = Weather.bursts
 pub var is_paused = false
 pub var tool = Tool.dig
@@ -37,6 +39,13 @@ pub live is_at_cloud = if @grip is some(held) {
   held is :cloud
 } else {
   (@pointer?.y else 0.0) < sky_line
+}
+
+// The drawing outlasts a reload. With several tabs open, it's the one that changed last.
+task save {
+  restart on @drawing
+
+  @saved.set(@drawing)
 }
 
 pub fn choose_tool(chosen: Tool) { @tool = chosen }

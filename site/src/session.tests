@@ -1,5 +1,5 @@
 // Nothing that the player has drawn should be lost.
-import test_tabs { BrowserTab, css, wait }
+import test_tabs { BrowserTab, css, open_tab, wait }
 import ./viewing { drag, open_bare_street, pixel_of, point_to }
 
 with test_tabs
@@ -82,4 +82,26 @@ test "whatever two slips follow a drawing, Undo or Redo brings it back" {
 
     expect has_tunnel(tab, pair + 1)
   }
+}
+
+test "a saved drawing that the tools couldn't have made gives way to Cloudburst Row" {
+  tab = open_tab("/")
+  tab.type("Street", "Chorus Line")
+  text = tab.stored(:local, "sketch") else panic("picking a street saves it")
+  tab.reload()
+  expect tab.value("Street") == "chorus"
+
+  // These are a grate with no shaft, a shaft with no cover, a missing tile and half a drawing.
+  tab.store(
+    :local,
+    "sketch",
+    each(
+      text.replace("paving", "grate"),
+      text.replace("grate", "paving"),
+      text.replace("[false,", "["),
+      text.first_bytes(text.size / 2),
+    ),
+  )
+  tab.reload()
+  expect tab.value("Street") == "cloudburst"
 }
