@@ -1,0 +1,43 @@
+// Whatever the mouse can do to the street, the keyboard can do too.
+import test_tabs { BrowserTab, css, wait }
+import ./viewing { brightness, color, look_after, open_bare_street }
+
+with test_tabs
+
+// The picture comes after Pause. The first key puts the cursor on the tile at (74, 14).
+fn reach_picture(tab: BrowserTab) {
+  tab.press_in("Pause", "tab")
+  expect tab.is_focused(css("canvas"))
+  tab.press("down")
+}
+
+fn press_each(tab: BrowserTab, keys: Str) {
+  for key in keys.words() { tab.press(key) }
+}
+
+test "a tunnel is dug and the cloud is dragged with only the keyboard" {
+  set_time_limit(12m)
+  tab = open_bare_street()
+  reach_picture(tab)
+  tab.key_down("space")
+  press_each(tab, "right right down")
+  tab.key_up("space")
+  press_each(tab, "right")
+  wait(200ms)
+  expect tab.texts(css(".air dd")) == ["128 in − 0 out = 128"]
+
+  // The sky is one step up from the street. The cursor shows where the cloud will go.
+  press_each(tab, "up up up up up right right right right right right right right")
+  look_after(tab, 100ms)
+  expect brightness(color(tab, 118.0, -33.0)) > 500
+  tab.key_down("enter")
+  look_after(tab, 500ms)
+  expect brightness(color(tab, 118.0, -43.0)) > brightness(color(tab, 72.0, -43.0)) + 80
+
+  // A key that's let go somewhere else is never heard of.
+  tab.focus("Pause")
+  wait(2s)
+  rain = tab.texts(css(".water dd"))[0].cut(' ').0
+  wait(500ms)
+  expect rain != "0" and tab.texts(css(".water dd"))[0].starts_with("{rain} in")
+}
