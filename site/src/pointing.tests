@@ -1,6 +1,7 @@
 // Whatever the mouse can do to the street, the keyboard can do too.
 import test_tabs { BrowserTab, css, wait }
-import ./viewing { brightness, color, look_after, open_bare_street }
+import ./tools { Tool }
+import ./viewing { brightness, color, drag, is_soil, look_after, open_bare_street }
 
 with test_tabs
 
@@ -40,4 +41,43 @@ test "a tunnel is dug and the cloud is dragged with only the keyboard" {
   rain = tab.texts(css(".water dd"))[0].cut(' ').0
   wait(500ms)
   expect rain != "0" and tab.texts(css(".water dd"))[0].starts_with("{rain} in")
+}
+
+test "each tool does the same from the keyboard as under the mouse, as one step for Undo" {
+  set_time_limit(12m)
+  tab = open_bare_street()
+  drag(tab, (62.0, 14.0), (74.0, 14.0))
+  for tool in Tool.all {
+    before = tab.stored(:local, "sketch")
+    tab.press(tool.key)
+    drag(tab, (74.0, 14.0), (78.0, 14.0))
+    by_mouse = tab.stored(:local, "sketch")
+    tab.click("Undo")
+    expect tab.stored(:local, "sketch") == before and by_mouse != before
+
+    reach_picture(tab)
+    tab.key_down("space")
+    tab.press("right")
+    tab.key_up("space")
+    expect tab.stored(:local, "sketch") == by_mouse
+    tab.press("ctrl+z")
+    expect tab.stored(:local, "sketch") == before
+  }
+}
+
+test "plus zooms in on the cursor, the view follows it to the quay, and minus zooms out" {
+  set_time_limit(12m)
+  tab = open_bare_street()
+  reach_picture(tab)
+
+  // This pixel is beyond the left quay until the view closes in.
+  press_each(tab, "+ +")
+  look_after(tab, 100ms)
+  expect is_soil(color(tab, -4.0, 5.0))
+  for _ in 0..25 { tab.press("left") }
+  look_after(tab, 100ms)
+  expect not is_soil(color(tab, -4.0, 5.0)) and is_soil(color(tab, 148.0, 5.0))
+  press_each(tab, "- - -")
+  look_after(tab, 100ms)
+  expect not is_soil(color(tab, 148.0, 5.0))
 }
