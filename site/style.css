@@ -19,6 +19,10 @@ select { width: auto; }
 
 canvas { display: block; width: 100%; height: 100%; touch-action: none; cursor: crosshair; }
 canvas.at-cloud { cursor: grab; }
+canvas:focus-visible { outline-offset: -3px; }
+canvas, #keys { grid-area: 2 / 1; }
+#keys { display: none; place-self: start end; margin: 0.5rem; padding: 0.2rem 0.6rem; border-radius: 0.4rem; background: #14132acc; font-size: 0.8rem; pointer-events: none; }
+canvas:focus-visible + #keys { display: block; }
 .no-gpu { position: fixed; inset: 45% 1rem auto; text-align: center; }
 
 /* The hint has a fixed height, so that choosing a tool doesn't resize the picture. */

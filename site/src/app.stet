@@ -63,17 +63,19 @@ task play {
   }
 }
 
-live cursor_shown = if not session.is_at_cloud and session.pointer is some(at) {
-  Cursor.of(session.tool, at)
-} else {
-  none
+live cursor_shown: Cursor? = match session.pointer {
+  some(at) if not session.is_at_cloud => Cursor.of(session.tool, at)
+  some(at) if pointing.is_by_keys => Cursor.in_sky(at)
+  else => none
 }
 
 view Page() {
   <main class="dark" on.keydown={keyboard.press(event)}>
     <TopBar figures={@figures}/>
     <canvas
-      role="img"
+      role="application"
+      tabindex="0"
+      aria-describedby="keys"
       aria-label="A street in cutaway, with rain pouring into the drains beneath it."
       class.at-cloud={session.is_at_cloud}
       on.mount={@screen = element}
@@ -84,7 +86,13 @@ view Page() {
       on.wheel={pointing.turn_wheel(event)}
       on.contextmenu={event.prevent_default()}
       on.pointerleave={session.leave()}
+      on.keydown={if @screen is some(canvas) { pointing.press_key(event, canvas) }}
+      on.keyup={pointing.lift_key(event)}
+      on.blur={pointing.let_go_of_keys()}
     ></canvas>
+    <p id="keys">
+      "Arrows move the cursor, up to the cloud. Hold Space to use the tool. + and − zoom."
+    </p>
     <ToolBar/>
     if @has_gpu == false { <p class="no-gpu">"This page needs WebGPU."</p> }
     <tooltips.Tooltips/>

@@ -24,6 +24,16 @@ pub fn camera_for(width: F64, height: F64, closeness: Zoom) -> Camera2d {
   Camera2d { top_left: middle - size / 2.0, size }
 }
 
+// The view at this scale that has a place as near to its middle as it can.
+pub fn centered_on(at: Point, scale: F64, width: F64, height: F64) -> Zoom {
+  require scale >= 1.0
+
+  all = fit(width, height)
+  middle = ((at.to_f32() - all.top_left) / all.size).to_f64()
+  margin = 0.5 / scale
+  Zoom(scale, middle.x.clamp(margin, 1.0 - margin), middle.y.clamp(margin, 1.0 - margin))
+}
+
 // The place in the world that's under a pixel of the window.
 pub fn place_at(x: F64, y: F64, width: F64, height: F64, closeness: Zoom) -> Point {
   camera = camera_for(width, height, closeness)

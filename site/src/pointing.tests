@@ -1,7 +1,7 @@
 // Whatever the mouse can do to the street, the keyboard can do too.
-import test_tabs { BrowserTab, css, wait }
+import test_tabs { BrowserTab, TestColor, css, wait }
 import ./tools { Tool }
-import ./viewing { brightness, color, drag, is_soil, look_after, open_bare_street }
+import ./viewing { brightness, color, drag, look_after, open_bare_street }
 
 with test_tabs
 
@@ -65,19 +65,24 @@ test "each tool does the same from the keyboard as under the mouse, as one step 
   }
 }
 
+fn is_canal(seen: TestColor) -> Bool { Int(seen.g) > Int(seen.r) + 30 }
+
 test "plus zooms in on the cursor, the view follows it to the quay, and minus zooms out" {
   set_time_limit(12m)
   tab = open_bare_street()
   reach_picture(tab)
 
-  // This pixel is beyond the left quay until the view closes in.
+  // The canal is in both bottom corners until the view closes in.
   press_each(tab, "+ +")
   look_after(tab, 100ms)
-  expect is_soil(color(tab, -4.0, 5.0))
+  expect not is_canal(color(tab, -4.0, 39.0))
+  tab.set_gpu_drawing(false)
   for _ in 0..25 { tab.press("left") }
+  press_each(tab, "down down down")
   look_after(tab, 100ms)
-  expect not is_soil(color(tab, -4.0, 5.0)) and is_soil(color(tab, 148.0, 5.0))
+  expect is_canal(color(tab, -4.0, 39.0)) and not is_canal(color(tab, 148.0, 39.0))
+  tab.set_gpu_drawing(false)
   press_each(tab, "- - -")
   look_after(tab, 100ms)
-  expect not is_soil(color(tab, 148.0, 5.0))
+  expect is_canal(color(tab, -4.0, 39.0)) and is_canal(color(tab, 148.0, 39.0))
 }

@@ -64,6 +64,7 @@ pub fn start(chosen: Scene) {
 }
 
 pub fn press(at: Point) {
+  release()
   @pointer = at
   if at.y < sky_line {
     @grip = :cloud
