@@ -103,6 +103,12 @@ test "the page fits a phone" {
   expect tab.bounding_box(css("canvas")).height > 400.0
 }
 
+test "a phone on its side still shows the street" {
+  tab = open_street()
+  tab.resize(660, 300)
+  expect tab.bounding_box(css("canvas")).height >= 150.0
+}
+
 test "in a deluge, a sealed pit's lid sits still, and a flooded vent's air stays gray" {
   set_time_limit(12m)
   tab = open_bare_street()
