@@ -109,6 +109,25 @@ test "a phone on its side still shows the street" {
   expect tab.bounding_box(css("canvas")).height >= 150.0
 }
 
+test "in any window, the picture has half the height, and every control and figure is in sight" {
+  set_time_limit(12m)
+  tab = open_street()
+  tab.click("Pause")
+  parts = ["Street", "Start over", "Pause", "Dig", "Vent", "Undo", "Redo", "Weather", "Sound"].map(
+    label => Text(label)
+  ) + [css(".water"), css(".turns")]
+  for (width, height) in [
+    (360, 740), (568, 300), (660, 300), (740, 330), (844, 390), (932, 430), (800, 600), (1280, 720),
+  ] {
+    tab.resize(width, height)
+    expect tab.bounding_box(css("canvas")).height >= F64(height) / 2.0
+    for box in parts.map(part => tab.bounding_box(part)) {
+      expect 0.0 <= box.x < box.x + box.width <= F64(width)
+      expect 0.0 <= box.y < box.y + box.height <= F64(height)
+    }
+  }
+}
+
 test "in a deluge, a sealed pit's lid sits still, and a flooded vent's air stays gray" {
   set_time_limit(12m)
   tab = open_bare_street()
