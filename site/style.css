@@ -37,3 +37,15 @@ canvas:focus-visible + #keys { display: block; }
   .segmented button { flex: 1; padding-inline: 0.25rem; }
   .hint { order: 1; height: 4rem; font-size: 0.8rem; }
 }
+
+/* A phone on its side has no height to spare for the title or the hint. */
+@media (max-height: 500px) {
+  header, footer { padding: 0.2rem 0.5rem; gap: 0.2rem 0.4rem; }
+  h1, .hint, .segmented svg { display: none; }
+  .figures { font-size: 0.7rem; }
+  .figures div { min-width: 3.6rem; }
+  .figures .water, .figures .air { min-width: 10rem; }
+  .segmented { flex: 1 1 0; max-width: 24rem; }
+  .segmented button { flex: 1; padding-inline: 0.25rem; }
+  footer select { margin-left: auto; }
+}
