@@ -52,11 +52,19 @@ table kind_of(cover: Cover) -> Kind? {
   :lid(:heavy)  => :heavy_lid
 }
 
+// A cover is drawn over its own shaft and at its own height, and a lid's strip is full exactly when
+// the push has reached its weight.
+pub spec fn shows(fitting: Fitting, column: Column, mouth: Mouth) -> Bool {
+  kind_of(mouth.cover) == fitting.kind
+    and identical(fitting.x, F32((F64(column) + 0.5) * 4.0))
+    and identical(fitting.lift, F32(F64(mouth.lid?.height else 0) / 1000.0))
+    and if mouth.lid is some(iron) {
+      (fitting.load >= 1.0) == (mouth.push >= iron.weight.kilograms)
+    }
+}
+
 pub fn Fitting.of(column: Column, mouth: Mouth) -> Fitting? {
-  // A lid's strip is full exactly when the push has reached its weight.
-  claim if mouth.lid is some(iron) {
-    result is some(fitting) and (fitting.load >= 1.0) == (mouth.push >= iron.weight.kilograms)
-  }
+  claim if result is some(fitting) { shows(fitting, column, mouth) } else { mouth.cover == :paving }
 
   Fitting {
     kind: try kind_of(mouth.cover),
@@ -68,6 +76,15 @@ pub fn Fitting.of(column: Column, mouth: Mouth) -> Fitting? {
 }
 
 pub fn fittings_of(drains: Drains) -> List<Fitting> {
+  claim every fitting in result {
+    any column: Column { shows(fitting, column, drains.mouths[column]) }
+  }
+
+  claim every column: Column {
+    drains.mouths[column].cover == :paving
+      or any fitting in result { shows(fitting, column, drains.mouths[column]) }
+  }
+
   List
     .filled_by(ground.tiles_across, column => Fitting.of(column, drains.mouths[column]))
     .filter_map(fitting => fitting)

@@ -97,6 +97,20 @@ export fn World.snapshot(self) -> Snapshot {
     (result.air[k].haze > 0.0) == airways.is_in_pocket(@drains, @drains.air.all[k])
   }
 
+  // Each speck of air and each cover is drawn where it is, and no other cover is drawn.
+  claim every k in 0..result.air.size {
+    identical(result.air[k].at, @drains.air.all[k].at.to_f32())
+  }
+
+  claim every fitting in result.fittings {
+    any column: Column { snapshot.shows(fitting, column, @drains.mouths[column]) }
+  }
+
+  claim every column: Column {
+    @drains.mouths[column].cover == :paving
+      or any fitting in result.fittings { snapshot.shows(fitting, column, @drains.mouths[column]) }
+  }
+
   Snapshot {
     time: F32(@time),
     cloud_x: F32(@cloud.x),

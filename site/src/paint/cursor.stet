@@ -21,7 +21,9 @@ pub fn Cursor.of(tool: Tool, at: Point) -> Cursor? {
 }
 
 // Where the cloud would go, for a player who has no mouse pointer to look at.
-pub fn Cursor.in_sky(at: Point) -> Cursor { Cursor { center: at.to_f32(), half_size: vec2(18.0, 8.0) } }
+pub fn Cursor.in_sky(at: Point) -> Cursor {
+  Cursor { center: at.to_f32(), half_size: vec2(18.0, 8.0) }
+}
 
 pub fn Cursor.quad(self) -> Quad { Quad.rectangle(@center, @half_size * 2.0 + 1.0, 0.0) }
 
