@@ -1,5 +1,6 @@
 // What the player can do to the ground.
-import ./ground { Column, Cover, Ground }
+import ./challenges { Challenge, Refusal }
+import ./ground { Column, Cover, Ground, Tile }
 import ./lid { Weight }
 import ./specks { Point, point }
 
@@ -11,28 +12,60 @@ pub table Tool | label: Str | key: Str | hint: Str {
   vent         | "Vent"     | "v"      | "Click the street to set a vent, which lets air out but not water."
 }
 
-// Applies a tool where the pointer goes down.
-pub fn Tool.press(self, edit plan: Ground, at: Point) {
-  @drag(edit plan, at, at)
-  column = Column.of(ground.tiles_to(at.x)) else return
-  if @cover_after(plan.covers[column]) is some(cover) { plan.set_cover(column, cover) }
+// Applies a tool where the pointer goes down. In a challenge, it may be refused.
+pub fn Tool.press(
+  self,
+  edit plan: Ground,
+  at: Point,
+  challenge: Challenge? = none,
+) -> ignorable Refusal? {
+  if self is :dig | :fill { return @drag(edit plan, at, at, challenge) }
+  column = try Column.of(ground.tiles_to(at.x))
+  Work.set_cover(column, try @cover_after(plan.covers[column])).attempt(edit plan, challenge)
 }
 
 // Digs or fills along a stroke. It goes in steps across and down, since nothing flows between two
-// tiles that meet only at a corner.
-pub fn Tool.drag(self, edit plan: Ground, from: Point, to: Point) {
-  if self != :dig and self != :fill { return }
+// tiles that meet only at a corner. It skips the tiles that are refused, and gives the first
+// reason.
+pub fn Tool.drag(
+  self,
+  edit plan: Ground,
+  from: Point,
+  to: Point,
+  challenge: Challenge? = none,
+) -> ignorable Refusal? {
+  if self != :dig and self != :fill { return none }
   steps = ((to - from).length() + 1.0).to_int_clamped(1, 1000)
-  var last = from
+  var last = from, first_refusal: Refusal? = none
   for step in 0..=steps {
     next = from.mix(to, F64(step) / F64(steps))
     for at in [point(next.x, last.y), next] {
       tile = ground.tile_at(at) else continue
-      if self == :dig { plan.dig(tile) } else { plan.fill(tile) }
+      work: Work = if self == :dig { :dig(tile) } else { :fill(tile) }
+      refusal = work.attempt(edit plan, challenge)
+      if first_refusal is none { first_refusal = refusal }
     }
 
     last = next
   }
+
+  first_refusal
+}
+
+// A change that's made whole or not at all.
+type Work = dig(Tile) | fill(Tile) | set_cover(Column, Cover)
+
+fn Work.attempt(self, edit plan: Ground, challenge: Challenge?) -> Refusal? {
+  var changed = copy plan
+  match self {
+    :dig(tile) => changed.dig(tile)
+    :fill(tile) => changed.fill(tile)
+    :set_cover(column, cover) => changed.set_cover(column, cover)
+  }
+
+  if challenge is some(rules) and rules.refusal(plan, changed) is some(why) { return why }
+  plan = changed
+  none
 }
 
 // The cover that a tool puts in place of another. It's none for the tools that set no cover.
