@@ -1,6 +1,6 @@
 // Watches the lids: counts their hops, notices when they take turns, and hears them land.
 import ./ground { Column, tiles_across }
-import ./lid { Weight }
+import ./lid { Height, Weight }
 import ./mouth { Mouth }
 
 // A lid has hopped once it's this many cells high. Less than that is only a shiver.
@@ -35,10 +35,15 @@ fn has_lid_between(mouths: [Mouth], a: Int, b: Int) -> Bool {
   mouths[min(a, b) + 1..max(a, b)].any(mouth => mouth.lid is not none)
 }
 
+// What the lids have done so far. `heavy_peak` is the highest that a 130 kg lid has been.
+pub data Score { hops: Int, hops_by_column: List<Int>, longest_run: Int, heavy_peak: Height }
+
 // `peaks` has how high each column's lid has been since it left its seat.
 pub type Dance {
   pub readonly hops: Int = 0,
   pub readonly longest_run: Int = 0,
+  hops_by_column: List<Int> = List.filled(tiles_across, 0),
+  heavy_peak: Height = 0,
   run: Run = Run {},
   peaks: List<F64> = List.filled(tiles_across, 0.0),
 }
@@ -47,6 +52,15 @@ pub fn Dance.new() -> Dance { Dance {} }
 
 pub fn Dance.in_turn(self) -> Int { @run.length }
 
+pub fn Dance.score(self) -> Score {
+  Score {
+    hops: @hops,
+    hops_by_column: @hops_by_column,
+    longest_run: @longest_run,
+    heavy_peak: @heavy_peak,
+  }
+}
+
 // Call this after each step. It returns the lids that have just landed.
 pub fn Dance.watch(edit self, mouths: [Mouth]) -> List<Clang> {
   var clangs = List<Clang>(), hopped = List<Int>(), place = 0
@@ -54,7 +68,13 @@ pub fn Dance.watch(edit self, mouths: [Mouth]) -> List<Clang> {
     peak = @peaks[column]
     @peaks[column] = if mouth.lift() == 0.0 { 0.0 } else { max(peak, mouth.lift()) }
     iron = mouth.lid else continue
-    if peak < hop_height <= mouth.lift() { hopped.push(column) }
+    if iron.weight == :heavy { @heavy_peak = max(@heavy_peak, iron.height) }
+    if peak < hop_height <= mouth.lift() {
+      hopped.push(column)
+      @hops_by_column[column] += 1
+      @hops += 1
+    }
+
     if peak > 0.0 and iron.is_shut() {
       clangs.push(Clang { column, place, weight: iron.weight, fall: peak })
     }
@@ -62,7 +82,6 @@ pub fn Dance.watch(edit self, mouths: [Mouth]) -> List<Clang> {
     place += 1
   }
 
-  @hops += hopped.size
   @run.add(hopped, mouths)
   @longest_run = max(@longest_run, @run.length)
   clangs

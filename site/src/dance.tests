@@ -92,3 +92,20 @@ test "a run gains one new lid at a time, and is the same from either end of the 
     expect dance.in_turn() == reflection.in_turn()
   }
 }
+
+test "the score has each lid's own hops, and the peak of the heavy lids alone" {
+  var mouths: List<Mouth> = [Mouth(:lid(:light)), Mouth(:vent), Mouth(:lid(:heavy))]
+  var dance = Dance()
+  for _ in 0..2 { pop_together(edit dance, edit mouths, [0]) }
+  expect dance.score().hops_by_column[..3] == [2, 0, 0] and dance.score().heavy_peak == 0
+
+  var highest = 0
+  for step in 0..90 {
+    mouths[2].step(Draft { pressure: if step < 3 { 20.0 } else { 0.0 } })
+    highest = max(highest, mouths[2].lid?.height else 0)
+    _ = dance.watch(mouths)
+  }
+
+  expect dance.score().hops_by_column[..3] == [2, 0, 1] and dance.score().hops == 3
+  expect dance.score().heavy_peak == highest and mouths[2].lift() == 0.0
+}

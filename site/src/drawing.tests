@@ -22,3 +22,36 @@ pub fn Easel.click(edit self, tool: Tool, tile: Int, row: Int = 1) -> ignorable 
 pub fn Easel.drag(edit self, tool: Tool, from: (Int, Int), to: (Int, Int)) -> ignorable Refusal? {
   tool.drag(edit @plan, middle_of(from.0, from.1), middle_of(to.0, to.1), challenge: @challenge)
 }
+
+// A drawing that wins.
+pub fn Easel.solved(challenge: Challenge) -> Easel {
+  var easel = Easel(challenge)
+  match challenge {
+    :quiet_night => for tile in [12, 25] { easel.click(:vent, tile) }
+    :old_faithful => {
+      easel.drag(:dig, (19, 5), (23, 5))
+      easel.click(:grate, 19)
+      for _ in 0..3 { easel.click(:lid, 23) }
+    }
+    :hush_the_square => {
+      easel.drag(:dig, (9, 4), (11, 4))
+      easel.drag(:dig, (26, 4), (28, 4))
+      easel.drag(:dig, (1, 8), (7, 8))
+      for tile in [11, 26] { easel.click(:vent, tile) }
+    }
+    :hush_the_row => {
+      easel.drag(:dig, (13, 2), (33, 2))
+      easel.drag(:dig, (1, 7), (3, 7))
+      easel.click(:vent, 21)
+    }
+    :conga_line => {
+      easel.drag(:dig, (14, 3), (29, 3))
+      easel.click(:grate, 14)
+      for tile in 17..=29 by 3 {
+        for _ in 0..2 { easel.click(:lid, tile) }
+      }
+    }
+  }
+
+  easel
+}

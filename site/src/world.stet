@@ -2,7 +2,7 @@
 // Wasm.
 import ./airways
 import ./cloud { Cloud, Weather }
-import ./dance { Clang, Dance }
+import ./dance { Clang, Dance, Score }
 import ./drains { Drains }
 import ./ducks { Ducks }
 import ./grid { Cell }
@@ -33,13 +33,17 @@ pub unique type World {
 const head_start = 60
 
 export fn World.new(scene: Scene, weather: Weather) -> World {
-  drains = Drains.partly_flooded(scene.plan(), scene.flooded_tiles())
-  var haze = Haze()
-  haze.update(airways.passages_of(drains))
-
-  var world = World { drains, haze, cloud: Cloud(scene.cloud_x, scene.burst_seconds) }
+  var world = World.before_rain(scene, scene.plan())
   for _ in 0..head_start { world.step(weather, none) }
   world
+}
+
+// A street at its very start, with this plan in place of its own.
+export fn World.before_rain(scene: Scene, plan: Ground) -> World {
+  drains = Drains.partly_flooded(plan, scene.flooded_tiles())
+  var haze = Haze()
+  haze.update(airways.passages_of(drains))
+  World { drains, haze, cloud: Cloud(scene.cloud_x, scene.burst_seconds) }
 }
 
 export fn World.rebuild(edit self, plan: Ground) {
@@ -139,3 +143,5 @@ export fn World.tally(self) -> Tally {
     longest_run: @dance.longest_run,
   }
 }
+
+export fn World.score(self) -> Score { @dance.score() }

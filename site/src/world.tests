@@ -9,6 +9,8 @@ import ./tools { Tool }
 import ./audit { Cause, Way }
 import ./field
 import ./random_play
+import ./drawing { Easel }
+import ./trial { Trial }
 
 // The three rules, as they can be seen from outside. It returns why specks came and went.
 fn step_and_check(
@@ -18,7 +20,10 @@ fn step_and_check(
 ) -> ignorable Set<Cause> {
   before = copy world.drains
   world.step(weather, hand_x)
+  check_step(before, world)
+}
 
+fn check_step(before: Drains, world: World) -> ignorable Set<Cause> {
   drains = world.drains
   expect drains.water.all.all(speck => space.region_at(drains.room.plan, speck.at) != :earth)
   expect drains.air.all.all(speck => space.region_at(drains.room.plan, speck.at) == :drain)
@@ -190,6 +195,18 @@ test "the rules hold in long play on branching drains, which meets every way in 
   for way in Way.all {
     expect causes.has(:blew_in(way)) and causes.has(:blew_out(way))
     expect way == :vent or (causes.has(:flowed_in(way)) and causes.has(:flowed_out(way)))
+  }
+}
+
+test "the rules hold in every step of a trial" {
+  set_time_limit(10m)
+  easel = each(Easel(:quiet_night), Easel.solved(:old_faithful), Easel.solved(:hush_the_row))
+  var (trial, world) = Trial.begin(easel.challenge, easel.plan)
+  expect_true_marks(world)
+  while trial.seconds_left() > 0 {
+    before = copy world.drains
+    trial.step(edit world)
+    check_step(before, world)
   }
 }
 
