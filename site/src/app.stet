@@ -3,7 +3,9 @@ import browser
 import gpu
 import graphics
 import site
+import widgets/toasts
 import widgets/tooltips
+import ./challenge_bar { ChallengeBar }
 import ./chime { Chime }
 import ./controls { ToolBar, TopBar }
 import ./framing
@@ -72,6 +74,7 @@ live cursor_shown: Cursor? = match session.pointer {
 view Page() {
   <main class="dark" on.keydown={keyboard.press(event)}>
     <TopBar figures={@figures}/>
+    if session.challenge is some(challenge) { <ChallengeBar challenge={challenge}/> }
     <canvas
       role="application"
       tabindex="0"
@@ -95,6 +98,7 @@ view Page() {
     </p>
     <ToolBar/>
     if @has_gpu == false { <p class="no-gpu">"This page needs WebGPU."</p> }
+    <toasts.ToastList/>
     <tooltips.Tooltips/>
   </main>
 }

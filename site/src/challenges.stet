@@ -1,4 +1,5 @@
 // The challenges. Each has a street, a kit of what may be added to it, and a goal.
+import json { Json }
 import ./ground { Ground }
 import ./kit { Kit, Part }
 import ./scenes { Scene }
@@ -12,6 +13,8 @@ pub table Challenge | title: Str        | scene: Scene | goal: Goal {
   hush_the_row      | "Hush the Row"    | :cloudburst  | :no_hops
   conga_line        | "Conga Line"      | :bare        | :in_turn(4)
 }
+
+Challenge is Json
 
 table kit_for(challenge: Challenge) -> Kit {
   :quiet_night     => Kit { tiles: 6, vents: 2 }

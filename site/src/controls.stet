@@ -1,11 +1,13 @@
 // The bars of buttons above and below the picture.
 import icons { Icon }
+import ./challenges { Challenge }
 import ./cloud { Weather }
 import ./scenes { Scene }
 import ./session
 import ./sound
 import ./tally { Count, Tally }
 import ./tools { Tool }
+import ./wording
 
 table icon_for(tool: Tool) -> icons.Drawing {
   :dig   => icons.shovel
@@ -18,14 +20,21 @@ table icon_for(tool: Tool) -> icons.Drawing {
 pub view TopBar(figures: Tally) {
   <header>
     <h1>"Dancing Manhole Covers"</h1>
-    <select aria-label="Street" value={session.scene} on.change={session.start(value)}>
-      for scene in Scene.all { <option value={scene.name}>{scene.title}</option> }
+    <select aria-label="Street" value={session.picked} on.change={session.pick(value)}>
+      <optgroup label="Free play">
+        for scene in Scene.all { <option value={scene.name}>{scene.title}</option> }
+      </optgroup>
+      <optgroup label="Challenges">
+        for challenge in Challenge.all {
+          <option value={challenge.name}>{challenge.title}</option>
+        }
+      </optgroup>
     </select>
     <button
       class="ghost icon"
       aria-label="Start over"
       data-tip="Start over"
-      on.click={session.start(session.scene)}
+      on.click={session.start_over()}
     >
       <Icon name={icons.rotate_ccw}/>
     </button>
@@ -88,7 +97,16 @@ pub view ToolBar() {
       <Icon name={icons.redo_2}/>
     </button>
     <p class="hint">
-      <span>{session.scene.note()}</span><span class="muted">{session.tool.hint}</span>
+      <span>
+        {
+          if session.challenge is some(challenge) {
+            wording.hint(challenge)
+          } else {
+            session.scene.note()
+          }
+        }
+      </span>
+      <span class="muted">{session.tool.hint}</span>
     </p>
     <select aria-label="Weather" value={session.weather} on.change={session.choose_weather(value)}>
       for weather in Weather.all { <option value={weather.name}>{weather.label}</option> }

@@ -1,11 +1,14 @@
 // The page's state, and all that the player can do to it.
 import storage
 import extra/undo
+import widgets/toasts
+import ./challenges { Challenge, Refusal }
 import ./cloud { Weather }
 import ./scenes { Scene }
 import ./sketch { Sketch }
 import ./specks { Point }
 import ./tools { Tool }
+import ./wording
 
 // A press that's higher than this takes the cloud, whatever the tool.
 const sky_line = -7.0
@@ -13,8 +16,9 @@ const sky_line = -7.0
 // A stroke that's shorter than this many cells may be just the first finger of a pinch.
 const shortest_stroke = 8.0
 
-// What a pressed pointer is doing. A stroke remembers the ground that it began with, for Undo.
-type Grip = cloud | stroke(before: Sketch, length: F64)
+// What a pressed pointer is doing. A stroke remembers the ground that it began with, for Undo,
+// and the first thing that it was refused.
+type Grip = cloud | stroke(before: Sketch, length: F64, refusal: Refusal?)
 
 live saved = storage.slot("sketch", Sketch.of(:cloudburst))
 var drawing = @saved.value
@@ -30,6 +34,8 @@ pub var starts = 0
 
 pub live scene = @drawing.scene
 pub live plan = @drawing.plan
+pub live challenge = @drawing.challenge
+pub live picked = Text(@drawing.name())
 pub live can_undo = @history.can_undo()
 pub live can_redo = @history.can_redo()
 pub live is_pressed = @grip is not none
@@ -54,11 +60,22 @@ pub fn choose_weather(chosen: Weather) { @weather = chosen }
 
 pub fn toggle_pause() { @is_paused = not @is_paused }
 
+// Takes the name of a challenge or of a free street.
+pub fn pick(name: Str) {
+  if Challenge.from_name(name) is some(chosen) {
+    start(Sketch.for_challenge(chosen))
+  } else {
+    start(Sketch.of(Scene.from_name(name) else panic("the picker has no other names")))
+  }
+}
+
+pub fn start_over() { start(@drawing.untouched()) }
+
 // Undo brings back whatever the player had drawn.
-pub fn start(chosen: Scene) {
+fn start(take chosen: Sketch) {
   release()
-  if @drawing != Sketch.of(@scene) { @history.record(@drawing) }
-  @drawing = Sketch.of(chosen)
+  if @drawing != @drawing.untouched() { @history.record(@drawing) }
+  @drawing = chosen
   @starts += 1
   @is_paused = false
 }
@@ -69,28 +86,37 @@ pub fn press(at: Point) {
   if at.y < sky_line {
     @grip = :cloud
   } else {
-    @grip = :stroke(@drawing, 0.0)
-    @tool.press(edit @drawing.plan, at)
+    before = copy @drawing
+    @grip = :stroke(before, 0.0, @tool.press(edit @drawing.plan, at, challenge: before.challenge))
   }
 }
 
 pub fn move(to: Point) {
-  if edit @grip is some(:stroke(_, length)) and @pointer is some(from) {
+  if edit @grip is some(:stroke(before, length, refusal)) and @pointer is some(from) {
     length += (to - from).length()
-    @tool.drag(edit @drawing.plan, from, to)
+    latest = @tool.drag(edit @drawing.plan, from, to, challenge: before.challenge)
+    if refusal is none { refusal = latest }
   }
 
   @pointer = to
 }
 
 pub fn release() {
-  if @grip is some(:stroke(before, _)) and before != @drawing { @history.record(before) }
+  if @grip is some(:stroke(before, _, refusal)) {
+    if before != @drawing { @history.record(before) }
+    if refusal is some(why) { toasts.show(wording.refusal(why)) }
+  }
+
   @grip = none
 }
 
 // The first finger of a pinch isn't meant to dig, but a stroke that's well under way is kept.
 pub fn abandon() {
-  if @grip is some(:stroke(before, length)) and length < shortest_stroke { @drawing = before }
+  if @grip is some(:stroke(before, length, _)) and length < shortest_stroke {
+    @drawing = before
+    @grip = none
+  }
+
   release()
   @pointer = none
 }
@@ -106,7 +132,7 @@ pub fn put_back() { retrace(is_forward: true) }
 // On the same street, the water and the air carry on from where they are.
 fn retrace(is_forward: Bool) {
   release()
-  street = @scene
+  street = copy @picked
   if is_forward { @history.redo(edit @drawing) } else { @history.undo(edit @drawing) }
-  if @scene != street { @starts += 1 }
+  if @picked != street { @starts += 1 }
 }
