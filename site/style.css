@@ -21,6 +21,7 @@ select { width: auto; }
 
 canvas { display: block; width: 100%; height: 100%; touch-action: none; cursor: crosshair; }
 canvas.at-cloud { cursor: grab; }
+canvas.locked { cursor: not-allowed; }
 canvas:focus-visible { outline-offset: -3px; }
 canvas, #keys { grid-area: picture; }
 #keys { display: none; place-self: start end; margin: 0.5rem; padding: 0.2rem 0.6rem; border-radius: 0.4rem; background: #14132acc; font-size: 0.8rem; pointer-events: none; }
@@ -30,11 +31,20 @@ canvas:focus-visible + #keys { display: block; }
 /* The hint has a fixed height, so that choosing a tool doesn't resize the picture. */
 .hint { display: flex; flex: 1 1 34rem; flex-direction: column; justify-content: center; height: 2.4rem; margin: 0; font-size: 0.85rem; line-height: 1.2; }
 
-.challenge { grid-area: bar; display: flex; align-items: center; gap: 0.25rem 1.5rem; padding: 0.35rem 1rem; background: #24224a; line-height: 1.2; }
+/* The bar's size never changes, since that would move the picture under a stroke. */
+.challenge { grid-area: bar; display: grid; grid-template-columns: auto auto minmax(0, 1fr); align-items: center; gap: 0.25rem 1rem; padding: 0.3rem 1rem; background: #24224a; line-height: 1.2; }
+.challenge button { width: 5.5rem; }
 .terms { display: flex; gap: 0.1rem 1.5rem; margin: 0; }
+.terms .kit { min-width: 10rem; }
 .terms div { display: block; }
 .terms dt { font-size: 0.7rem; font-weight: 600; color: #ffd9a0; }
 .terms dd { margin: 0; font-variant-numeric: tabular-nums; white-space: nowrap; }
+.report { display: grid; align-content: center; height: 2.5rem; }
+.report p { display: grid; margin: 0; }
+.report strong { display: flex; align-items: center; gap: 0.3em; font-size: 1.25em; font-variant-numeric: tabular-nums; }
+.report span { font-size: 0.9em; }
+.challenge.won { background: linear-gradient(100deg, #ffe9a8, #ffc24a); color: #2a1c04; }
+.challenge.won dt { color: #6b4400; }
 
 /* Only the latest refusal shows, over the sky, and a click goes through it. */
 .toasts { --toasts-inset: 25% 0 auto 0; margin-inline: auto; }
@@ -49,7 +59,14 @@ canvas:focus-visible + #keys { display: block; }
   .segmented { flex-basis: 100%; }
   .segmented button { flex: 1; padding-inline: 0.25rem; }
   .hint { order: 1; height: 4rem; font-size: 0.8rem; }
-  .challenge { padding-inline: 0.5rem; font-size: 0.8rem; }
+  main:has(.challenge) h1 { display: none; }
+}
+
+@media (max-width: 780px), (max-height: 500px) {
+  .challenge { grid-template-columns: auto minmax(0, 1fr); gap: 0.2rem 0.6rem; padding-inline: 0.5rem; font-size: 0.8rem; }
+  .terms { grid-column: span 2; flex-direction: column; }
+  .terms div { display: flex; align-items: baseline; }
+  .terms dt { flex: 0 0 3rem; }
 }
 
 /* A phone on its side has no height to spare for the title or the hint. */
@@ -62,6 +79,6 @@ canvas:focus-visible + #keys { display: block; }
   .segmented { flex: 1 1 0; max-width: 24rem; }
   .segmented button { flex: 1; padding-inline: 0.25rem; }
   footer select { margin-left: auto; }
-  .challenge { grid-area: side; width: 13rem; padding-inline: 0.5rem; font-size: 0.8rem; }
-  .terms { flex-direction: column; }
+  .challenge { grid-area: side; grid-template-columns: minmax(0, 1fr); align-content: center; width: 15rem; }
+  .terms { grid-column: auto; }
 }

@@ -17,6 +17,7 @@ import ./pointing
 import ./session
 import ./sound
 import ./tally { Tally }
+import ./trial { Trial }
 import ./world { World }
 
 const config = site.Config { wasm: ["site/src/world"] }
@@ -42,7 +43,7 @@ task play {
   run while @screen is some(canvas)
   restart on session.starts
 
-  var world = World(session.scene, session.weather)
+  var (trial, world) = new_world()
   var last_frame = await Window.next_frame(), unspent = step_seconds / 4.0
   loop {
     now = await Window.next_frame()
@@ -51,12 +52,27 @@ task play {
     unspent = min(unspent + (now - last_frame) / 1000.0, 3.25 * step_seconds)
     last_frame = now
     if @has_gpu != true { continue }
+    if not session.is_on_trial { trial = none }
     world.rebuild(session.plan)
     if session.is_paused { unspent = step_seconds / 4.0 }
     while unspent >= step_seconds {
-      for clang in world.step(session.weather, session.hand_x) { sound.ring(Chime.of(clang)) }
+      clangs = if edit trial is some(running) {
+        running.step(edit world)
+      } else {
+        world.step(session.weather, session.hand_x)
+      }
+
+      for clang in clangs { sound.ring(Chime.of(clang)) }
       unspent -= step_seconds
+
+      // The frame that brings a verdict shows the trial's last step, whatever the frame rate.
+      if trial is some(running) and running.verdict(world) is some(given) {
+        session.end_trial(given)
+        break
+      }
     }
+
+    if session.is_on_trial and trial is some(running) { session.count_down(running.seconds_left()) }
 
     @figures = world.tally()
     graphics.resize_to_display(canvas)
@@ -65,7 +81,17 @@ task play {
   }
 }
 
+fn new_world() -> (Trial?, World) {
+  if session.is_on_trial and session.challenge is some(challenge) {
+    (trial, world) = Trial.begin(challenge, session.plan)
+    return (trial, world)
+  }
+
+  (none, World(session.scene, session.weather))
+}
+
 live cursor_shown: Cursor? = match session.pointer {
+  some(_) if session.is_on_trial and not pointing.is_by_keys => none
   some(at) if not session.is_at_cloud => Cursor.of(session.tool, at)
   some(at) if pointing.is_by_keys => Cursor.in_sky(at)
   else => none
@@ -81,6 +107,7 @@ view Page() {
       aria-describedby="keys"
       aria-label="A street in cutaway, with rain pouring into the drains beneath it."
       class.at-cloud={session.is_at_cloud}
+      class.locked={session.is_on_trial}
       on.mount={@screen = element}
       on.pointerdown={pointing.press(event)}
       on.pointermove={pointing.move(event)}

@@ -1,13 +1,48 @@
 // The bar that's shown in a challenge.
+import icons { Icon }
 import ./challenges { Challenge }
 import ./session
+import ./trial
 import ./wording
 
 pub view ChallengeBar(challenge: Challenge) {
-  <aside class="challenge" aria-label="Challenge">
+  <aside class="challenge" aria-label="Challenge" class.won={session.standing?.is_won else false}>
     <dl class="terms">
       <div class="goal"><dt>"Goal"</dt><dd>{wording.goal(challenge.goal)}</dd></div>
       <div class="kit"><dt>"Kit left"</dt><dd>{wording.kit_left(challenge, session.plan)}</dd></div>
     </dl>
+    <TrialButton/>
+    <div class="report">
+      if session.seconds_left is some(seconds) {
+        <p role="timer"><strong>"{seconds} s left"</strong><span>"The drawing is locked."</span></p>
+      } else if session.standing is none {
+        <p class="muted">"One cloudburst, in {trial.seconds} seconds."</p>
+      }
+      <p class="verdict" role="status">
+        if session.standing is some(given) {
+          <strong>
+            if given.is_won { <Icon name={icons.trophy}/> }
+            {wording.outcome(given)}
+          </strong>
+          <span>{wording.figure(given)}</span>
+        }
+      </p>
+    </div>
   </aside>
+}
+
+// It's one button, so that it keeps the focus when a trial begins or ends.
+view TrialButton() {
+  <button
+    class.primary={not session.is_on_trial}
+    data-tip={if session.is_on_trial { "Call off the trial" } else { "Put the drawing on trial" }}
+    data-tip-keys={if session.is_on_trial { none } else { "t" }}
+    on.click={if session.is_on_trial { session.call_off_trial() } else { session.begin_trial() }}
+  >
+    if session.is_on_trial {
+      <Icon name={icons.square}/>"Stop"
+    } else {
+      <Icon name={icons.cloud_lightning}/>"Trial"
+    }
+  </button>
 }

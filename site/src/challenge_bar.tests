@@ -1,9 +1,15 @@
 // The challenges, as they're played on the page. Tiles and rows are counted from 1.
-import test_tabs { css, open_tab }
-import ./playing { click_with, dig, kit_left, open_challenge, saved_sketch }
-import ./viewing { pixel_of }
+import test_tabs { BoundingBox, BrowserTab, css, open_tab, wait }
+import ./playing {
+  click_with, dig, draw_the_row, kit_left, open_challenge, run_trial, saved_sketch, verdict_in,
+}
+import ./viewing { drag, pixel_of, point_to }
 
 with test_tabs
+
+const windows = [
+  (360, 740), (568, 300), (740, 330), (720, 900), (844, 390), (800, 600), (1280, 720),
+]
 
 test "the picker has the challenges in a group, and each shows its goal and its kit" {
   tab = open_tab("/")
@@ -59,14 +65,18 @@ test "what's refused changes nothing, adds no step to Undo, and says why" {
   expect kit_left(tab) == "6 tiles, 2 vents" and tab.is_disabled("Undo")
 }
 
+fn pinch_at(tab: BrowserTab, x: F64, y: F64) {
+  (left, top) = pixel_of(tab, x, y)
+  tab.finger_down(css("canvas"), left, top)
+  tab.finger_down(css("canvas"), left + 40.0, top, finger: 2)
+  tab.finger_up()
+  tab.finger_up(finger: 2)
+}
+
 test "the first finger of a pinch isn't told that it was refused" {
   set_time_limit(12m)
   tab = open_challenge("Quiet Night")
-  (x, y) = pixel_of(tab, 58.0, 2.0)
-  tab.finger_down(css("canvas"), x, y)
-  tab.finger_down(css("canvas"), x + 40.0, y, finger: 2)
-  tab.finger_up()
-  tab.finger_up(finger: 2)
+  pinch_at(tab, 58.0, 2.0)
   expect tab.count(css(".toast")) == 0
 }
 
@@ -80,4 +90,145 @@ test "Undo and Redo bring each drawing back under its own rules" {
   expect tab.value("Street") == "sleepless" and tab.count(css(".challenge")) == 0
   tab.click("Redo")
   expect tab.value("Street") == "quiet_night" and kit_left(tab) == "6 tiles, 2 vents"
+}
+
+test "Old Faithful is won only by a 130 kg lid, and a verdict stays until the drawing changes" {
+  set_time_limit(12m)
+  tab = open_challenge("Old Faithful")
+  dig(tab, 5, 19, 23)
+  click_with(tab, "Grate", 19)
+  for _ in 0..2 { click_with(tab, "Lid", 23) }
+  not_yet = "Not yet. Highest 130 kg lid: 0.0 tiles"
+  expect run_trial(tab) == not_yet
+
+  // A refusal changes nothing, and a pinch's first finger digs only for a moment.
+  click_with(tab, "Vent", 5)
+  tab.click("Dig")
+  pinch_at(tab, 20.0, 20.0)
+  tab.type("Weather", "Dry")
+  wait(1s)
+  expect verdict_in(tab) == not_yet
+
+  click_with(tab, "Lid", 23)
+  expect verdict_in(tab) == ""
+  tab.click("Undo")
+  expect verdict_in(tab) == ""
+  tab.click("Redo")
+  expect run_trial(tab) == "Won with 13 tiles. Highest 130 kg lid: 6.8 tiles"
+  tab.press("t")
+  expect verdict_in(tab) == "" and tab.is_visible("25 s left")
+}
+
+// All that's shown in the frame that brings the verdict.
+fn last_frame_of_trial(tab: BrowserTab) -> List<Text> {
+  while not tab.is_visible("1 s left") { wait(500ms) }
+  while verdict_in(tab) == "" { wait(10ms) }
+  tab.texts(css(".verdict, .figures dd"))
+}
+
+test "a trial goes the same way whatever came before, and whatever is tried while it's on" {
+  set_time_limit(20m)
+  tab = open_challenge("Hush the Row")
+  tab.click("Trial")
+  first = last_frame_of_trial(tab)
+  expect verdict_in(tab) == "Not yet. 49 hops"
+
+  // This leaves a step for Undo and one for Redo.
+  for tool in ["Dig", "Fill", "Dig"] { click_with(tab, tool, 1, row: 4) }
+  tab.click("Undo")
+  untouched = saved_sketch(tab)
+  tab.type("Weather", "Deluge")
+  wait(40s)
+  point_to(tab, 20.0, -40.0)
+  tab.pointer_down()
+  point_to(tab, 143.0, -40.0)
+  wait(1s)
+
+  // It begins in a pause, with the cloud still held.
+  tab.set_frame_rate(23)
+  tab.press("p")
+  tab.press("t")
+  wait(3500ms)
+  tab.pointer_up()
+  tab.press("p")
+  wait(10s)
+  expect tab.is_visible("22 s left")
+  tab.press("p")
+
+  dig(tab, 4, 8, 12)
+  point_to(tab, 20.0, -40.0)
+  tab.pointer_down()
+  point_to(tab, 100.0, -40.0)
+  for key in ["ctrl+z", "ctrl+shift+z", "t"] {
+    tab.press(key)
+    expect saved_sketch(tab) == untouched and tab.is_visible("22 s left")
+  }
+
+  expect ["Undo", "Redo", "Weather"].all(control => tab.is_disabled(control))
+  expect last_frame_of_trial(tab) == first
+  expect ["Undo", "Redo", "Weather"].all(control => tab.is_enabled(control))
+  expect tab.value("Weather") == "deluge"
+}
+
+test "Stop calls a trial off, and nothing wins afterward" {
+  set_time_limit(20m)
+  tab = open_challenge("Hush the Row")
+  draw_the_row(tab)
+  tab.click("Trial")
+  wait(20s)
+  tab.click("Stop")
+  click_with(tab, "Dig", 1, row: 4)
+  expect kit_left(tab) == "3 tiles, 0 vents"
+  tab.click("Undo")
+
+  tab.type("Weather", "Dry")
+  wait(60s)
+  expect verdict_in(tab) == "" and tab.is_visible("Trial")
+}
+
+test "Start over and the picker call a trial off, and T does nothing on a free street" {
+  set_time_limit(12m)
+  tab = open_challenge("Old Faithful")
+  for title in ["", "Conga Line", "Bare Street"] {
+    // The picker that has the focus is disabled, and the keys still work.
+    tab.press_in("Weather", "t")
+    tab.press("p")
+    expect tab.is_visible("25 s left") and tab.attribute("Pause", "aria-pressed") == "true"
+    if title == "" { tab.click("Start over") } else { tab.type("Street", title) }
+    wait(26s)
+    expect verdict_in(tab) == "" and tab.is_enabled("Weather")
+  }
+
+  tab.press("t")
+  expect tab.is_enabled("Weather")
+}
+
+test "in any window, a challenge's bar is in sight and clear of the picture, which keeps its size" {
+  set_time_limit(12m)
+  tab = open_challenge(each("Old Faithful", "Conga Line"))
+  _ = run_trial(tab)
+  tab.click("Pause")
+  parts = [".goal dd", ".kit dd", ".challenge button", ".verdict strong", ".verdict span", "footer"]
+  var pictures = List<BoundingBox>()
+  for (width, height) in windows {
+    tab.resize(width, height)
+    picture = tab.bounding_box(css("canvas"))
+    expect picture.height >= F64(height) / 2.0 and not tab.overflows_horizontally(css(".challenge"))
+    for box in parts.map(part => tab.bounding_box(css(part))) {
+      expect 0.0 <= box.x < box.x + box.width <= F64(width) and not box.overlaps(picture)
+      expect 0.0 <= box.y < box.y + box.height <= F64(height)
+    }
+
+    pictures.push(picture)
+  }
+
+  tab.click("Trial")
+  for _ in 0..2 {
+    for k, (width, height) in windows {
+      tab.resize(width, height)
+      expect tab.bounding_box(css("canvas")) == pictures[k]
+    }
+
+    tab.click(css(".challenge button"))
+  }
 }

@@ -108,7 +108,12 @@ pub view ToolBar() {
       </span>
       <span class="muted">{session.tool.hint}</span>
     </p>
-    <select aria-label="Weather" value={session.weather} on.change={session.choose_weather(value)}>
+    <select
+      aria-label="Weather"
+      disabled={session.is_on_trial}
+      value={session.weather}
+      on.change={session.choose_weather(value)}
+    >
       for weather in Weather.all { <option value={weather.name}>{weather.label}</option> }
     </select>
     <button

@@ -1,5 +1,5 @@
 // Helpers for tests that play a challenge on the page. Tiles and rows are counted from 1.
-import test_tabs { BrowserTab, css }
+import test_tabs { BrowserTab, css, wait }
 import ./drawing { middle_of }
 import ./viewing { drag, open_street, tap }
 
@@ -25,4 +25,19 @@ pub fn kit_left(tab: BrowserTab) -> Text { tab.texts(css(".kit dd"))[0] }
 
 pub fn saved_sketch(tab: BrowserTab) -> Text {
   tab.stored(:local, "sketch") else panic("the page saves its drawing")
+}
+
+// It's empty if there's none.
+pub fn verdict_in(tab: BrowserTab) -> Text { tab.texts(css(".verdict > *")).join(". ") }
+
+pub fn run_trial(tab: BrowserTab) -> Text {
+  tab.click("Trial")
+  wait(25200ms)
+  verdict_in(tab)
+}
+
+pub fn draw_the_row(tab: BrowserTab) {
+  dig(tab, 2, 13, 33)
+  dig(tab, 7, 1, 3)
+  click_with(tab, "Vent", 21)
 }

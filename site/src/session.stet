@@ -8,6 +8,8 @@ import ./scenes { Scene }
 import ./sketch { Sketch }
 import ./specks { Point }
 import ./tools { Tool }
+import ./trial
+import ./verdict { Verdict }
 import ./wording
 
 // A press that's higher than this takes the cloud, whatever the tool.
@@ -29,6 +31,12 @@ pub var pointer: Point? = none
 var grip: Grip? = none
 var history = undo.History<Sketch>.new()
 
+// It's none between trials.
+pub var seconds_left: Int? = none
+
+// The last trial's verdict, and the drawing that it was given for.
+var judged: (Verdict, Sketch)? = none
+
 // The world begins afresh whenever this changes.
 pub var starts = 0
 
@@ -36,10 +44,18 @@ pub live scene = @drawing.scene
 pub live plan = @drawing.plan
 pub live challenge = @drawing.challenge
 pub live picked = Text(@drawing.name())
-pub live can_undo = @history.can_undo()
-pub live can_redo = @history.can_redo()
+pub live is_on_trial = @seconds_left is not none
+pub live can_undo = @history.can_undo() and not @is_on_trial
+pub live can_redo = @history.can_redo() and not @is_on_trial
 pub live is_pressed = @grip is not none
 pub live hand_x = if @grip is some(:cloud) { @pointer?.x } else { none }
+
+// A stroke hides the verdict at once, but it's only forgotten if the stroke is kept.
+pub live standing: Verdict? = if @judged is some((given, sketch)) and sketch == @drawing {
+  given
+} else {
+  none
+}
 
 pub live is_at_cloud = if @grip is some(held) {
   held is :cloud
@@ -56,7 +72,9 @@ task save {
 
 pub fn choose_tool(chosen: Tool) { @tool = chosen }
 
-pub fn choose_weather(chosen: Weather) { @weather = chosen }
+pub fn choose_weather(chosen: Weather) {
+  if not @is_on_trial { @weather = chosen }
+}
 
 pub fn toggle_pause() { @is_paused = not @is_paused }
 
@@ -76,13 +94,38 @@ fn start(take chosen: Sketch) {
   release()
   if @drawing != @drawing.untouched() { @history.record(@drawing) }
   @drawing = chosen
+  forget_stale_verdict()
+  call_off_trial()
   @starts += 1
   @is_paused = false
+}
+
+pub fn begin_trial() {
+  if @challenge is none or @is_on_trial { return }
+  release()
+  @judged = none
+  @seconds_left = trial.seconds
+  @starts += 1
+  @is_paused = false
+}
+
+pub fn count_down(seconds: Int) { @seconds_left = seconds }
+
+pub fn call_off_trial() { @seconds_left = none }
+
+pub fn end_trial(given: Verdict) {
+  @seconds_left = none
+  @judged = (given, @drawing)
+}
+
+fn forget_stale_verdict() {
+  if @standing is none { @judged = none }
 }
 
 pub fn press(at: Point) {
   release()
   @pointer = at
+  if @is_on_trial { return }
   if at.y < sky_line {
     @grip = :cloud
   } else {
@@ -104,6 +147,7 @@ pub fn move(to: Point) {
 pub fn release() {
   if @grip is some(:stroke(before, _, refusal)) {
     if before != @drawing { @history.record(before) }
+    forget_stale_verdict()
     if refusal is some(why) { toasts.show(wording.refusal(why)) }
   }
 
@@ -131,8 +175,10 @@ pub fn put_back() { retrace(is_forward: true) }
 
 // On the same street, the water and the air carry on from where they are.
 fn retrace(is_forward: Bool) {
+  if @is_on_trial { return }
   release()
   street = copy @picked
   if is_forward { @history.redo(edit @drawing) } else { @history.undo(edit @drawing) }
+  forget_stale_verdict()
   if @picked != street { @starts += 1 }
 }

@@ -2,6 +2,7 @@
 import ./challenges { Challenge, Goal, Refusal }
 import ./ground { Ground }
 import ./kit { Part }
+import ./verdict { Verdict }
 
 pub fn goal(wanted: Goal) -> Text {
   match wanted {
@@ -28,6 +29,18 @@ pub fn refusal(why: Refusal) -> Text {
     :too_few(part, _, 0) => "There are no {part.name}s in the kit."
     :too_few(part, needed, left) =>
       "That needs {needed.with_noun(part.name)}, and the kit has {left}."
+  }
+}
+
+pub fn outcome(given: Verdict) -> Text {
+  if given.is_won { "Won with {given.tiles_used.with_noun("tile")}" } else { "Not yet" }
+}
+
+pub fn figure(given: Verdict) -> Text {
+  match given.goal {
+    :no_hops => if given.figure == 0 { "No hops" } else { given.figure.with_noun("hop") }
+    :heavy_lid_reaches(_) => "Highest 130 kg lid: {given.figure / 10}.{given.figure % 10} tiles"
+    :in_turn(_) => "Best run: {given.figure} in turn"
   }
 }
 
