@@ -23,7 +23,7 @@ canvas { display: block; width: 100%; height: 100%; touch-action: none; cursor: 
 canvas.at-cloud { cursor: grab; }
 canvas.locked { cursor: not-allowed; }
 canvas:focus-visible { outline-offset: -3px; }
-canvas, #keys { grid-area: picture; }
+canvas, #keys, .labels { grid-area: picture; }
 #keys { display: none; place-self: start end; margin: 0.5rem; padding: 0.2rem 0.6rem; border-radius: 0.4rem; background: #14132acc; font-size: 0.8rem; pointer-events: none; }
 canvas:focus-visible + #keys { display: block; }
 .no-gpu { position: fixed; inset: 45% 1rem auto; text-align: center; }
@@ -45,6 +45,11 @@ canvas:focus-visible + #keys { display: block; }
 .report span { font-size: 0.9em; }
 .challenge.won { background: linear-gradient(100deg, #ffe9a8, #ffc24a); color: #2a1c04; }
 .challenge.won dt { color: #6b4400; }
+
+/* Each label stands on a stem, above the street. */
+.labels { position: relative; overflow: hidden; margin: 0; padding: 0; list-style: none; font-size: clamp(0.65rem, 1.8vmin, 1rem); pointer-events: none; }
+.labels li { position: absolute; margin: 0; translate: -50% -100%; background: linear-gradient(#fff 0 0) center / 2px 100% no-repeat; }
+.labels span { display: block; min-width: 1.2em; padding-inline: 0.3em; border-radius: 0.6em; background: #c42b3c; outline: 1px solid #fff; color: #fff; font-weight: 700; line-height: 1.15; text-align: center; }
 
 /* Only the latest refusal shows, over the sky, and a click goes through it. */
 .toasts { --toasts-inset: 25% 0 auto 0; margin-inline: auto; }

@@ -2,6 +2,7 @@
 import browser
 import gpu
 import graphics
+import shading { Camera2d }
 import site
 import widgets/toasts
 import widgets/tooltips
@@ -10,6 +11,7 @@ import ./chime { Chime }
 import ./controls { ToolBar, TopBar }
 import ./framing
 import ./keyboard
+import ./labels { HopLabels }
 import ./paint/cursor { Cursor }
 import ./paint/picture
 import ./physics { step_seconds }
@@ -25,6 +27,7 @@ const config = site.Config { wasm: ["site/src/world"] }
 var screen: HTMLCanvasElement? = none
 var has_gpu: Bool? = none
 var figures = Tally {}
+var last_camera: Camera2d? = none
 
 // A browser may take its GPU away, as after a long sleep, and then have none for a while.
 task find_gpu {
@@ -77,6 +80,7 @@ task play {
     @figures = world.tally()
     graphics.resize_to_display(canvas)
     camera = framing.camera_for(F64(canvas.width), F64(canvas.height), pointing.view_zoom)
+    @last_camera = camera
     picture.draw(canvas, world.snapshot(), camera, @cursor_shown)
   }
 }
@@ -123,6 +127,9 @@ view Page() {
     <p id="keys">
       "Arrows move the cursor, up to the cloud. Hold Space to use the tool. + and − zoom."
     </p>
+    if session.standing is some(given) and @last_camera is some(camera) {
+      <HopLabels given={given} camera={camera}/>
+    }
     <ToolBar/>
     if @has_gpu == false { <p class="no-gpu">"This page needs WebGPU."</p> }
     <toasts.ToastList/>
