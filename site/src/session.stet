@@ -5,6 +5,7 @@ import widgets/toasts
 import ./challenges { Challenge, Refusal }
 import ./cloud { Weather }
 import ./scenes { Scene }
+import ./shelf { Shelf }
 import ./sketch { Sketch }
 import ./specks { Point }
 import ./tools { Tool }
@@ -23,6 +24,7 @@ const shortest_stroke = 8.0
 type Grip = cloud | stroke(before: Sketch, length: F64, refusal: Refusal?)
 
 live saved = storage.slot("sketch", Sketch.of(:cloudburst))
+live shelved = storage.slot("challenges", Shelf {})
 var drawing = @saved.value
 pub var weather = Weather.bursts
 pub var is_paused = false
@@ -68,6 +70,8 @@ task save {
   restart on @drawing
 
   @saved.set(@drawing)
+  Sketch { plan: latest, challenge: played, .. } = copy @drawing
+  if played is some(own) { @shelved.change(it => it.keep(own, latest)) }
 }
 
 pub fn choose_tool(chosen: Tool) { @tool = chosen }
@@ -81,7 +85,7 @@ pub fn toggle_pause() { @is_paused = not @is_paused }
 // Takes the name of a challenge or of a free street.
 pub fn pick(name: Str) {
   if Challenge.from_name(name) is some(chosen) {
-    start(Sketch.for_challenge(chosen))
+    start(@shelved.value.sketch_for(chosen))
   } else {
     start(Sketch.of(Scene.from_name(name) else panic("the picker has no other names")))
   }
@@ -92,7 +96,7 @@ pub fn start_over() { start(@drawing.untouched()) }
 // Undo brings back whatever the player had drawn.
 fn start(take chosen: Sketch) {
   release()
-  if @drawing != @drawing.untouched() { @history.record(@drawing) }
+  if @drawing != @drawing.untouched() or chosen != chosen.untouched() { @history.record(@drawing) }
   @drawing = chosen
   forget_stale_verdict()
   call_off_trial()
