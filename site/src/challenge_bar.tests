@@ -183,7 +183,11 @@ test "Stop calls a trial off, and nothing wins afterward" {
 
   tab.type("Weather", "Dry")
   wait(60s)
-  expect verdict_in(tab) == "" and tab.is_visible("Trial")
+  expect verdict_in(tab) == "" and not tab.has_text(css("header"), "★")
+
+  // It would have won.
+  expect run_trial(tab) == "Won with 20 tiles. No hops"
+    and tab.has_text(css("header"), "★ 20 tiles")
 }
 
 test "Start over and the picker call a trial off, and T does nothing on a free street" {

@@ -7,6 +7,7 @@ import ./session
 import ./sound
 import ./tally { Count, Tally }
 import ./tools { Tool }
+import ./wins
 import ./wording
 
 table icon_for(tool: Tool) -> icons.Drawing {
@@ -26,7 +27,8 @@ pub view TopBar(figures: Tally) {
       </optgroup>
       <optgroup label="Challenges">
         for challenge in Challenge.all {
-          <option value={challenge.name}>{challenge.title}</option>
+          record = wins.record_of(challenge, session.all_wins)
+          <option value={challenge.name}>{wording.title(challenge, record)}</option>
         }
       </optgroup>
     </select>

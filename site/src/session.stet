@@ -11,6 +11,7 @@ import ./specks { Point }
 import ./tools { Tool }
 import ./trial
 import ./verdict { Verdict }
+import ./wins { Win }
 import ./wording
 
 // A press that's higher than this takes the cloud, whatever the tool.
@@ -25,6 +26,7 @@ type Grip = cloud | stroke(before: Sketch, length: F64, refusal: Refusal?)
 
 live saved = storage.slot("sketch", Sketch.of(:cloudburst))
 live shelved = storage.slot("challenges", Shelf {})
+live won = storage.records<Win>("wins")
 var drawing = @saved.value
 pub var weather = Weather.bursts
 pub var is_paused = false
@@ -49,6 +51,7 @@ pub live picked = Text(@drawing.name())
 pub live is_on_trial = @seconds_left is not none
 pub live can_undo = @history.can_undo() and not @is_on_trial
 pub live can_redo = @history.can_redo() and not @is_on_trial
+pub live all_wins = @won.all.values()
 pub live is_pressed = @grip is not none
 pub live hand_x = if @grip is some(:cloud) { @pointer?.x } else { none }
 
@@ -120,6 +123,10 @@ pub fn call_off_trial() { @seconds_left = none }
 pub fn end_trial(given: Verdict) {
   @seconds_left = none
   @judged = (given, @drawing)
+  if given.is_won and @challenge is some(played) {
+    win = Win { challenge: played, tiles: given.tiles_used }
+    @won.set(win.key(), win)
+  }
 }
 
 fn forget_stale_verdict() {

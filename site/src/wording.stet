@@ -4,6 +4,11 @@ import ./ground { Ground }
 import ./kit { Part }
 import ./verdict { Verdict }
 
+pub fn title(challenge: Challenge, record: Int?) -> Text {
+  tiles = record else return challenge.title
+  "{challenge.title} ★ {tiles.with_noun("tile")}"
+}
+
 pub fn goal(wanted: Goal) -> Text {
   match wanted {
     :no_hops => "No hops"
