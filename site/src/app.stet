@@ -13,6 +13,7 @@ import ./framing
 import ./keyboard
 import ./labels { HopLabels }
 import ./paint/cursor { Cursor }
+import ./paint/markings { Markings }
 import ./paint/picture
 import ./physics { step_seconds }
 import ./pointing
@@ -81,7 +82,7 @@ task play {
     graphics.resize_to_display(canvas)
     camera = framing.camera_for(F64(canvas.width), F64(canvas.height), pointing.view_zoom)
     @last_camera = camera
-    picture.draw(canvas, world.snapshot(), camera, @cursor_shown)
+    picture.draw(canvas, world.snapshot(), camera, @cursor_shown, @marks)
   }
 }
 
@@ -92,6 +93,12 @@ fn new_world() -> (Trial?, World) {
   }
 
   (none, World(session.scene, session.weather))
+}
+
+live marks: Markings? = if session.challenge is some(challenge) {
+  Markings.of(challenge, session.plan)
+} else {
+  none
 }
 
 live cursor_shown: Cursor? = match session.pointer {

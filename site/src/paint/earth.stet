@@ -13,7 +13,7 @@ const stone = srgb(0x77738a)
 const darkness = srgb(0x151626)
 
 const tile_size = F32(ground.tile_size)
-const lining = 0.85
+pub const lining = 0.85
 const quay_width = 1.8
 
 pub data Tiles { dug: gpu.Buffer<u32> }

@@ -11,12 +11,19 @@ import ./earth { Tiles }
 import ./fluids
 import ./houses { House }
 import ./ironwork
+import ./markings { Markings }
 import ./sky
 import ./stage { Stage }
 
 const lamps: List<F32> = [12.0, 36.0, 60.0, 84.0, 108.0, 132.0]
 
-pub fn draw(canvas: HTMLCanvasElement, seen: Snapshot, camera: Camera2d, cursor: Cursor?) {
+pub fn draw(
+  canvas: HTMLCanvasElement,
+  seen: Snapshot,
+  camera: Camera2d,
+  cursor: Cursor?,
+  marks: Markings?,
+) {
   var frame = Frame.new(canvas)
   stage = Stage {
     pixel: camera.size.y / F32(frame.height),
@@ -35,8 +42,9 @@ pub fn draw(canvas: HTMLCanvasElement, seen: Snapshot, camera: Camera2d, cursor:
     pass.camera = camera
     draw_backdrop(edit pass, stage, tiles)
     draw_houses(edit pass, stage, seen.wakefulness)
+    if marks is some(shown) { draw_markings_behind(edit pass, stage, shown) }
     draw_fluids(edit pass, stage, seen, water, density)
-    draw_foreground(edit pass, stage, seen, tiles)
+    draw_foreground(edit pass, stage, seen, tiles, marks)
     if cursor is some(shown) {
       pass.draw_quads(
         Buffer.of([shown]),
@@ -95,11 +103,18 @@ fn draw_fluids(
   )
 }
 
-fn draw_foreground(edit pass: RenderPass, stage: Stage, seen: Snapshot, tiles: Tiles) {
+fn draw_foreground(
+  edit pass: RenderPass,
+  stage: Stage,
+  seen: Snapshot,
+  tiles: Tiles,
+  marks: Markings?,
+) {
   pass.fill_with_alpha(
     :alpha,
     pixel => earth.color_at(stage, tiles, pixel.position_2d()) else transparent,
   )
+  if marks is some(shown) { draw_markings_in_front(edit pass, stage, seen, tiles, shown) }
   pass.draw_quads(
     Buffer.of(seen.fittings),
     :alpha,
@@ -111,5 +126,41 @@ fn draw_foreground(edit pass: RenderPass, stage: Stage, seen: Snapshot, tiles: T
     :alpha,
     _ => cloud.quad(stage),
     (pixel, _) => cloud.color_at(stage, pixel.position_2d()),
+  )
+}
+
+fn draw_markings_behind(edit pass: RenderPass, stage: Stage, marks: Markings) {
+  pass.draw_quads(
+    Buffer.of(marks.added),
+    :alpha,
+    middle => markings.wall_quad(middle),
+    (pixel, _) => markings.wall_color_at(stage, pixel.position_2d()),
+  )
+  pass.draw_quads(
+    Buffer.of(marks.heights),
+    :alpha,
+    height => markings.line_quad(height),
+    (pixel, height) => markings.line_color_at(stage, height, pixel.position_2d()),
+  )
+}
+
+fn draw_markings_in_front(
+  edit pass: RenderPass,
+  stage: Stage,
+  seen: Snapshot,
+  tiles: Tiles,
+  marks: Markings,
+) {
+  pass.draw_quads(
+    Buffer.of(marks.added),
+    :alpha,
+    middle => markings.lining_quad(middle),
+    (pixel, middle) => markings.lining_color_at(stage, tiles, middle, pixel.position_2d()),
+  )
+  pass.draw_quads(
+    Buffer.of(marks.edges(seen.fittings)),
+    :alpha,
+    edge => ironwork.quad(edge.fitting),
+    (pixel, edge) => edge.color_at(stage, pixel.position_2d()),
   )
 }
