@@ -72,6 +72,7 @@ task play {
       // The frame that brings a verdict shows the trial's last step, whatever the frame rate.
       if trial is some(running) and running.verdict(world) is some(given) {
         session.end_trial(given)
+        if given.is_won { sound.play_fanfare() }
         break
       }
     }
@@ -96,7 +97,7 @@ fn new_world() -> (Trial?, World) {
 }
 
 live marks: Markings? = if session.challenge is some(challenge) {
-  Markings.of(challenge, session.plan)
+  Markings.of(challenge, session.plan, session.has_won)
 } else {
   none
 }

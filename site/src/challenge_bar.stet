@@ -6,7 +6,7 @@ import ./trial
 import ./wording
 
 pub view ChallengeBar(challenge: Challenge) {
-  <aside class="challenge" aria-label="Challenge" class.won={session.standing?.is_won else false}>
+  <aside class="challenge" aria-label="Challenge" class.won={session.has_won}>
     <dl class="terms">
       <div class="goal"><dt>"Goal"</dt><dd>{wording.goal(challenge.goal)}</dd></div>
       <div class="kit"><dt>"Kit left"</dt><dd>{wording.kit_left(challenge, session.plan)}</dd></div>

@@ -62,6 +62,8 @@ pub live standing: Verdict? = if @judged is some((given, sketch)) and sketch == 
   none
 }
 
+pub live has_won = @standing?.is_won else false
+
 pub live is_at_cloud = if @grip is some(held) {
   held is :cloud
 } else {

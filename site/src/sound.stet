@@ -15,10 +15,21 @@ pub fn toggle() {
   if @audio is none and window.supports("AudioContext") { @audio = AudioContext() }
 }
 
-pub fn ring(note: Chime) {
+// A major chord, which is rung from left to right as if on five lids.
+pub fn play_fanfare() {
+  for k, hertz in [262.0, 330.0, 392.0, 524.0, 786.0] {
+    ring(
+      Chime { hertz, loudness: 0.8, seconds: 1.6, pan: F64(k) / 2.0 - 1.0 },
+      delay: 0.12 * F64(k),
+    )
+  }
+}
+
+// `delay` is in seconds.
+pub fn ring(note: Chime, delay: F64 = 0.0) {
   if not @is_on { return }
   context = @audio else return
-  now = context.current_time
+  now = context.current_time + delay
   speaker = StereoPannerNode(context, pan: note.pan * 0.7)
   speaker.connect(context.destination)
   for (ratio, strength) in overtones {

@@ -17,9 +17,9 @@ const half_tile = F32(ground.tile_size) / 2.0
 const edge_width = 0.3
 
 // `added` has the middle of each tile that the player has dug, and `heights` is in cells.
-pub data Markings { added: List<Vec2>, heights: List<F32> }
+pub data Markings { added: List<Vec2>, heights: List<F32>, is_won: Bool }
 
-pub fn Markings.of(challenge: Challenge, plan: Ground) -> Markings {
+pub fn Markings.of(challenge: Challenge, plan: Ground, is_won: Bool) -> Markings {
   street = challenge.scene.plan()
   Markings {
     added: ground.all_tiles()
@@ -30,6 +30,7 @@ pub fn Markings.of(challenge: Challenge, plan: Ground) -> Markings {
     } else {
       []
     },
+    is_won,
   }
 }
 

@@ -8,6 +8,7 @@ import ./cloud
 import ./cursor { Cursor }
 import ./duck
 import ./earth { Tiles }
+import ./fireworks
 import ./fluids
 import ./houses { House }
 import ./ironwork
@@ -142,6 +143,14 @@ fn draw_markings_behind(edit pass: RenderPass, stage: Stage, marks: Markings) {
     height => markings.line_quad(height),
     (pixel, height) => markings.line_color_at(stage, height, pixel.position_2d()),
   )
+  if marks.is_won {
+    pass.draw_quads(
+      Buffer.of(fireworks.sparks_at(stage.time)),
+      :alpha,
+      spark => spark.quad(),
+      (pixel, spark) => spark.color_at(stage, pixel.position_2d()),
+    )
+  }
 }
 
 fn draw_markings_in_front(
