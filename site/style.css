@@ -51,8 +51,8 @@ canvas:focus-visible + #keys { display: block; }
 .labels li { position: absolute; margin: 0; translate: -50% -100%; background: linear-gradient(#fff 0 0) center / 2px 100% no-repeat; }
 .labels span { display: block; min-width: 1.2em; padding-inline: 0.3em; border-radius: 0.6em; background: #c42b3c; outline: 1px solid #fff; color: #fff; font-weight: 700; line-height: 1.15; text-align: center; }
 
-/* Only the latest refusal shows, over the sky, and a click goes through it. */
-.toasts { --toasts-inset: 25% 0 auto 0; margin-inline: auto; }
+/* Only the latest refusal shows, clear of the kit, and a click goes through it. */
+.toasts { --toasts-inset: auto 0 0 0; margin-inline: auto; }
 .toasts, .toast { pointer-events: none; }
 .toast + .toast, .toast button { display: none; }
 
@@ -86,4 +86,5 @@ canvas:focus-visible + #keys { display: block; }
   footer select { margin-left: auto; }
   .challenge { grid-area: side; grid-template-columns: minmax(0, 1fr); align-content: center; width: 15rem; }
   .terms { grid-column: auto; }
+  .toasts { --toasts-inset: 0 0 auto auto; }
 }

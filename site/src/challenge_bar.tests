@@ -236,3 +236,17 @@ test "in any window, a challenge's bar is in sight and clear of the picture, whi
     tab.click(css(".challenge button"))
   }
 }
+
+test "in any window, a refusal is in sight and doesn't cover the goal or the kit" {
+  set_time_limit(12m)
+  tab = open_challenge("Quiet Night")
+  tab.click("Pause")
+  click_with(tab, "Dig", 1)
+  for (width, height) in windows {
+    tab.resize(width, height)
+    box = tab.bounding_box(css(".toast"))
+    expect 0.0 <= box.x < box.x + box.width <= F64(width)
+    expect 0.0 <= box.y < box.y + box.height <= F64(height)
+    expect not box.overlaps(tab.bounding_box(css(".terms")))
+  }
+}

@@ -37,6 +37,7 @@ pub view HopLabels(given: Verdict, camera: Camera2d) {
         aria-label="Tile {label.column + 1}: {label.hops.with_noun("hop")}"
         style.left="{percent.x}%"
         style.top="{percent.y}%"
+        style.z-index="{tiers - label.tier}"
         style.padding-bottom="{0.3 + 1.2 * F64(label.tier)}em"
       >
         <span>"{label.hops}"</span>
