@@ -28,9 +28,31 @@ pub fn Challenge.kit(self) -> Kit { kit_for(self) }
 
 pub fn Challenge.spent_on(self, plan: Ground) -> Kit { Kit.spent_on(plan, @scene.plan()) }
 
-pub fn Challenge.kit_left(self, plan: Ground) -> Kit { @kit().without(@spent_on(plan)) }
+pub fn Challenge.kit_left(self, plan: Ground) -> Kit {
+  // The page never shows a debt.
+  claim if @allows(plan) {
+    every part: Part { result.count(part) >= 0 }
+  }
+
+  @kit().without(@spent_on(plan))
+}
+
+// The plan has all of the street's own works, and no more of anything than the street and the kit
+// have between them.
+spec fn is_fair(plan: Ground, street: Ground, given: Kit) -> Bool {
+  (every at, is_own in street.dug { plan.dug[at] or not is_own })
+    and (every column, own in street.covers { own == :paving or plan.covers[column] == own })
+    and plan.dug.count(is_dug => is_dug) <= street.dug.count(is_dug => is_dug) + given.tiles
+    and plan.covers.count(it => it is :grate)
+      <= street.covers.count(it => it is :grate) + given.grates
+    and plan.covers.count(it => it is :lid(_))
+      <= street.covers.count(it => it is :lid(_)) + given.lids
+    and plan.covers.count(it => it is :vent) <= street.covers.count(it => it is :vent) + given.vents
+}
 
 pub fn Challenge.allows(self, plan: Ground) -> Bool {
+  claim result == is_fair(plan, @scene.plan(), @kit())
+
   kit.keeps(plan, @scene.plan()) and @kit().shortfall(@spent_on(plan)) is none
 }
 
@@ -38,6 +60,8 @@ pub type Refusal = own_works | too_few(part: Part, needed: Int, left: Int)
 
 // Why the plan can't go from `before` to `after`. It's none if it can.
 pub fn Challenge.refusal(self, before: Ground, after: Ground) -> Refusal? {
+  claim (result is none) == @allows(after)
+
   if not kit.keeps(after, @scene.plan()) { return :own_works }
   (cost, left) = (Kit.spent_on(after, before), @kit_left(before))
   part = try left.shortfall(cost)

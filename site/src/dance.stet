@@ -47,12 +47,16 @@ pub type Dance {
   run: Run = Run {},
   peaks: List<F64> = List.filled(tiles_across, 0.0),
 }
+  // Every hop is some lid's.
+  claim @hops == @hops_by_column.sum()
 
 pub fn Dance.new() -> Dance { Dance {} }
 
 pub fn Dance.in_turn(self) -> Int { @run.length }
 
 pub fn Dance.score(self) -> Score {
+  claim result.hops == @hops and result.hops_by_column.sum() == @hops
+
   Score {
     hops: @hops,
     hops_by_column: @hops_by_column,
@@ -61,8 +65,17 @@ pub fn Dance.score(self) -> Score {
   }
 }
 
+spec fn heavy_height(mouth: Mouth) -> Int {
+  if mouth.lid is some(iron) and iron.weight.kilograms == 130 { iron.height } else { 0 }
+}
+
 // Call this after each step. It returns the lids that have just landed.
 pub fn Dance.watch(edit self, mouths: [Mouth]) -> List<Clang> {
+  // The peak is a height that a heavy lid has had, and none has been higher.
+  claim @heavy_peak >= old @heavy_peak
+    and every mouth in mouths { @heavy_peak >= heavy_height(mouth) }
+  claim @heavy_peak == old @heavy_peak or any mouth in mouths { @heavy_peak == heavy_height(mouth) }
+
   var clangs = List<Clang>(), hopped = List<Int>(), place = 0
   for column, mouth in mouths {
     peak = @peaks[column]

@@ -45,6 +45,10 @@ pub fn Kit.shortfall(self, cost: Kit) -> Part? {
 
 // Whether `plan` has each of the street's own tiles and covers, just as they were.
 pub fn keeps(plan: Ground, street: Ground) -> Bool {
+  claim result
+    == ((every at, is_own in street.dug { plan.dug[at] or not is_own })
+      and (every column, own in street.covers { own == :paving or plan.covers[column] == own }))
+
   for at, is_own in street.dug {
     if is_own and not plan.dug[at] { return false }
   }

@@ -13,6 +13,8 @@ pub fn Shelf.keep(edit self, challenge: Challenge, take plan: Ground) {
 }
 
 pub fn Shelf.sketch_for(self, challenge: Challenge) -> Sketch {
+  claim result.challenge == challenge and challenge.allows(result.plan)
+
   untouched = Sketch.for_challenge(challenge)
   plan = @plans.get(challenge.name) else return untouched
   if not plan.has_cover_on_each_shaft() or not challenge.allows(plan) { return untouched }

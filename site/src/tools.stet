@@ -19,6 +19,11 @@ pub fn Tool.press(
   at: Point,
   challenge: Challenge? = none,
 ) -> ignorable Refusal? {
+  claim if challenge is some(rules) and rules.allows(old plan) { rules.allows(plan) }
+
+  // A cover that's refused leaves no shaft.
+  claim if self is :lid | :grate | :vent and result is not none { plan == old plan }
+
   if self is :dig | :fill { return @drag(edit plan, at, at, challenge) }
   column = try Column.of(ground.tiles_to(at.x))
   Work.set_cover(column, try @cover_after(plan.covers[column])).attempt(edit plan, challenge)
@@ -34,6 +39,8 @@ pub fn Tool.drag(
   to: Point,
   challenge: Challenge? = none,
 ) -> ignorable Refusal? {
+  claim if challenge is some(rules) and rules.allows(old plan) { rules.allows(plan) }
+
   if self != :dig and self != :fill { return none }
   steps = ((to - from).length() + 1.0).to_int_clamped(1, 1000)
   var last = from, first_refusal: Refusal? = none
@@ -55,7 +62,7 @@ pub fn Tool.drag(
 // A change that's made whole or not at all.
 type Work = dig(Tile) | fill(Tile) | set_cover(Column, Cover)
 
-fn Work.attempt(self, edit plan: Ground, challenge: Challenge?) -> Refusal? {
+fn Work.done_on(self, plan: Ground) -> Ground {
   var changed = copy plan
   match self {
     :dig(tile) => changed.dig(tile)
@@ -63,6 +70,15 @@ fn Work.attempt(self, edit plan: Ground, challenge: Challenge?) -> Refusal? {
     :set_cover(column, cover) => changed.set_cover(column, cover)
   }
 
+  changed
+}
+
+fn Work.attempt(self, edit plan: Ground, challenge: Challenge?) -> Refusal? {
+  // It's refused just when a challenge doesn't allow the outcome, and then nothing changes.
+  claim (result is none) == (if challenge is some(rules) { rules.allows(@done_on(old plan)) })
+  claim plan == (if result is none { @done_on(old plan) } else { old plan })
+
+  changed = @done_on(plan)
   if challenge is some(rules) and rules.refusal(plan, changed) is some(why) { return why }
   plan = changed
   none

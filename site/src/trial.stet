@@ -28,6 +28,11 @@ pub fn Trial.seconds_left(self) -> Int { @steps_left.ceil_div(steps_per_second) 
 // Returns the lids that have landed.
 pub fn Trial.step(edit self, edit world: World) -> ignorable List<Clang> {
   require @steps_left > 0
+  claim @steps_left == old @steps_left - 1
+
+  // It's one ordinary step of the world, with no hand on the cloud.
+  claim World.step.calls.size == 1
+  claim before World.step(hand_x: hand) { hand is none }
 
   // Left to itself, the cloud would begin its next burst just as the trial ends.
   @steps_left -= 1
@@ -36,6 +41,11 @@ pub fn Trial.step(edit self, edit world: World) -> ignorable List<Clang> {
 
 // It's none until the last step.
 pub fn Trial.verdict(self, world: World) -> Verdict? {
+  claim (result is none) == (@steps_left > 0)
+  claim if result is some(given) and given.goal == :no_hops {
+    given.hops_by_column.sum() == given.figure
+  }
+
   if @steps_left > 0 { return none }
   Verdict.of(@challenge.goal, world.score(), @tiles_used)
 }

@@ -16,6 +16,17 @@ pub data Verdict {
 }
 
 pub fn Verdict.of(goal: Goal, score: Score, tiles_used: Int) -> Verdict {
+  // Reaching the goal exactly wins. A tile is 4,000 of a lid's units, and a height is rounded down.
+  claim match goal {
+    :no_hops => result.is_won == (score.hops == 0) and result.figure == score.hops
+    :heavy_lid_reaches(tiles) => result.is_won == (score.heavy_peak >= 4000 * tiles)
+      and 400 * result.figure <= score.heavy_peak < 400 * (result.figure + 1)
+    :in_turn(lids) =>
+      result.is_won == (score.longest_run >= lids) and result.figure == score.longest_run
+  }
+
+  claim result.tiles_used == tiles_used and result.hops_by_column == score.hops_by_column
+
   tenths = score.heavy_peak / thousandths_per_tenth
   (figure, is_won): (Int, Bool) = match goal {
     :no_hops => (score.hops, score.hops == 0)

@@ -10,5 +10,12 @@ pub fn Win.key(self) -> Text { "{@challenge.name}-{@tiles}" }
 
 // The fewest tiles that have won.
 pub fn record_of(challenge: Challenge, all: [Win]) -> Int? {
+  // No win of that challenge is better, so no later one can make the record worse.
+  claim every win in all {
+    if win.challenge == challenge { result is some(tiles) and tiles <= win.tiles }
+  }
+
+  claim if result is some(tiles) { all.has(Win { challenge, tiles }) }
+
   all.filter(win => win.challenge == challenge).map(win => win.tiles).min()
 }

@@ -40,6 +40,8 @@ export fn World.new(scene: Scene, weather: Weather) -> World {
 
 // A street at its very start, with this plan in place of its own.
 export fn World.before_rain(scene: Scene, plan: Ground) -> World {
+  claim result.drains.room.plan == plan and result.dance.hops == 0
+
   drains = Drains.partly_flooded(plan, scene.flooded_tiles())
   var haze = Haze()
   haze.update(airways.passages_of(drains))
