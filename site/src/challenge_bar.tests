@@ -123,7 +123,7 @@ test "Old Faithful is won only by a 130 kg lid, and a verdict stays until the dr
 fn last_frame_of_trial(tab: BrowserTab) -> List<Text> {
   while not tab.is_visible("1 s left") { wait(500ms) }
   while verdict_in(tab) == "" { wait(10ms) }
-  tab.texts(css(".verdict, .figures dd"))
+  tab.texts(css(".verdict, .labels li, .figures dd"))
 }
 
 test "a trial goes the same way whatever came before, and whatever is tried while it's on" {
@@ -249,4 +249,26 @@ test "in any window, a refusal is in sight and doesn't cover the goal or the kit
     expect 0.0 <= box.y < box.y + box.height <= F64(height)
     expect not box.overlaps(tab.bounding_box(css(".terms")))
   }
+}
+
+test "in Conga Line, a scribble over all the ground stops at the kit, and a run of four wins" {
+  set_time_limit(12m)
+  tab = open_challenge("Conga Line")
+  point_to(tab, 2.0, 2.0)
+  tab.pointer_down()
+  for row in 0..9 {
+    for x in [142.0, 2.0] { point_to(tab, x, 2.0 + 4.0 * F64(row)) }
+  }
+
+  tab.pointer_up()
+  expect kit_left(tab) == "0 tiles, 2 grates, 0 lids, 1 vent"
+  tab.click("Undo")
+
+  dig(tab, 3, 14, 29)
+  click_with(tab, "Grate", 14)
+  for tile in 17..=29 by 3 {
+    for _ in 0..2 { click_with(tab, "Lid", tile) }
+  }
+
+  expect run_trial(tab) == "Won with 28 tiles. Best run: 4 in turn"
 }
