@@ -139,6 +139,28 @@ fn unburied(fluid: Specks, plan: Ground) -> List<Speck> {
   fluid.all.filter(speck => stuff_at(plan, square_of(speck.at)) != :soil)
 }
 
+// Pumping takes just the water that's in the tunnels, and swaps their air for two still specks in
+// each cell, under no pressure.
+pub fn audit_pumping(before: Drains, after: Drains) {
+  plan = before.room.plan
+  outdoors = before.water.all.filter(speck => stuff_at(plan, square_of(speck.at)) == :sky)
+  expect after.room.plan == plan and after.water.all == outdoors
+  expect after.water.entered == before.water.entered
+
+  var counts = Map<Square, Int>()
+  for speck in after.air.all {
+    counts.get_or_insert(square_of(speck.at), 0) += 1
+    expect speck.velocity == point(0.0, 0.0)
+  }
+
+  expect counts.size == 16 * plan.dug.count(is_dug => is_dug)
+  expect after.air.entered == before.air.entered + 2 * counts.size
+  for (x, y), count in counts {
+    expect count == 2 and stuff_at(plan, (x, y)) == :tunnel
+    expect after.flow.pressures[grid.cell(x, y)] == 0.0
+  }
+}
+
 // A change to the ground buries what was in the filled tiles, brings 32 specks of air to each tile
 // that's dug, and does nothing else.
 pub fn audit_rebuild(before: Drains, after: Drains) {

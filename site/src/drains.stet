@@ -92,6 +92,15 @@ pub fn Drains.rebuild(edit self, plan: Ground) {
 
 spec fn is_buried(plan: Ground, speck: Speck) -> Bool { space.region_at(plan, speck.at) == :earth }
 
+// Takes all the water from below the street, and gives the drains fresh air in place of their own.
+pub fn Drains.pump_out(edit self) {
+  @water.remove_where(speck => space.region_at(@room.plan, speck.at) != :outdoors)
+  @air.remove_where(_ => true)
+  for at in @room.drain_cells { air.fill(edit @air, edit @rng, at) }
+  @flow.clear_drains(@room)
+  for edit mouth in @mouths { mouth.calm() }
+}
+
 // Fills a tile with still water in place of its air.
 pub fn Drains.flood(edit self, tile: Tile) {
   require @room.plan.is_dug(tile)

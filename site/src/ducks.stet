@@ -30,6 +30,14 @@ pub fn Ducks.step(edit self, street: Drains, rain: Cloud) {
   }
 }
 
+// A duck that kept its speed with no water round it would fly up a shaft, or skate out of an
+// outfall.
+pub fn Ducks.strand(edit self, street: Drains) {
+  for edit duck in @all {
+    if space.region_at(street.room.plan, duck.at) == :drain { duck.velocity = point(0.0, 0.0) }
+  }
+}
+
 // A duck falls and rides a geyser as a drop does. The wetter its cell, the more it goes with the
 // flow.
 fn float(edit duck: Speck, street: Drains) {

@@ -44,6 +44,13 @@ pub fn Flow.clear_earth(edit self, room: Space) {
   }
 }
 
+// Forgets the pressure in the drains, which would otherwise carry over to whatever is put in them.
+pub fn Flow.clear_drains(edit self, room: Space) {
+  for at, edit pressure in @pressures {
+    if room.regions[at] == :drain { pressure = 0.0 }
+  }
+}
+
 // The share of a cell that water fills. It can be a little over 1.0.
 pub inline fn Flow.wetness(self, at: Cell) -> F64 { @water.counts[at] / water_per_cell }
 

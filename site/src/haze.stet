@@ -11,6 +11,13 @@ pub type Haze { pub readonly cells: List<Thickness> } where cells.size == cell_c
 
 pub fn Haze.new() -> Haze { Haze { cells: List.filled(cell_count, 0) } }
 
+// A haze that has already faded in, as it has to if it's to be seen in a pause.
+pub fn Haze.at_its_thickest(passages: Passages) -> Haze {
+  var haze = Haze { cells: List.filled(cell_count, thickest) }
+  haze.update(passages)
+  haze
+}
+
 pub fn Haze.update(edit self, passages: Passages) {
   // A cell is hazy exactly when it holds air that has no open way out.
   claim every at: Cell {

@@ -129,6 +129,9 @@ pub spec fn Mouth.is_open(self) -> Bool {
   @cover is :grate | :vent or (@lid is some(iron) and iron.height > 100)
 }
 
+// Nothing pushes or spouts any more, though a raised lid has still to fall.
+pub fn Mouth.calm(edit self) { (@push, @draft, @spout) = (0, Draft {}, 0.0) }
+
 pub fn Mouth.step(edit self, draft: Draft) {
   claim @cover == old @cover and identical(@draft, draft)
   claim moved_by_the_rules(old self, self)

@@ -61,6 +61,12 @@ export fn World.rebuild(edit self, plan: Ground) {
   @haze.update(airways.passages_of(@drains))
 }
 
+export fn World.pump_out(edit self) {
+  @drains.pump_out()
+  @ducks.strand(@drains)
+  @haze = Haze.at_its_thickest(airways.passages_of(@drains))
+}
+
 // `hand_x` is where the player is holding the cloud. It returns the lids that have landed.
 export fn World.step(edit self, weather: Weather, hand_x: F64?) -> ignorable List<Clang> {
   claim every column: Column {

@@ -560,3 +560,124 @@ test "a huge cavern that empties into another is at rest within two minutes" {
   expect world.tally().hops > 0
   expect_rest(edit world, seconds: 20)
 }
+
+// The page draws the result as it is if the world is paused.
+fn pump_and_check(edit world: World) {
+  (before, seen, score) = (copy world.drains, world.snapshot(), world.score())
+  world.pump_out()
+  audit.audit_pumping(before, world.drains)
+  expect_true_marks(world)
+
+  now = world.snapshot()
+  expect now.pockets.all(glow => glow.haze == 1.0 and glow.squeeze == 0.0)
+  expect now.fittings == seen.fittings.map(fitting => snapshot.Fitting { ..fitting, load: 0.0 })
+  expect now.ducks.map(duck => duck.at) == seen.ducks.map(duck => duck.at)
+  expect (now.cloud_x, now.storm, world.score()) == (seen.cloud_x, seen.storm, score)
+}
+
+test "pumping in a deluge leaves the rain and a flying lid where they are, and the dance goes on" {
+  set_time_limit(5m)
+  var world = World(:cloudburst, :deluge)
+  let_pass(edit world, :deluge, 8 * 60)
+  while world.drains.mouths.all(mouth => mouth.lift() < 1.0) { world.step(:deluge, none) }
+  hops = world.tally().hops
+  pump_and_check(edit world)
+  expect world.tally().air.here == 2560 and world.tally().water.here > 500
+
+  while world.drains.mouths.any(mouth => mouth.lift() > 0.0) {
+    before = copy world.drains.mouths
+    step_and_check(edit world, weather: :deluge)
+    for column, mouth in world.drains.mouths { expect mouth.lift() <= before[column].lift() }
+  }
+
+  expect world.tally().hops == hops
+  for _ in 0..15 * 60 { step_and_check(edit world, weather: :deluge) }
+  expect world.tally().hops > hops + 10
+}
+
+test "the rules hold when a player pumps again and again in a storm, and digs in between" {
+  set_time_limit(10m)
+  var rng = random.new(each(0..6)), world = World(:bare, :dry)
+  var plan = random_play.any_plan(edit rng, needs_outfall: rng.below(2) == 0)
+  for _ in 0..4 {
+    rebuild_and_check(edit world, plan)
+    for _ in 0..rng.below(3) { pump_and_check(edit world) }
+    hand_x = random_play.any_cloud_x(edit rng, plan)
+    for _ in 0..rng.below(4 * 60) { step_and_check(edit world, hand_x, weather: :dry) }
+    pump_and_check(edit world)
+    step_and_check(edit world, hand_x, weather: :dry)
+    random_play.meddle(edit rng, edit plan)
+  }
+}
+
+test "the ducks in a pumped drain drop straight to its floor, however fast they were going" {
+  set_time_limit(5m)
+  scene = each(Scene.cloudburst, Scene.sleepless, Scene.geysers)
+  var world = World(scene, :deluge)
+  let_pass(edit world, :deluge, each(5, 9) * 60)
+  pump_and_check(edit world)
+  (plan, ducks) = (scene.plan(), copy world.ducks.all)
+  expect ducks.any(duck => space.region_at(plan, duck.at) == :drain)
+
+  // With none of the street's water, nothing sweeps them on again.
+  var dry = Drains(plan)
+  for _ in 0..3 * 60 {
+    dry.step()
+    world.ducks.step(dry, Cloud(0.0))
+  }
+
+  for duck in ducks.filter(duck => space.region_at(plan, duck.at) == :drain) {
+    expect world.ducks.all.any(
+      settled => (settled.at.x - duck.at.x).abs() <= 1.3
+        and settled.velocity == point(0.0, 0.0)
+        and space.region_at(plan, settled.at + point(0.0, 0.5)) == :earth
+    )
+  }
+}
+
+// No lid may rise at all, and those that are up have to come down.
+fn pump_and_expect_rest(edit world: World, seconds: Int) {
+  expect world.drains.water.all.all(speck => speck.at.y >= 0.0)
+  pump_and_check(edit world)
+  for _ in 0..seconds * 60 {
+    lifts = world.drains.mouths.map(mouth => mouth.lift())
+    world.step(:dry, none)
+    for column, mouth in world.drains.mouths { expect mouth.lift() <= lifts[column] }
+  }
+
+  expect world.drains.mouths.all(mouth => mouth.lift() == 0.0)
+}
+
+// A drain whose lowest rows are flooded, under light lids, which are the easiest to lift. It may be
+// sealed, and if it has an outfall it's soon gushing.
+fn any_flooded_drain(edit rng: Rng) -> World {
+  var plan = random_play.any_plan(edit rng, needs_outfall: rng.below(2) == 0)
+  has_only_lids = rng.below(2) == 0
+  for edit cover in plan.covers {
+    if cover is :lid(_) or (has_only_lids and cover != :paving) { cover = :lid(:light) }
+  }
+
+  var world = World.before_rain(:bare, plan)
+  level = rng.below(5)
+  for tile in ground.all_tiles() {
+    if plan.is_dug(tile) and tile.row >= level { world.drains.flood(tile) }
+  }
+
+  world
+}
+
+test "on a dry street, pumping lifts no lid, however the water was moving" {
+  set_time_limit(20m)
+  var rng = random.new(each(0..24)), world = any_flooded_drain(edit rng)
+  let_pass(edit world, :dry, 1 + rng.below(120))
+  while world.drains.water.all.any(speck => speck.at.y < 0.0) { world.step(:dry, none) }
+  pump_and_expect_rest(edit world, 20)
+}
+
+test "no lid of a ready-made street hops in the minute after it's pumped" {
+  set_time_limit(20m)
+  var world = World(each(Scene.cloudburst, Scene.chorus, Scene.sleepless, Scene.geysers), :bursts)
+  let_pass(edit world, :bursts, 14 * 60)
+  let_pass(edit world, :dry, 60 * 60)
+  pump_and_expect_rest(edit world, 60)
+}
