@@ -7,6 +7,7 @@ main { display: grid; grid-template: "top top" auto "bar bar" auto "picture side
 header { grid-area: top; }
 footer { grid-area: tools; }
 header, footer { display: flex; flex-wrap: wrap; align-items: center; gap: 0.4rem 0.75rem; padding: 0.45rem 1rem; }
+header { column-gap: 0.4rem; }
 h1 { margin: 0; font: italic 600 1.25rem Georgia, serif; color: #ffd9a0; }
 select { width: auto; }
 
@@ -59,7 +60,8 @@ canvas:focus-visible + #keys { display: block; }
 @media (max-width: 700px) {
   header, footer { padding-inline: 0.5rem; gap: 0.4rem; }
   h1 { flex-basis: 100%; }
-  .figures { margin: 0; font-size: 0.7rem; }
+  header select { flex: 1 1 0; min-width: 0; max-width: max-content; }
+  .figures { flex-basis: 100%; margin: 0; font-size: 0.7rem; }
   .figures .water, .figures .air { min-width: 46%; }
   .segmented { flex-basis: 100%; }
   .segmented button { flex: 1; padding-inline: 0.25rem; }

@@ -58,6 +58,7 @@ task play {
     if @has_gpu != true { continue }
     if not session.is_on_trial { trial = none }
     world.rebuild(session.plan)
+    if session.take_pump() { world.pump_out() }
     if session.is_paused { unspent = step_seconds / 4.0 }
     while unspent >= step_seconds {
       clangs = if edit trial is some(running) {

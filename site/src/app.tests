@@ -2,8 +2,8 @@ import test_tabs { BrowserTab, TestColor, css, open_tab, wait }
 import ./scenes { Scene }
 import ./snapshot { Snapshot }
 import ./viewing {
-  brightness, color, colors, drag, is_amber, is_dark, is_soil, is_water, look_after, open_street,
-  tap,
+  brightness, color, colors, drag, figure, glow_in_shaft, greenness, is_amber, is_dark, is_soil,
+  is_water, look_after, open_street, tap,
 }
 import ./world { World }
 
@@ -79,14 +79,6 @@ test "in a storm, the water, the pockets, mist, ducks and a flying lid are drawn
   expect color(tab, F64(thickest.at.x), F64(thickest.at.y)).b > 130
 }
 
-// It's about 0.7 for amber, and 0.4 for red.
-fn greenness(seen: TestColor) -> F64 { F64(seen.g) / F64(seen.r) }
-
-// One of the darker colors in a shaft, since the brighter ones are the specks' rings.
-fn glow_in_shaft(tab: BrowserTab, x: F64) -> TestColor {
-  colors(tab, (x - 1.0, 3.0), (x + 1.0, 9.0), count: 9).sorted_by(brightness)[2]
-}
-
 test "each lid's strip shows its push, and the air beneath goes from amber to red with it" {
   set_time_limit(12m)
   tab = open_street()
@@ -127,11 +119,6 @@ test "the lamps are lit, and the lids wake the neighbors" {
   expect brightness(color(tab, 84.0, -7.4)) > 600 and lit_windows(tab, 6, 8) <= 2
   look_after(tab, 10s)
   expect lit_windows(tab, 6, 8) >= 5
-}
-
-// The numbers in one of the page's figures.
-fn figure(tab: BrowserTab, name: Str) -> List<Int> {
-  tab.texts(css(".{name} dd"))[0].replace(",", "").words().list().filter_map(word => word.to_int())
 }
 
 test "the figures start from the air in the drains, and add up as the storm goes on" {

@@ -42,6 +42,15 @@ pub view TopBar(figures: Tally) {
     </button>
     <button
       class="ghost icon"
+      aria-label="Pump out"
+      data-tip={if session.is_on_trial { "Call off the trial, and pump out" } else { "Pump out" }}
+      data-tip-keys="o"
+      on.click={session.pump_out()}
+    >
+      <Icon name={icons.droplet_off}/>
+    </button>
+    <button
+      class="ghost icon"
       aria-label="Pause"
       data-tip="Pause"
       data-tip-keys="p"

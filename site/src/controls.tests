@@ -113,9 +113,9 @@ test "in any window, the picture has half the height, and every control and figu
   set_time_limit(12m)
   tab = open_street()
   tab.click("Pause")
-  parts = ["Street", "Start over", "Pause", "Dig", "Vent", "Undo", "Redo", "Weather", "Sound"].map(
-    label => Text(label)
-  ) + [css(".water"), css(".turns")]
+  parts = [
+    "Street", "Start over", "Pump out", "Pause", "Dig", "Vent", "Undo", "Redo", "Weather", "Sound",
+  ].map(label => Text(label)) + [css(".water"), css(".turns")]
   for (width, height) in [
     (360, 740), (568, 300), (660, 300), (740, 330), (844, 390), (932, 430), (800, 600), (1280, 720),
   ] {
@@ -156,7 +156,7 @@ test "G, just after a street is picked, chooses the grate and not Geyser Square"
 test "each tool's key, and the key to pause, does just its own job wherever the focus is" {
   set_time_limit(12m)
   tab = open_bare_street()
-  for control in ["Street", "Start over", "Pause", "Fill", "Weather", "Sound"] {
+  for control in ["Street", "Start over", "Pump out", "Pause", "Fill", "Weather", "Sound"] {
     for tool in Tool.all {
       tab.press_in(control, tool.key)
       expect tab.attribute(tool.label, "aria-pressed") == "true"

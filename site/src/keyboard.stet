@@ -3,7 +3,7 @@ import widgets/shortcuts { Command, Listener }
 import ./session
 import ./tools { Tool }
 
-type Deed = choose(Tool) | undo | redo | pause | trial
+type Deed = choose(Tool) | undo | redo | pause | pump | trial
 
 const for_tools =
   Tool.all.map(tool => Command { id: Deed.choose(tool), label: tool.label, keys: tool.key })
@@ -12,6 +12,7 @@ const commands = for_tools + [
   Command { id: Deed.undo, label: "Undo", keys: "mod+z" },
   Command { id: Deed.redo, label: "Redo", keys: "mod+shift+z" },
   Command { id: Deed.pause, label: "Pause", keys: "p" },
+  Command { id: Deed.pump, label: "Pump out", keys: "o" },
   Command { id: Deed.trial, label: "Trial", keys: "t" },
 ]
 
@@ -25,6 +26,7 @@ pub fn press(event: KeyEvent) {
     :undo => session.take_back()
     :redo => session.put_back()
     :pause => session.toggle_pause()
+    :pump => session.pump_out()
     :trial => session.begin_trial()
   }
 }

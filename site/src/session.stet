@@ -44,6 +44,9 @@ var judged: (Verdict, Sketch)? = none
 // The world begins afresh whenever this changes.
 pub var starts = 0
 
+// The world is pumped out in the next frame.
+var is_pump_due = false
+
 pub live scene = @drawing.scene
 pub live plan = @drawing.plan
 pub live challenge = @drawing.challenge
@@ -105,16 +108,31 @@ fn start(take chosen: Sketch) {
   @drawing = chosen
   forget_stale_verdict()
   call_off_trial()
-  @starts += 1
+  begin_afresh()
   @is_paused = false
 }
+
+// A pump that's still due was meant for the old world.
+fn begin_afresh() {
+  @starts += 1
+  @is_pump_due = false
+}
+
+// A trial that went on would no longer be a verdict on the drawing alone.
+pub fn pump_out() {
+  call_off_trial()
+  @is_pump_due = true
+}
+
+// It's true just once for each time that a pump is due.
+pub fn take_pump() -> Bool { replace(edit @is_pump_due, false) }
 
 pub fn begin_trial() {
   if @challenge is none or @is_on_trial { return }
   release()
   @judged = none
   @seconds_left = trial.seconds
-  @starts += 1
+  begin_afresh()
   @is_paused = false
 }
 
@@ -193,5 +211,5 @@ fn retrace(is_forward: Bool) {
   street = copy @picked
   if is_forward { @history.redo(edit @drawing) } else { @history.undo(edit @drawing) }
   forget_stale_verdict()
-  if @picked != street { @starts += 1 }
+  if @picked != street { begin_afresh() }
 }

@@ -70,3 +70,16 @@ pub fn drag(tab: BrowserTab, from: (F64, F64), to: (F64, F64)) {
 }
 
 pub fn tap(tab: BrowserTab, x: F64, y: F64) { drag(tab, (x, y), (x, y)) }
+
+// It's about 0.7 for amber, and 0.4 for red.
+pub fn greenness(seen: TestColor) -> F64 { F64(seen.g) / F64(seen.r) }
+
+// One of the darker colors in a shaft, since the brighter ones are the specks' rings.
+pub fn glow_in_shaft(tab: BrowserTab, x: F64) -> TestColor {
+  colors(tab, (x - 1.0, 3.0), (x + 1.0, 9.0), count: 9).sorted_by(brightness)[2]
+}
+
+// The numbers in one of the page's figures.
+pub fn figure(tab: BrowserTab, name: Str) -> List<Int> {
+  tab.texts(css(".{name} dd"))[0].replace(",", "").words().list().filter_map(word => word.to_int())
+}

@@ -681,3 +681,12 @@ test "no lid of a ready-made street hops in the minute after it's pumped" {
   let_pass(edit world, :dry, 60 * 60)
   pump_and_expect_rest(edit world, 60)
 }
+
+test "a full drain's lids stay on their seats once it's pumped, whether it's sealed or not" {
+  set_time_limit(10m)
+  var world = with_drain(5, 19, 23, [(19, :grate), (23, :lid(:heavy))])
+  let_pass(edit world, :deluge, 10 * 60)
+  let_pass(edit world, :dry, 60 * 60)
+  set_cover(edit world, middle, each(Cover.grate, Cover.lid(:light)))
+  pump_and_expect_rest(edit world, 60)
+}

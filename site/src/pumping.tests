@@ -1,0 +1,208 @@
+// Pump out, as it's used on the page. Tiles and rows are counted from 1.
+import test_tabs { BrowserTab, TestColor, css, wait }
+import ./playing { click_with, dig, kit_left, open_challenge, run_trial, saved_sketch, verdict_in }
+import ./viewing {
+  colors, figure, glow_in_shaft, greenness, is_amber, is_water, look_after, open_bare_street,
+  open_street, point_to,
+}
+
+with test_tabs
+
+// Water, Air and Trapped air.
+fn contents(tab: BrowserTab) -> (Int, Int, Int) {
+  wait(100ms)
+  (figure(tab, "water")[2], figure(tab, "air")[2], figure(tab, "trapped")[0])
+}
+
+fn hops(tab: BrowserTab) -> Int { figure(tab, "hops")[0] }
+
+fn is_paused(tab: BrowserTab) -> Bool { tab.attribute("Pause", "aria-pressed") == "true" }
+
+// It has 13 tiles, with a grate on tile 19 and a heavy lid on tile 23.
+fn open_full_drain() -> BrowserTab {
+  tab = open_bare_street()
+  dig(tab, 5, 19, 23)
+  click_with(tab, "Grate", 19)
+  for _ in 0..3 { click_with(tab, "Lid", 23) }
+  tab.type("Weather", "Deluge")
+  wait(10s)
+  tab.type("Weather", "Dry")
+  wait(60s)
+  expect contents(tab).0 > 700
+  tab
+}
+
+// The colors down that drain's two shafts, and along its tunnel.
+fn look_at_drain(tab: BrowserTab) -> List<TestColor> {
+  look_after(tab, 0s)
+  tab.set_gpu_drawing(false)
+  colors(tab, (74.0, 3.0), (74.0, 17.0))
+    + colors(tab, (90.0, 3.0), (90.0, 17.0))
+    + colors(tab, (74.0, 18.0), (90.0, 18.0))
+}
+
+test "a full drain is drawn empty in a pause, stays quiet, and dances again in a deluge" {
+  set_time_limit(12m)
+  tab = open_full_drain()
+  tab.click("Pause")
+  (earlier_hops, turns, drawn) = (hops(tab), figure(tab, "turns"), saved_sketch(tab))
+  expect earlier_hops > 0 and look_at_drain(tab).count(is_water) > 25
+
+  tab.click("Pump out")
+  expect not look_at_drain(tab).any(is_water)
+  expect contents(tab) == (0, 416, 0) and is_paused(tab) and tab.value("Weather") == "dry"
+  expect (hops(tab), figure(tab, "turns"), saved_sketch(tab)) == (earlier_hops, turns, drawn)
+
+  tab.click("Pause")
+  wait(60s)
+  expect hops(tab) == earlier_hops
+  tab.type("Weather", "Deluge")
+  wait(10s)
+  expect hops(tab) > earlier_hops
+}
+
+test "a sealed drain that's pumped glows amber at once, and Undo brings back none of its water" {
+  set_time_limit(12m)
+  tab = open_full_drain()
+  with_grate = saved_sketch(tab)
+  click_with(tab, "Lid", 19)
+  tab.click("Pause")
+  tab.click("Pump out")
+  expect contents(tab) == (0, 416, 416) and look_at_drain(tab).all(is_amber)
+  expect [74.0, 90.0].all(x => greenness(glow_in_shaft(tab, x)) > 0.62)
+
+  figures = tab.texts(css(".figures dd"))
+  tab.click("Pause")
+  wait(60s)
+  expect tab.texts(css(".figures dd")) == figures
+  tab.click("Undo")
+  expect saved_sketch(tab) == with_grate and contents(tab).0 == 0
+}
+
+test "O pumps out the Chorus Line's own water wherever the focus is, and Start over brings it back" {
+  set_time_limit(12m)
+  tab = open_bare_street()
+  tab.type("Street", "Chorus Line")
+  tab.click("Pause")
+  (water, air, trapped) = contents(tab)
+  expect (water, air) == (1024, 2112) and trapped > 0
+
+  // In the picker, O would otherwise choose Old Faithful.
+  for control in ["Street", "Weather", "Pause"] {
+    tab.press_in(control, "o")
+    expect contents(tab) == (0, 2624, 0) and tab.value("Street") == "chorus"
+  }
+
+  expect tab.is_disabled("Undo") and figure(tab, "water") == [1024, 1024, 0]
+  tab.click("Start over")
+  expect contents(tab).0 == 1024
+}
+
+test "a pump and a fresh start in the same frame come in the order that they were asked for" {
+  set_time_limit(12m)
+  tab = open_bare_street()
+  tab.type("Street", "Chorus Line")
+  for control in ["Pump out", "Start over"] { tab.click(control) }
+  expect contents(tab).0 == 1024
+  for control in ["Start over", "Pump out"] { tab.click(control) }
+  expect contents(tab).0 == 0
+}
+
+test "on Cloudburst Row, the rain goes on after pumping, and the lids hop again" {
+  set_time_limit(12m)
+  tab = open_street()
+  tab.type("Weather", "Deluge")
+  wait(8s)
+  tab.click("Pause")
+  (rain, earlier_hops) = (figure(tab, "water")[0], hops(tab))
+  tab.click("Pump out")
+  expect contents(tab).0 > 500 and contents(tab).1 == 2560 and figure(tab, "water")[0] == rain
+  tab.click("Pause")
+  wait(20s)
+  expect figure(tab, "water")[0] > rain + 13_000 and hops(tab) > earlier_hops + 10
+}
+
+test "with nothing dug, pumping changes neither the picture nor the figures" {
+  set_time_limit(12m)
+  tab = open_bare_street()
+  tab.type("Weather", "Deluge")
+  wait(5s)
+  tab.click("Pause")
+  look_after(tab, 0s)
+  (figures, puddle) =
+    (tab.texts(css(".figures dd")), colors(tab, (2.0, -0.8), (142.0, -0.8), count: 40))
+  tab.click("Pump out")
+  look_after(tab, 0s)
+  expect tab.texts(css(".figures dd")) == figures and puddle.any(is_water)
+  expect colors(tab, (2.0, -0.8), (142.0, -0.8), count: 40) == puddle
+}
+
+test "O lets go of neither the cloud nor a stroke" {
+  set_time_limit(12m)
+  tab = open_bare_street()
+  point_to(tab, 42.0, 14.0)
+  tab.pointer_down()
+  tab.press("o")
+  point_to(tab, 62.0, 14.0)
+  tab.pointer_up()
+  expect contents(tab) == (0, 192, 192)
+
+  point_to(tab, 72.0, -40.0)
+  tab.pointer_down()
+  tab.press("o")
+  wait(2s)
+  expect figure(tab, "water")[0] > 1000
+}
+
+test "pumping leaves a win, its record and the kit as they are, and isn't a step for Undo" {
+  set_time_limit(12m)
+  tab = open_challenge("Quiet Night")
+  click_with(tab, "Vent", 12)
+  with_one_vent = saved_sketch(tab)
+  click_with(tab, "Vent", 25)
+  expect run_trial(tab) == "Won with 4 tiles. No hops"
+  wait(5s)
+  tab.click("Pause")
+  tab.click("Pump out")
+  expect contents(tab).1 == 132 * 32 and verdict_in(tab) == "Won with 4 tiles. No hops"
+  expect tab.has_text(css("header"), "Quiet Night ★ 4 tiles")
+    and kit_left(tab) == "2 tiles, 0 vents"
+  tab.click("Undo")
+  expect saved_sketch(tab) == with_one_vent
+}
+
+test "pumping calls a trial off, has no effect on the next, and leaves its labels standing" {
+  set_time_limit(12m)
+  tab = open_challenge("Quiet Night")
+  tab.click("Trial")
+  wait(3s)
+  tab.press("p")
+  tab.press("o")
+  expect contents(tab).1 == 128 * 32 and is_paused(tab) and tab.is_visible("Trial")
+  tab.press("p")
+  wait(25s)
+  expect verdict_in(tab) == ""
+
+  // This pump is still due when the trial begins.
+  tab.press("o")
+  expect run_trial(tab) == "Not yet. 53 hops"
+  tab.press("o")
+  wait(1s)
+  expect verdict_in(tab) == "Not yet. 53 hops"
+  expect tab.texts(css(".labels li")) == ["12", "8", "6", "4", "6", "17"]
+}
+
+test "Pump out is beside Start over in any window, even when a record has widened the picker" {
+  set_time_limit(12m)
+  tab = open_challenge("Hush the Row")
+  playing.draw_the_row(tab)
+  _ = run_trial(tab)
+  tab.click("Pause")
+  expect tab.has_text(css("header"), "★")
+  for (width, height) in [(320, 640), (375, 740), (568, 300), (844, 390), (1280, 800)] {
+    tab.resize(width, height)
+    (left, pump) = (tab.bounding_box("Start over"), tab.bounding_box("Pump out"))
+    expect pump.y == left.y == tab.bounding_box("Pause").y
+    expect 0.0 < pump.x - left.x - left.width < 10.0 and pump.x + pump.width <= F64(width)
+  }
+}
