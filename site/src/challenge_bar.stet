@@ -16,7 +16,7 @@ pub view ChallengeBar(challenge: Challenge) {
       if session.seconds_left is some(seconds) {
         <p role="timer"><strong>"{seconds} s left"</strong><span>"The drawing is locked."</span></p>
       } else if session.standing is none {
-        <p class="muted">"One cloudburst, in {trial.seconds} seconds."</p>
+        <p class="muted">"A trial lasts {trial.seconds} seconds and has one cloudburst."</p>
       }
       <p class="verdict" role="status">
         if session.standing is some(given) {

@@ -30,6 +30,7 @@ test "the picker has the challenges in a group, and each shows its goal and its 
     "Four in turn: 50 tiles, 2 grates, 5 lids, 1 vent",
   ]
 
+  expect tab.is_visible("A trial lasts 25 seconds and has one cloudburst.")
   tab.type("Street", "Bare Street")
   expect tab.count(css(".challenge")) == 0
 }
