@@ -33,7 +33,7 @@ canvas:focus-visible + #keys { display: block; }
 .hint { display: flex; flex: 1 1 34rem; flex-direction: column; justify-content: center; height: 2.4rem; margin: 0; font-size: 0.85rem; line-height: 1.2; }
 
 /* The bar's size never changes, since that would move the picture under a stroke. */
-.challenge { grid-area: bar; display: grid; grid-template-columns: auto auto minmax(0, 1fr); align-items: center; gap: 0.25rem 1rem; padding: 0.3rem 1rem; background: #24224a; line-height: 1.2; }
+.challenge { grid-area: bar; display: grid; grid-template-columns: auto auto minmax(0, 1fr); align-items: center; gap: 0 1rem; padding: 0.3rem 1rem; background: #24224a; line-height: 1.2; }
 .challenge button { width: 5.5rem; }
 .terms { display: flex; gap: 0.1rem 1.5rem; margin: 0; }
 .terms .kit { min-width: 10rem; }
@@ -52,10 +52,15 @@ canvas:focus-visible + #keys { display: block; }
 .labels li { position: absolute; margin: 0; translate: -50% -100%; background: linear-gradient(#fff 0 0) center / 2px 100% no-repeat; }
 .labels span { display: block; min-width: 1.2em; padding-inline: 0.3em; border-radius: 0.6em; background: #c42b3c; outline: 1px solid #fff; color: #fff; font-weight: 700; line-height: 1.15; text-align: center; }
 
-/* Only the latest refusal shows, clear of the kit, and a click goes through it. */
-.toasts { --toasts-inset: auto 0 0 0; margin-inline: auto; }
-.toasts, .toast { pointer-events: none; }
-.toast + .toast, .toast button { display: none; }
+/* The bar keeps room for a refusal, so that one covers nothing and moves nothing. */
+.refusal { grid-column: 1 / -1; display: flex; align-items: center; height: 1lh; margin: 0; font-size: 0.85em; }
+.refusal span { padding-inline: 0.4em; border-radius: 0.3em; background: #c42b3c; color: #fff; }
+
+@media (min-width: 1150px) and (min-height: 501px) {
+  .challenge { grid-template-columns: auto auto minmax(0, 1fr) 26rem; }
+  .refusal { grid-column: auto; justify-content: end; font-size: 1em; }
+  .refusal span { padding-block: 0.3em; }
+}
 
 @media (max-width: 700px) {
   header, footer { padding-inline: 0.5rem; gap: 0.4rem; }
@@ -70,7 +75,8 @@ canvas:focus-visible + #keys { display: block; }
 }
 
 @media (max-width: 780px), (max-height: 500px) {
-  .challenge { grid-template-columns: auto minmax(0, 1fr); gap: 0.2rem 0.6rem; padding-inline: 0.5rem; font-size: 0.8rem; }
+  .challenge { grid-template-columns: auto minmax(0, 1fr); gap: 0 0.6rem; padding: 0.2rem 0.5rem; font-size: 0.8rem; }
+  .refusal { font-size: 0.75rem; }
   .terms { grid-column: span 2; flex-direction: column; }
   .terms div { display: flex; align-items: baseline; }
   .terms dt { flex: 0 0 3rem; }
@@ -86,7 +92,7 @@ canvas:focus-visible + #keys { display: block; }
   .segmented { flex: 1 1 0; max-width: 24rem; }
   .segmented button { flex: 1; padding-inline: 0.25rem; }
   footer select { margin-left: auto; }
-  .challenge { grid-area: side; grid-template-columns: minmax(0, 1fr); align-content: center; width: 15rem; }
+  .challenge { grid-area: side; grid-template-columns: minmax(0, 1fr); align-content: center; row-gap: 0.2rem; width: 15rem; }
   .terms { grid-column: auto; }
-  .toasts { --toasts-inset: 0 0 auto auto; }
+  .refusal { height: 2lh; }
 }

@@ -4,7 +4,6 @@ import gpu
 import graphics
 import shading { Camera2d }
 import site
-import widgets/toasts
 import widgets/tooltips
 import ./challenge_bar { ChallengeBar }
 import ./chime { Chime }
@@ -141,7 +140,6 @@ view Page() {
     }
     <ToolBar/>
     if @has_gpu == false { <p class="no-gpu">"This page needs WebGPU."</p> }
-    <toasts.ToastList/>
     <tooltips.Tooltips/>
   </main>
 }

@@ -28,6 +28,9 @@ pub view ChallengeBar(challenge: Challenge) {
         }
       </p>
     </div>
+    <p class="refusal" role="status">
+      if session.latest_refusal is some(why) { <span>{wording.refusal(why)}</span> }
+    </p>
   </aside>
 }
 

@@ -35,11 +35,14 @@ test "the picker has the challenges in a group, and each shows its goal and its 
   expect tab.count(css(".challenge")) == 0
 }
 
+// It's empty if there's none.
+fn refusal_in(tab: BrowserTab) -> Text { tab.texts(css(".refusal"))[0] }
+
 test "what's refused changes nothing, adds no step to Undo, and says why" {
   set_time_limit(12m)
   tab = open_challenge("Quiet Night")
   click_with(tab, "Vent", 13)
-  expect kit_left(tab) == "2 tiles, 1 vent" and tab.count(css(".toast")) == 0
+  expect kit_left(tab) == "2 tiles, 1 vent" and refusal_in(tab) == ""
 
   before = saved_sketch(tab)
   own = "The street's own tiles and covers can't be changed."
@@ -78,7 +81,7 @@ test "the first finger of a pinch isn't told that it was refused" {
   set_time_limit(12m)
   tab = open_challenge("Quiet Night")
   pinch_at(tab, 58.0, 2.0)
-  expect tab.count(css(".toast")) == 0
+  expect refusal_in(tab) == ""
 }
 
 test "Undo and Redo bring each drawing back under its own rules" {
@@ -238,18 +241,89 @@ test "in any window, a challenge's bar is in sight and clear of the picture, whi
   }
 }
 
-test "in any window, a refusal is in sight and doesn't cover the goal or the kit" {
+// The window's size decides where the refusal goes, so this tries each side of each change.
+const refusal_windows =
+  windows[..] + [(375, 740), (781, 501), (1149, 700), (1150, 501), (1280, 800)]
+
+fn pictures_in(tab: BrowserTab) -> List<BoundingBox> {
+  pictures = refusal_windows.map(((width, height)) => {
+    tab.resize(width, height)
+    tab.bounding_box(css("canvas"))
+  })
+
+  tab.resize(790, 700)
+  pictures
+}
+
+test "in any window, a refusal is in sight, covers nothing and doesn't move the picture" {
+  set_time_limit(12m)
+  tab = open_challenge(each("Quiet Night", "Old Faithful"))
+  tab.click("Pause")
+  pictures = pictures_in(tab)
+
+  // This is the longest refusal.
+  for tile in [1, 2] { click_with(tab, "Dig", tile) }
+  expect refusal_in(tab) == "That opening needs a lid, and there's none in the kit."
+  expect pictures_in(tab) == pictures
+  for (width, height) in refusal_windows {
+    tab.resize(width, height)
+    box = tab.bounding_box(css(".refusal span"))
+    expect 0.0 <= box.x < box.x + box.width <= F64(width)
+    expect 0.0 <= box.y < box.y + box.height <= F64(height)
+    others = "header, footer, canvas, .terms, .terms dd, .challenge button, .report, .report p"
+    expect not tab.bounding_boxes(css(others)).any(other => box.overlaps(other))
+  }
+}
+
+type Change = redo | stroke | start_over | pick
+
+test "a refusal goes as soon as the drawing changes, and doesn't come back with it" {
   set_time_limit(12m)
   tab = open_challenge("Quiet Night")
   tab.click("Pause")
-  click_with(tab, "Dig", 1)
-  for (width, height) in windows {
-    tab.resize(width, height)
-    box = tab.bounding_box(css(".toast"))
-    expect 0.0 <= box.x < box.x + box.width <= F64(width)
-    expect 0.0 <= box.y < box.y + box.height <= F64(height)
-    expect not box.overlaps(tab.bounding_box(css(".terms")))
+  click_with(tab, "Vent", 13)
+  dig(tab, 5, 2, 7)
+  expect refusal_in(tab) == "There are no tiles in the kit."
+  tab.click("Undo")
+  expect refusal_in(tab) == "" and kit_left(tab) == "2 tiles, 1 vent"
+  tab.click("Redo")
+  expect refusal_in(tab) == ""
+  tab.click("Undo")
+
+  for change in Change.all {
+    click_with(tab, "Fill", 6, row: 3)
+    drawn = saved_sketch(tab)
+    expect refusal_in(tab) == "The street's own tiles and covers can't be changed."
+    match change {
+      :redo => tab.click("Redo")
+      :stroke => {
+        point_to(tab, 50.0, 2.0)
+        tab.pointer_down()
+      }
+      :start_over => tab.click("Start over")
+      :pick => tab.type("Street", "Hush the Row")
+    }
+
+    expect refusal_in(tab) == ""
+    if change == :stroke { tab.pointer_up() }
+    tab.click("Undo")
+    expect saved_sketch(tab) == drawn and refusal_in(tab) == ""
   }
+}
+
+test "a refusal that's left alone stays for five seconds from the last time it was given" {
+  set_time_limit(12m)
+  tab = open_challenge("Quiet Night")
+  tab.click("Pause")
+  for _ in 0..2 {
+    click_with(tab, "Fill", 6, row: 3)
+    tab.click("Pump out")
+    wait(4900ms)
+    expect refusal_in(tab) != ""
+  }
+
+  wait(200ms)
+  expect refusal_in(tab) == ""
 }
 
 test "in Conga Line, a scribble over all the ground stops at the kit, and a run of four wins" {

@@ -1,7 +1,6 @@
 // The page's state, and all that the player can do to it.
 import storage
 import extra/undo
-import widgets/toasts
 import ./challenges { Challenge, Refusal }
 import ./cloud { Weather }
 import ./scenes { Scene }
@@ -12,7 +11,6 @@ import ./tools { Tool }
 import ./trial
 import ./verdict { Verdict }
 import ./wins { Win }
-import ./wording
 
 // A press that's higher than this takes the cloud, whatever the tool.
 const sky_line = -7.0
@@ -41,6 +39,9 @@ pub var seconds_left: Int? = none
 // The last trial's verdict, and the drawing that it was given for.
 var judged: (Verdict, Sketch)? = none
 
+// Why a tool was last refused, and the drawing as that left it.
+var refused: (Refusal, Sketch)? = none
+
 // The world begins afresh whenever this changes.
 pub var starts = 0
 
@@ -61,6 +62,12 @@ pub live hand_x = if @grip is some(:cloud) { @pointer?.x } else { none }
 // A stroke hides the verdict at once, but it's only forgotten if the stroke is kept.
 pub live standing: Verdict? = if @judged is some((given, sketch)) and sketch == @drawing {
   given
+} else {
+  none
+}
+
+pub live latest_refusal: Refusal? = if @refused is some((why, sketch)) and sketch == @drawing {
+  why
 } else {
   none
 }
@@ -106,7 +113,7 @@ fn start(take chosen: Sketch) {
   release()
   if @drawing != @drawing.untouched() or chosen != chosen.untouched() { @history.record(@drawing) }
   @drawing = chosen
-  forget_stale_verdict()
+  forget_stale_reports()
   call_off_trial()
   begin_afresh()
   @is_paused = false
@@ -149,8 +156,17 @@ pub fn end_trial(given: Verdict) {
   }
 }
 
-fn forget_stale_verdict() {
+fn forget_stale_reports() {
   if @standing is none { @judged = none }
+  if @latest_refusal is none { @refused = none }
+}
+
+action report_refusal(why: Refusal) {
+  restart if running
+
+  @refused = (why, @drawing)
+  await sleep(5s)
+  @refused = none
 }
 
 pub fn press(at: Point) {
@@ -178,8 +194,8 @@ pub fn move(to: Point) {
 pub fn release() {
   if @grip is some(:stroke(before, _, refusal)) {
     if before != @drawing { @history.record(before) }
-    forget_stale_verdict()
-    if refusal is some(why) { toasts.show(wording.refusal(why)) }
+    forget_stale_reports()
+    if refusal is some(why) { report_refusal(why) }
   }
 
   @grip = none
@@ -210,6 +226,6 @@ fn retrace(is_forward: Bool) {
   release()
   street = copy @picked
   if is_forward { @history.redo(edit @drawing) } else { @history.undo(edit @drawing) }
-  forget_stale_verdict()
+  forget_stale_reports()
   if @picked != street { begin_afresh() }
 }
