@@ -94,11 +94,29 @@ spec fn is_buried(plan: Ground, speck: Speck) -> Bool { space.region_at(plan, sp
 
 // Takes all the water from below the street, and gives the drains fresh air in place of their own.
 pub fn Drains.pump_out(edit self) {
+  claim @room.plan == old @room.plan and @water.entered == old @water.entered
+  claim identical(@water.all, (old @water.all).filter(speck => not is_below_street(speck)))
+
+  // All the old air is counted out, and each cell gets two specks, under no pressure.
+  claim @air.left == old @air.entered and @air.all.size == 2 * @room.drain_cells.size
+  claim every at in @room.drain_cells { @flow.pressures[at] == 0.0 }
+
+  // No lid moves, and none is being pushed.
+  claim every column: Column {
+    @mouths[column].lid == old @mouths[column].lid and @mouths[column].push == 0
+  }
+
   @water.remove_where(speck => space.region_at(@room.plan, speck.at) != :outdoors)
   @air.remove_where(_ => true)
   for at in @room.drain_cells { air.fill(edit @air, edit @rng, at) }
   @flow.clear_drains(@room)
   for edit mouth in @mouths { mouth.calm() }
+}
+
+// What's beyond a quay is over the canal.
+pub spec fn is_below_street(speck: Speck) -> Bool {
+  (x, y) = (speck.at.x.floor().to_int_clamped(), speck.at.y.floor().to_int_clamped())
+  0 <= x < 144 and y >= 0
 }
 
 // Fills a tile with still water in place of its air.

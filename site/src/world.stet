@@ -62,6 +62,13 @@ export fn World.rebuild(edit self, plan: Ground) {
 }
 
 export fn World.pump_out(edit self) {
+  // There's no water below the street, and the drawing is as it was.
+  claim every speck in @drains.water.all { not drains.is_below_street(speck) }
+  claim @drains.room.plan == old @drains.room.plan
+
+  claim identical(@dance, old @dance) and identical(@cloud, old @cloud)
+  claim identical(@ducks.all.map(duck => duck.at), (old @ducks.all).map(duck => duck.at))
+
   @drains.pump_out()
   @ducks.strand(@drains)
   @haze = Haze.at_its_thickest(airways.passages_of(@drains))
