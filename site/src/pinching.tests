@@ -1,9 +1,13 @@
 // A pinch changes only the view. Tiles and rows are counted from 1.
+import random { Rng }
 import test_tabs { BrowserTab, css, wait }
 import ./drawing { middle_of }
-import ./playing { click_with, kit_left, open_challenge }
+import ./playing { all_that_is_saved, click_with, kit_left, open_challenge }
+import ./scenes { Scene }
 import ./specks { Point }
+import ./tools { Tool }
 import ./viewing { color, figure, is_soil, look_after, open_bare_street, open_street, pixel_of }
+import ./world { World }
 
 with test_tabs
 
@@ -80,4 +84,52 @@ test "a pinch in an older tab leaves another tab's drawing saved" {
   pinch(older, middle_of(26, 4))
   older.reload()
   expect kit_left(older) == "2 tiles, 0 vents"
+}
+
+// The first finger may tremble, the second comes up to 240 ms later, and the one that's let go last
+// may wander off alone.
+fn pinch_anyhow(tab: BrowserTab, edit rng: Rng) {
+  (canvas, (left, top)) =
+    (css("canvas"), pixel_of(tab, 144.0 * rng.float(), 75.0 * rng.float() - 40.0))
+  tab.finger_down(canvas, left, top)
+  if rng.below(2) == 0 { tab.finger_move(canvas, left + 3.0, top - 3.0) }
+  wait([0ms, 50ms, 100ms, 240ms][rng.below(4)])
+  tab.finger_down(canvas, left + 30.0, top, finger: 2)
+  wait(300ms * rng.below(2))
+  tab.finger_move(canvas, left + 20.0 + 20.0 * rng.float(), top, finger: 2)
+  if rng.below(4) == 0 { return tab.cancel_touch() }
+
+  first = 1 + rng.below(2)
+  tab.finger_up(finger: first)
+  wait(300ms * rng.below(2))
+  tab.finger_move(canvas, 400.0, 300.0, finger: 3 - first)
+  tab.finger_up(finger: 3 - first)
+}
+
+test "wherever it starts and whatever the tool, a pinch leaves the world and what's saved alone" {
+  set_time_limit(12m)
+  (title, scene) = each(("Chorus Line", Scene.chorus), ("Quiet Night", Scene.sleepless))
+  tab = open_street()
+  tab.type("Weather", "Deluge")
+  tab.type("Street", title)
+  newer = open_challenge(title)
+  click_with(newer, "Vent", 12)
+  newer.close()
+
+  saved = all_that_is_saved(tab)
+  var rng = random.new(u32(Int(scene)))
+  for turn in 0..15 {
+    tab.press(Tool.all[turn % Tool.all.size].key)
+    pinch_anyhow(tab, edit rng)
+    expect all_that_is_saved(tab) == saved and tab.is_disabled("Undo")
+  }
+
+  // The flow is chaotic, so the least touch would set it apart from a world that's left alone.
+  wait(2s)
+  var twin = World(scene, :deluge)
+  rain = figure(tab, "water")[0]
+  while twin.tally().water.entered < rain { twin.step(:deluge, none) }
+  for (name, count) in [("water", twin.tally().water), ("air", twin.tally().air)] {
+    expect figure(tab, name) == [count.entered, count.left, count.here]
+  }
 }

@@ -27,6 +27,10 @@ pub fn saved_sketch(tab: BrowserTab) -> Text {
   tab.stored(:local, "sketch") else panic("the page saves its drawing")
 }
 
+pub fn all_that_is_saved(tab: BrowserTab) -> List<Text?> {
+  tab.stored_keys(:local).map(key => tab.stored(:local, key))
+}
+
 // It's empty if there's none.
 pub fn verdict_in(tab: BrowserTab) -> Text { tab.texts(css(".verdict > *")).join(". ") }
 
