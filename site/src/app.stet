@@ -63,7 +63,7 @@ task play {
       clangs = if edit trial is some(running) {
         running.step(edit world)
       } else {
-        world.step(session.weather, session.hand_x)
+        world.step(session.weather, session.take_hand())
       }
 
       for clang in clangs { sound.ring(Chime.of(clang)) }
@@ -124,7 +124,7 @@ view Page() {
       on.pointerdown={pointing.press(event)}
       on.pointermove={pointing.move(event)}
       on.pointerup={pointing.lift(event)}
-      on.pointercancel={pointing.lift(event)}
+      on.pointercancel={pointing.cancel(event)}
       on.wheel={pointing.turn_wheel(event)}
       on.contextmenu={event.prevent_default()}
       on.pointerleave={session.leave()}

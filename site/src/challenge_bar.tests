@@ -105,7 +105,7 @@ test "Old Faithful is won only by a 130 kg lid, and a verdict stays until the dr
   not_yet = "Not yet. Highest 130 kg lid: 0.0 tiles"
   expect run_trial(tab) == not_yet
 
-  // A refusal changes nothing, and a pinch's first finger digs only for a moment.
+  // Neither a refusal nor a pinch changes the drawing.
   click_with(tab, "Vent", 5)
   tab.click("Dig")
   pinch_at(tab, 20.0, 20.0)

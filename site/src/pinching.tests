@@ -4,9 +4,11 @@ import test_tabs { BrowserTab, css, wait }
 import ./drawing { middle_of }
 import ./playing { all_that_is_saved, click_with, kit_left, open_challenge }
 import ./scenes { Scene }
-import ./specks { Point }
+import ./specks { Point, point }
 import ./tools { Tool }
-import ./viewing { color, figure, is_soil, look_after, open_bare_street, open_street, pixel_of }
+import ./viewing {
+  brightness, color, figure, look_after, open_bare_street, open_street, pixel_of, point_to,
+}
 import ./world { World }
 
 with test_tabs
@@ -43,8 +45,9 @@ test "a pinch on the houses zooms, and leaves the Chorus Line to dance" {
   look_after(tab, 20s)
   expect figure(tab, "hops") == [10] and figure(tab, "turns")[1] == 5
 
-  // Where the canal was, there's now earth.
-  expect is_soil(color(tab, -4.0, 39.0))
+  // Where the green canal was, there's now brown earth.
+  corner = color(tab, -4.0, 39.0)
+  expect corner.r > corner.g > corner.b
 }
 
 test "a pinch on the houses brings no rain, but a finger that's held there does" {
@@ -67,9 +70,8 @@ test "a pinch with Fill takes no water, and a quick tap still fills, as one step
   expect sums(tab) == ["1,024 in − 0 out = 1,024", "2,112 in − 0 out = 2,112"]
   expect tab.is_disabled("Undo")
 
-  // This zooms all the way out again.
-  tab.scroll_by(css("canvas"), 0.0, 5000.0)
-  put_finger(tab, middle_of(13, 6))
+  // The tile has followed the first finger, to where tile 12 was.
+  put_finger(tab, middle_of(12, 6))
   tab.finger_up()
   expect sums(tab) == ["1,024 in − 64 out = 960", "2,112 in − 0 out = 2,112"]
   tab.click("Undo")
@@ -84,6 +86,90 @@ test "a pinch in an older tab leaves another tab's drawing saved" {
   pinch(older, middle_of(26, 4))
   older.reload()
   expect kit_left(older) == "2 tiles, 0 vents"
+}
+
+fn has_cloud_at(tab: BrowserTab, x: F64) -> Bool {
+  look_after(tab, 1s)
+  tab.set_gpu_drawing(false)
+  brightness(color(tab, x, -43.0)) > brightness(color(tab, 144.0 - x, -43.0)) + 40
+}
+
+test "a tap in the sky sends the cloud there, unless the world is paused" {
+  set_time_limit(12m)
+  tab = open_bare_street()
+  put_finger(tab, middle_of(5, -2))
+  tab.finger_up()
+  expect has_cloud_at(tab, 18.0)
+
+  tab.click("Pause")
+  put_finger(tab, middle_of(32, -2))
+  tab.finger_up()
+  tab.click("Pause")
+  expect has_cloud_at(tab, 18.0)
+}
+
+// Each tile holds 32 specks of air.
+fn tiles_dug(tab: BrowserTab) -> Int {
+  wait(60ms)
+  figure(tab, "air")[2] / 32
+}
+
+fn slide_finger(tab: BrowserTab, to: Point) {
+  (left, top) = pixel_of(tab, to.x, to.y)
+  tab.finger_move(css("canvas"), left, top)
+}
+
+test "a finger digs once it lifts, has waited or has gone two tiles, and the mouse digs at once" {
+  set_time_limit(12m)
+  tab = open_bare_street()
+
+  // This stroke turns a corner while the finger is still waiting.
+  put_finger(tab, middle_of(5, 4))
+  for to in [middle_of(5, 5), middle_of(6, 5)] { slide_finger(tab, to) }
+  expect tiles_dug(tab) == 0
+  tab.finger_up()
+  expect tiles_dug(tab) == 3
+  click_with(tab, "Fill", 5, row: 5)
+  expect tiles_dug(tab) == 2
+  tab.click("Dig")
+
+  put_finger(tab, middle_of(10, 4))
+  slide_finger(tab, point(47.0, 14.0))
+  expect tiles_dug(tab) == 5
+  tab.finger_up()
+
+  // A second finger that's too late takes nothing back.
+  put_finger(tab, middle_of(20, 4))
+  wait(250ms)
+  expect tiles_dug(tab) == 6
+  tab.finger_down(css("canvas"), 600.0, 400.0, finger: 2)
+  for finger in [1, 2] { tab.finger_up(finger: finger) }
+  expect tiles_dug(tab) == 6
+  tab.click("Undo")
+  expect tiles_dug(tab) == 5
+
+  point_to(tab, 100.0, 14.0)
+  tab.pointer_down()
+  expect tiles_dug(tab) == 6
+}
+
+type Interruption = call | pick | trial
+
+test "a finger that's still waiting does nothing after a call, a pick or the start of a trial" {
+  set_time_limit(12m)
+  tab = open_challenge("Old Faithful")
+  for interruption in Interruption.all {
+    put_finger(tab, middle_of(10, 4))
+    match interruption {
+      :call => tab.cancel_touch()
+      :pick => tab.type("Street", "Conga Line")
+      :trial => tab.press("t")
+    }
+
+    wait(300ms)
+    if interruption != :call { tab.finger_up() }
+    expect tiles_dug(tab) == 0
+  }
 }
 
 // The first finger may tremble, the second comes up to 240 ms later, and the one that's let go last

@@ -26,7 +26,13 @@ pub fn press(event: PointerEvent) {
   @is_by_keys = false
   @is_panning = @pointers.count() > 1 or event.button != 0
   @holder = if @is_panning { none } else { event.id }
-  if @is_panning { session.abandon() } else { session.press(place_of(event)) }
+  if @is_panning {
+    session.abandon()
+  } else if event.touch {
+    session.touch(place_of(event))
+  } else {
+    session.press(place_of(event))
+  }
 }
 
 pub fn move(event: PointerEvent) {
@@ -35,6 +41,12 @@ pub fn move(event: PointerEvent) {
 }
 
 pub fn lift(event: PointerEvent) {
+  session.stop_waiting()
+  cancel(event)
+}
+
+// A touch that the browser takes away is no tap.
+pub fn cancel(event: PointerEvent) {
   @pointers.lift(event)
   if @pointers.count() == 0 { @is_panning = false }
   @holder = none

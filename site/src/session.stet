@@ -15,12 +15,14 @@ import ./wins { Win }
 // A press that's higher than this takes the cloud, whatever the tool.
 const sky_line = -7.0
 
-// A stroke that's shorter than this many cells may be just the first finger of a pinch.
-const shortest_stroke = 8.0
+// A finger may be the first of a pinch until it has been down this long, or is this many cells from
+// where it landed.
+const pinch_time = 250ms
+const pinch_reach = 8.0
 
-// What a pressed pointer is doing. A stroke remembers the ground that it began with, for Undo,
-// and the first thing that it was refused.
-type Grip = cloud | stroke(before: Sketch, length: F64, refusal: Refusal?)
+// What a pressed pointer is doing. A finger that's waiting has done nothing yet. A stroke remembers
+// the ground that it began with, for Undo, and the first thing that it was refused.
+type Grip = waiting(path: List<Point>) | cloud | stroke(before: Sketch, refusal: Refusal?)
 
 live saved = storage.slot("sketch", Sketch.of(:cloudburst))
 live shelved = storage.slot("challenges", Shelf {})
@@ -48,6 +50,9 @@ pub var starts = 0
 // The world is pumped out in the next frame.
 var is_pump_due = false
 
+// Where a finger has taken the cloud since the world's last step. After a tap, it has already gone.
+var tapped_x: F64? = none
+
 pub live scene = @drawing.scene
 pub live plan = @drawing.plan
 pub live challenge = @drawing.challenge
@@ -57,9 +62,9 @@ pub live can_undo = @history.can_undo() and not @is_on_trial
 pub live can_redo = @history.can_redo() and not @is_on_trial
 pub live all_wins = @won.all.values()
 pub live is_pressed = @grip is not none
-pub live hand_x = if @grip is some(:cloud) { @pointer?.x } else { none }
+live hand_x = if @grip is some(:cloud) { @pointer?.x } else { none }
 
-// A stroke hides the verdict at once, but it's only forgotten if the stroke is kept.
+// A stroke hides the verdict at once, and it's forgotten when the stroke ends.
 pub live standing: Verdict? = if @judged is some((given, sketch)) and sketch == @drawing {
   given
 } else {
@@ -74,10 +79,10 @@ pub live latest_refusal: Refusal? = if @refused is some((why, sketch)) and sketc
 
 pub live has_won = @standing?.is_won else false
 
-pub live is_at_cloud = if @grip is some(held) {
-  held is :cloud
-} else {
-  (@pointer?.y else 0.0) < sky_line
+pub live is_at_cloud = match @grip {
+  some(:cloud) => true
+  some(:stroke(_, _)) => false
+  some(:waiting(_)) | none => (@pointer?.y else 0.0) < sky_line
 }
 
 // The drawing outlasts a reload. With several tabs open, it's the one that changed last.
@@ -119,10 +124,11 @@ fn start(take chosen: Sketch) {
   @is_paused = false
 }
 
-// A pump that's still due was meant for the old world.
+// A pump or a tap that's still due was meant for the old world.
 fn begin_afresh() {
   @starts += 1
   @is_pump_due = false
+  @tapped_x = none
 }
 
 // A trial that went on would no longer be a verdict on the drawing alone.
@@ -133,6 +139,12 @@ pub fn pump_out() {
 
 // It's true just once for each time that a pump is due.
 pub fn take_pump() -> Bool { replace(edit @is_pump_due, false) }
+
+// Where the cloud is held in the next step. A tap holds it for just one.
+pub fn take_hand() -> F64? {
+  tapped = @tapped_x.take()
+  if @hand_x is none { tapped } else { @hand_x }
+}
 
 pub fn begin_trial() {
   if @challenge is none or @is_on_trial { return }
@@ -177,13 +189,36 @@ pub fn press(at: Point) {
     @grip = :cloud
   } else {
     before = copy @drawing
-    @grip = :stroke(before, 0.0, @tool.press(edit @drawing.plan, at, challenge: before.challenge))
+    @grip = :stroke(before, @tool.press(edit @drawing.plan, at, challenge: before.challenge))
   }
 }
 
+// What a press does to the water or the cloud can't be taken back, so a finger waits.
+pub action touch(at: Point) {
+  restart if running
+
+  release()
+  @pointer = at
+  if @is_on_trial { return }
+  @grip = :waiting([at])
+  await sleep(pinch_time)
+  stop_waiting()
+}
+
+// The finger is no part of a pinch, so it does all that it would have done by now.
+pub fn stop_waiting() {
+  some(:waiting(path)) = copy @grip else return
+  press(path[0])
+  for at in path[1..] { move(at) }
+  if not @is_paused { @tapped_x = @hand_x }
+}
+
 pub fn move(to: Point) {
-  if edit @grip is some(:stroke(before, length, refusal)) and @pointer is some(from) {
-    length += (to - from).length()
+  if edit @grip is some(:waiting(path)) {
+    if (to - path[0]).length() < pinch_reach { path.push(to) } else { stop_waiting() }
+  }
+
+  if edit @grip is some(:stroke(before, refusal)) and @pointer is some(from) {
     latest = @tool.drag(edit @drawing.plan, from, to, challenge: before.challenge)
     if refusal is none { refusal = latest }
   }
@@ -192,7 +227,7 @@ pub fn move(to: Point) {
 }
 
 pub fn release() {
-  if @grip is some(:stroke(before, _, refusal)) {
+  if @grip is some(:stroke(before, refusal)) {
     if before != @drawing { @history.record(before) }
     forget_stale_reports()
     if refusal is some(why) { report_refusal(why) }
@@ -201,13 +236,8 @@ pub fn release() {
   @grip = none
 }
 
-// The first finger of a pinch isn't meant to dig, but a stroke that's well under way is kept.
+// A finger that's still waiting does nothing, and a stroke that's under way is kept.
 pub fn abandon() {
-  if @grip is some(:stroke(before, length, _)) and length < shortest_stroke {
-    @drawing = before
-    @grip = none
-  }
-
   release()
   @pointer = none
 }
