@@ -1,6 +1,7 @@
-import test_tabs
+import test_tabs { BrowserTab, css, wait }
 import ./drawing { Easel }
-import ./playing { click_with, draw_the_row, kit_left, open_challenge, saved_sketch }
+import ./playing { click_with, dig, draw_the_row, kit_left, open_challenge, saved_sketch }
+import ./viewing { open_bare_street }
 
 test "a kept plan that its challenge doesn't allow gives way to the street, and spoils no other" {
   var shelf = Shelf {}
@@ -55,4 +56,42 @@ test "two tabs that play different challenges keep both drawings" with test_tabs
   first.type("Street", "Conga Line")
   expect kit_left(second) == "13 tiles, 0 grates, 0 lids"
   expect kit_left(first) == "49 tiles, 2 grates, 5 lids, 0 vents"
+}
+
+fn air_in(tab: BrowserTab) -> Text {
+  wait(100ms)
+  tab.texts(css(".air dd"))[0]
+}
+
+fn air_after_picking(tab: BrowserTab, title: Str) -> Text {
+  tab.type("Street", title)
+  air_in(tab)
+}
+
+fn kit_after_picking(tab: BrowserTab, title: Str) -> Text {
+  tab.type("Street", title)
+  kit_left(tab)
+}
+
+test "a free street has its own drawing, through picks, a reload and Start over" with test_tabs {
+  set_time_limit(12m)
+  tab = open_bare_street()
+  (tunnel, two_vents) = ("192 in − 0 out = 192", "2 tiles, 0 vents")
+  dig(tab, 4, 11, 16)
+  expect air_in(tab) == tunnel
+  tab.type("Street", "Quiet Night")
+  for tile in [12, 25] { click_with(tab, "Vent", tile) }
+  expect air_after_picking(tab, "Bare Street") == tunnel
+  expect air_after_picking(tab, "Old Faithful") == "0 in − 0 out = 0"
+  tab.type("Street", "Sleepless Street")
+  expect json.decode<Sketch>(saved_sketch(tab)) == Sketch.of(:sleepless)
+
+  tab.reload()
+  expect air_after_picking(tab, "Bare Street") == tunnel
+  expect kit_after_picking(tab, "Quiet Night") == two_vents
+  tab.type("Street", "Bare Street")
+  tab.click("Start over")
+  expect air_in(tab) == "0 in − 0 out = 0"
+  tab.click("Undo")
+  expect air_in(tab) == tunnel and kit_after_picking(tab, "Quiet Night") == two_vents
 }
