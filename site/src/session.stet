@@ -1,11 +1,10 @@
 // The page's state, and all that the player can do to it.
 import storage
 import extra/undo
-import ./challenges { Challenge, Refusal }
+import ./challenges { Refusal }
 import ./cloud { Weather }
-import ./scenes { Scene }
 import ./shelf { Shelf }
-import ./sketch { Sketch }
+import ./sketch { Sketch, Street }
 import ./specks { Point }
 import ./tools { Tool }
 import ./trial
@@ -24,7 +23,9 @@ const pinch_reach = 8.0
 // the ground that it began with, for Undo, and the first thing that it was refused.
 type Grip = waiting(path: List<Point>) | cloud | stroke(before: Sketch, refusal: Refusal?)
 
-live saved = storage.slot("sketch", Sketch.of(:cloudburst))
+live saved = storage.slot("sketch", Sketch.of(:free(:cloudburst)))
+
+// It has the free streets' drawings too, under the key that it had when it didn't.
 live shelved = storage.slot("challenges", Shelf {})
 live won = storage.records<Win>("wins")
 var drawing = @saved.value
@@ -56,7 +57,7 @@ var tapped_x: F64? = none
 pub live scene = @drawing.scene
 pub live plan = @drawing.plan
 pub live challenge = @drawing.challenge
-pub live picked = Text(@drawing.name())
+pub live picked = Text(@drawing.street().name())
 pub live is_on_trial = @seconds_left is not none
 pub live can_undo = @history.can_undo() and not @is_on_trial
 pub live can_redo = @history.can_redo() and not @is_on_trial
@@ -90,8 +91,8 @@ task save {
   restart on @drawing
 
   @saved.set(@drawing)
-  Sketch { plan: latest, challenge: played, .. } = copy @drawing
-  if played is some(own) { @shelved.change(it => it.keep(own, latest)) }
+  latest = copy @drawing
+  @shelved.change(it => it.keep(latest))
 }
 
 pub fn choose_tool(chosen: Tool) { @tool = chosen }
@@ -104,11 +105,7 @@ pub fn toggle_pause() { @is_paused = not @is_paused }
 
 // Takes the name of a challenge or of a free street.
 pub fn pick(name: Str) {
-  if Challenge.from_name(name) is some(chosen) {
-    start(@shelved.value.sketch_for(chosen))
-  } else {
-    start(Sketch.of(Scene.from_name(name) else panic("the picker has no other names")))
-  }
+  start(@shelved.value.sketch_for(Street.named(name) else panic("the picker has no other names")))
 }
 
 pub fn start_over() { start(@drawing.untouched()) }

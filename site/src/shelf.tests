@@ -1,23 +1,24 @@
-import test_tabs { BrowserTab, css, wait }
+import test_tabs { BrowserTab, css, open_blank_tab, wait }
 import ./drawing { Easel }
 import ./playing { click_with, dig, draw_the_row, kit_left, open_challenge, saved_sketch }
 import ./viewing { open_bare_street }
 
-test "a kept plan that its challenge doesn't allow gives way to the street, and spoils no other" {
+test "a kept plan that the tools couldn't have made gives way to the street, and spoils no other" {
   var shelf = Shelf {}
   faithful = Easel.solved(:old_faithful).plan
-  shelf.keep(:old_faithful, faithful)
+  shelf.plans["old_faithful"] = faithful
 
   var uncovered = Ground()
   uncovered.dug[0] = true
-  (challenge, plan) = each(
-    (Challenge.quiet_night, faithful),
-    (Challenge.conga_line, Easel.solved(:quiet_night).plan),
-    (Challenge.conga_line, uncovered),
+  (street, plan) = each(
+    (Street.challenge(:quiet_night), faithful),
+    (Street.challenge(:conga_line), Easel.solved(:quiet_night).plan),
+    (Street.challenge(:conga_line), uncovered),
+    (Street.free(:bare), uncovered),
   )
-  shelf.keep(challenge, plan)
-  expect shelf.sketch_for(challenge) == Sketch.for_challenge(challenge)
-  expect shelf.sketch_for(:old_faithful).plan == faithful
+  shelf.plans[street.name()] = plan
+  expect shelf.sketch_for(street) == Sketch.of(street)
+  expect shelf.sketch_for(:challenge(:old_faithful)).plan == faithful
 }
 
 test "each challenge has its own drawing, through picks, a reload and Start over" with test_tabs {
@@ -84,7 +85,7 @@ test "a free street has its own drawing, through picks, a reload and Start over"
   expect air_after_picking(tab, "Bare Street") == tunnel
   expect air_after_picking(tab, "Old Faithful") == "0 in − 0 out = 0"
   tab.type("Street", "Sleepless Street")
-  expect json.decode<Sketch>(saved_sketch(tab)) == Sketch.of(:sleepless)
+  expect json.decode<Sketch>(saved_sketch(tab)) == Sketch.of(:free(:sleepless))
 
   tab.reload()
   expect air_after_picking(tab, "Bare Street") == tunnel
@@ -94,4 +95,17 @@ test "a free street has its own drawing, through picks, a reload and Start over"
   expect air_in(tab) == "0 in − 0 out = 0"
   tab.click("Undo")
   expect air_in(tab) == tunnel and kit_after_picking(tab, "Quiet Night") == two_vents
+}
+
+test "what was saved when only challenges had their own drawings is all kept" with test_tabs {
+  tab = open_blank_tab()
+  (tunnel, vents) = (Easel.solved(:conga_line).plan, Easel.solved(:quiet_night).plan)
+  tab.store(:local, "sketch", "\{\"scene\":\"bare\",\"plan\":{json.encode(tunnel)}}")
+  tab.store(:local, "challenges", "\{\"plans\":\{\"quiet_night\":{json.encode(vents)}}}")
+  tab.visit("/")
+  expect tab.value("Street") == "bare"
+  expect kit_after_picking(tab, "Quiet Night") == "2 tiles, 0 vents"
+  tab.reload()
+  tab.type("Street", "Bare Street")
+  expect json.decode<Sketch>(saved_sketch(tab)).plan == tunnel
 }

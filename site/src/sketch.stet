@@ -16,15 +16,35 @@ fn suits(challenge: Challenge?, scene: Scene, plan: Ground) -> Bool {
   scene == rules.scene and rules.allows(plan)
 }
 
-pub fn Sketch.of(scene: Scene) -> Sketch { Sketch { scene, plan: scene.plan(), challenge: none } }
-
-pub fn Sketch.for_challenge(challenge: Challenge) -> Sketch {
-  Sketch { scene: challenge.scene, plan: challenge.scene.plan(), challenge }
+pub fn Sketch.of(street: Street) -> Sketch {
+  match street {
+    :free(scene) => Sketch { scene, plan: scene.plan(), challenge: none }
+    :challenge(challenge) => Sketch {
+      scene: challenge.scene,
+      plan: challenge.scene.plan(),
+      challenge,
+    }
+  }
 }
 
 pub fn Sketch.untouched(self) -> Sketch { Sketch { ..self, plan: @scene.plan() } }
 
-// What the Street picker calls it.
-pub fn Sketch.name(self) -> Str {
-  if @challenge is some(challenge) { challenge.name } else { @scene.name }
+pub fn Sketch.street(self) -> Street {
+  if @challenge is some(challenge) { :challenge(challenge) } else { :free(@scene) }
+}
+
+// A choice in the Street picker. A challenge is apart from the free street that it's set on.
+pub type Street = free(Scene) | challenge(Challenge)
+
+// What the picker calls it, and what its drawing is saved under.
+pub fn Street.name(self) -> Str {
+  match self {
+    :free(scene) => scene.name
+    :challenge(challenge) => challenge.name
+  }
+}
+
+pub fn Street.named(name: Str) -> Street? {
+  if Challenge.from_name(name) is some(challenge) { return :challenge(challenge) }
+  :free(try Scene.from_name(name))
 }
