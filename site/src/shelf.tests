@@ -109,3 +109,20 @@ test "what was saved when only challenges had their own drawings is all kept" wi
   tab.type("Street", "Bare Street")
   expect json.decode<Sketch>(saved_sketch(tab)).plan == tunnel
 }
+
+test "going back to a street by Undo shows another tab's newer drawing, and Redo leaves it saved"
+    with test_tabs {
+  set_time_limit(12m)
+  older = open_challenge("Quiet Night")
+  click_with(older, "Vent", 12)
+  older.type("Street", "Bare Street")
+  newer = open_challenge("Quiet Night")
+  click_with(newer, "Vent", 25)
+  newer.close()
+
+  older.click("Undo")
+  expect older.value("Street") == "quiet_night" and kit_left(older) == "2 tiles, 0 vents"
+  older.click("Redo")
+  expect older.value("Street") == "bare"
+  expect kit_after_picking(older, "Quiet Night") == "2 tiles, 0 vents"
+}
