@@ -1,13 +1,16 @@
-// A player wanders from street to street at random, and a plain model says what each should show.
+// A player wanders from street to street in two tabs, and a plain model says what each should show.
+import json
 import random
 import test_tabs { BrowserTab, wait }
 import ./playing { dig }
+import ./shelf { Shelf }
 import ./viewing { figure, open_bare_street }
 
 with test_tabs
 
 // They all start blank, and a drawing is a sealed tunnel, which is known by its length.
 const titles: List<Text> = ["Bare Street", "Old Faithful", "Conga Line"]
+const names: List<Text> = ["bare", "old_faithful", "conga_line"]
 
 fn tunnel_in(tab: BrowserTab) -> Int {
   wait(60ms)
@@ -15,28 +18,43 @@ fn tunnel_in(tab: BrowserTab) -> Int {
 }
 
 fn street_in(tab: BrowserTab) -> Int {
-  names: List<Text> = ["bare", "old_faithful", "conga_line"]
   names.find(tab.value("Street")) else panic("the player keeps to these")
 }
 
-test "each street shows its latest drawing, which only drawing on that street changes" {
+fn saved_tunnels(tab: BrowserTab) -> List<Int> {
+  shelf = json.decode<Shelf>(tab.stored(:local, "challenges") else "\{}")
+  names.map(name => shelf.plans.get(name)?.dug.count(is_dug => is_dug) else 0)
+}
+
+test "a street shows its latest drawing on arrival, and only a change on that street replaces it" {
   set_time_limit(20m)
   var rng = random.new(each(0..2)), latest = List.filled(titles.size, 0)
-  tab = open_bare_street()
-  for _ in 0..80 {
+  tabs = [open_bare_street(), open_bare_street()]
+
+  // What each tab has shown on each street, which is all that its Undo and Redo may put there.
+  var seen = Set<(Int, Int, Int)>()
+  for _ in 0..120 {
+    which = rng.below(2)
+    tab = tabs[which]
     (street, shown) = (street_in(tab), tunnel_in(tab))
+    seen.add((which, street, shown))
     var expected = shown
-    match rng.below(4) {
-      0 => {
+    match rng.below(10) {
+      0 | 1 => {
         length = 1 + rng.below(12)
         dig(tab, 4, 2, 1 + length)
         expected = max(shown, length)
       }
-      1 => {
+      2 => {
         tab.click("Start over")
         expected = 0
       }
-      else => tab.type("Street", titles[(street + 1 + rng.below(2)) % titles.size])
+      3..=5 => tab.type("Street", titles[(street + 1 + rng.below(2)) % titles.size])
+      else => {
+        tab.press(if rng.below(3) == 0 { "ctrl+shift+z" } else { "ctrl+z" })
+        expected = tunnel_in(tab)
+        expect street_in(tab) != street or seen.has((which, street, expected))
+      }
     }
 
     if street_in(tab) != street {
@@ -45,12 +63,13 @@ test "each street shows its latest drawing, which only drawing on that street ch
       latest[street] = expected
     }
 
-    expect tunnel_in(tab) == expected
+    expect tunnel_in(tab) == expected and saved_tunnels(tab) == latest
   }
 
-  tab.reload()
+  tabs[0].reload()
+  expect tunnel_in(tabs[0]) == latest[street_in(tabs[0])]
   for street, title in titles {
-    tab.type("Street", title)
-    expect tunnel_in(tab) == latest[street]
+    tabs[0].type("Street", title)
+    expect tunnel_in(tabs[0]) == latest[street]
   }
 }
