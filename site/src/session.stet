@@ -1,8 +1,9 @@
 // The page's state, and all that the player can do to it.
 import storage
-import extra/undo
 import ./challenges { Refusal }
 import ./cloud { Weather }
+import ./ground { Ground }
+import ./history { History }
 import ./shelf { Shelf }
 import ./sketch { Sketch, Street }
 import ./specks { Point }
@@ -23,18 +24,21 @@ const pinch_reach = 8.0
 // the ground that it began with, for Undo, and the first thing that it was refused.
 type Grip = waiting(path: List<Point>) | cloud | stroke(before: Sketch, refusal: Refusal?)
 
+// The street that the page opens on, which is the last that any tab went to or changed.
 live saved = storage.slot("sketch", Sketch.of(:free(:cloudburst)))
 
 // It has the free streets' drawings too, under the key that it had when it didn't.
 live shelved = storage.slot("challenges", Shelf {})
 live won = storage.records<Win>("wins")
+
+// Only `visit` and `redraw` set this.
 var drawing = @saved.value
 pub var weather = Weather.bursts
 pub var is_paused = false
 pub var tool = Tool.dig
 pub var pointer: Point? = none
 var grip: Grip? = none
-var history = undo.History<Sketch>.new()
+var steps = History()
 
 // It's none between trials.
 pub var seconds_left: Int? = none
@@ -59,8 +63,8 @@ pub live plan = @drawing.plan
 pub live challenge = @drawing.challenge
 pub live picked = Text(@drawing.street().name())
 pub live is_on_trial = @seconds_left is not none
-pub live can_undo = @history.can_undo() and not @is_on_trial
-pub live can_redo = @history.can_redo() and not @is_on_trial
+pub live can_undo = @steps.can_undo() and not @is_on_trial
+pub live can_redo = @steps.can_redo() and not @is_on_trial
 pub live all_wins = @won.all.values()
 pub live is_pressed = @grip is not none
 live hand_x = if @grip is some(:cloud) { @pointer?.x } else { none }
@@ -86,13 +90,27 @@ pub live is_at_cloud = match @grip {
   some(:waiting(_)) | none => (@pointer?.y else 0.0) < sky_line
 }
 
-// The drawing outlasts a reload. With several tabs open, it's the one that changed last.
-task save {
-  restart on @drawing
+// Earlier versions of the page kept a free street's drawing only in `saved`.
+task reopen {
+  last = copy @drawing
+  if not last.is_untouched() { @shelved.change(it => it.keep(last)) }
+  visit(last.street())
+}
 
+// Shows a street's latest drawing, from whichever tab, and changes none.
+fn visit(street: Street) {
+  @shelved.read_again()
+  @drawing = @shelved.value.sketch_for(street)
   @saved.set(@drawing)
-  latest = copy @drawing
-  @shelved.change(it => it.keep(latest))
+}
+
+// Changes this street's drawing. If it's no change here, another tab's newer one stays saved.
+fn redraw(plan: Ground) {
+  if plan == @drawing.plan { return }
+  changed = Sketch { ..@drawing, plan }
+  @drawing = changed
+  @shelved.change(it => it.keep(changed))
+  @saved.set(changed)
 }
 
 pub fn choose_tool(chosen: Tool) { @tool = chosen }
@@ -105,16 +123,21 @@ pub fn toggle_pause() { @is_paused = not @is_paused }
 
 // Takes the name of a challenge or of a free street.
 pub fn pick(name: Str) {
-  start(@shelved.value.sketch_for(Street.named(name) else panic("the picker has no other names")))
+  release()
+  left = copy @drawing
+  visit(Street.named(name) else panic("the picker has no other names"))
+  if not left.is_untouched() or not @drawing.is_untouched() { @steps.record(:visit(left.street())) }
+  start()
 }
 
-pub fn start_over() { start(@drawing.untouched()) }
-
-// Undo brings back whatever the player had drawn.
-fn start(take chosen: Sketch) {
+pub fn start_over() {
   release()
-  if @drawing != @drawing.untouched() or chosen != chosen.untouched() { @history.record(@drawing) }
-  @drawing = chosen
+  if not @drawing.is_untouched() { @steps.record(:redraw(@drawing)) }
+  redraw(@scene.plan())
+  start()
+}
+
+fn start() {
   forget_stale_reports()
   call_off_trial()
   begin_afresh()
@@ -185,8 +208,9 @@ pub fn press(at: Point) {
   if at.y < sky_line {
     @grip = :cloud
   } else {
-    before = copy @drawing
-    @grip = :stroke(before, @tool.press(edit @drawing.plan, at, challenge: before.challenge))
+    var pressed = copy @plan
+    @grip = :stroke(@drawing, @tool.press(edit pressed, at, challenge: @challenge))
+    redraw(pressed)
   }
 }
 
@@ -216,8 +240,10 @@ pub fn move(to: Point) {
   }
 
   if edit @grip is some(:stroke(before, refusal)) and @pointer is some(from) {
-    latest = @tool.drag(edit @drawing.plan, from, to, challenge: before.challenge)
+    var dragged = copy @plan
+    latest = @tool.drag(edit dragged, from, to, challenge: before.challenge)
     if refusal is none { refusal = latest }
+    redraw(dragged)
   }
 
   @pointer = to
@@ -225,7 +251,7 @@ pub fn move(to: Point) {
 
 pub fn release() {
   if @grip is some(:stroke(before, refusal)) {
-    if before != @drawing { @history.record(before) }
+    if before != @drawing { @steps.record(:redraw(before)) }
     forget_stale_reports()
     if refusal is some(why) { report_refusal(why) }
   }
@@ -252,7 +278,12 @@ fn retrace(is_forward: Bool) {
   if @is_on_trial { return }
   release()
   street = copy @picked
-  if is_forward { @history.redo(edit @drawing) } else { @history.undo(edit @drawing) }
+  step = @steps.retrace(@drawing, is_forward) else return
+  match step {
+    :visit(other) => visit(other)
+    :redraw(earlier) => redraw(earlier.plan)
+  }
+
   forget_stale_reports()
   if @picked != street { begin_afresh() }
 }

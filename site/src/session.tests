@@ -22,6 +22,23 @@ test "Start over can be undone" {
   expect has_tunnel(tab, 0) and tab.is_disabled("Redo")
 }
 
+test "after Start over and a look at another street, Undo goes back first, and then redraws" {
+  set_time_limit(12m)
+  tab = open_bare_street()
+  drag(tab, (42.0, 14.0), (62.0, 14.0))
+  tab.click("Start over")
+  tab.type("Street", "Geyser Square")
+  for tiles in [0, 6] {
+    tab.click("Undo")
+    expect has_tunnel(tab, tiles)
+  }
+
+  tab.click("Redo")
+  expect has_tunnel(tab, 0)
+  tab.click("Redo")
+  expect tab.value("Street") == "geysers" and tab.is_disabled("Redo")
+}
+
 test "a drawing is still there after a reload" {
   set_time_limit(12m)
   tab = open_bare_street()
@@ -76,8 +93,9 @@ test "whatever two slips follow a drawing, Undo or Redo brings it back" {
     drag(tab, (42.0, 14.0), (42.0 + 4.0 * F64(pair), 14.0))
     Slip.all[pair / Slip.all.size].make(tab)
     Slip.all[pair % Slip.all.size].make(tab)
-    for key in ["ctrl+z", "ctrl+shift+z", "ctrl+shift+z", "ctrl+shift+z"] {
-      if not has_tunnel(tab, pair + 1) { tab.press(key) }
+    for key in List.filled(2, Text("ctrl+z")) + List.filled(5, Text("ctrl+shift+z")) {
+      if has_tunnel(tab, pair + 1) { break }
+      tab.press(key)
     }
 
     expect has_tunnel(tab, pair + 1)

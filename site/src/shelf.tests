@@ -1,4 +1,4 @@
-import test_tabs { BrowserTab, css, open_blank_tab, wait }
+import test_tabs { BrowserTab, css, open_blank_tab, open_tab, wait }
 import ./drawing { Easel }
 import ./playing { click_with, dig, draw_the_row, kit_left, open_challenge, saved_sketch }
 import ./viewing { open_bare_street }
@@ -108,6 +108,29 @@ test "what was saved when only challenges had their own drawings is all kept" wi
   tab.reload()
   tab.type("Street", "Bare Street")
   expect json.decode<Sketch>(saved_sketch(tab)).plan == tunnel
+
+  // In a tab that still has that version, picking the street saves a blank one.
+  tab.store(:local, "sketch", json.encode(Sketch.of(:free(:bare))))
+  tab.reload()
+  expect json.decode<Sketch>(saved_sketch(tab)).plan == tunnel
+}
+
+test "a tab that was frozen finds the drawing that another has saved meanwhile" with test_tabs {
+  tab = open_tab("/")
+  var shelf = Shelf {}
+  shelf.plans["quiet_night"] = Easel.solved(:quiet_night).plan
+  tab.store(:local, "challenges", json.encode(shelf), is_heard: false)
+  expect kit_after_picking(tab, "Quiet Night") == "2 tiles, 0 vents"
+}
+
+test "when nothing can be saved, the drawings still last as long as the tab" with test_tabs {
+  set_time_limit(12m)
+  tab = open_bare_street()
+  tab.set_storage_full(true)
+  dig(tab, 4, 11, 16)
+  tab.type("Street", "Geyser Square")
+  tab.press("ctrl+z")
+  expect air_in(tab) == "192 in − 0 out = 192"
 }
 
 test "going back to a street by Undo shows another tab's newer drawing, and Redo leaves it saved"

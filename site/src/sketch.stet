@@ -27,7 +27,7 @@ pub fn Sketch.of(street: Street) -> Sketch {
   }
 }
 
-pub fn Sketch.untouched(self) -> Sketch { Sketch { ..self, plan: @scene.plan() } }
+pub fn Sketch.is_untouched(self) -> Bool { @plan == @scene.plan() }
 
 pub fn Sketch.street(self) -> Street {
   if @challenge is some(challenge) { :challenge(challenge) } else { :free(@scene) }
