@@ -26,6 +26,20 @@ test "every challenge can be won, and Conga Line by a best run of exactly four" 
   expect reached.is_won and reached.tiles_used == tiles and least <= reached.figure <= most
 }
 
+test "Conga Line isn't won when the fourth lid hops at the same moment as the third" {
+  set_time_limit(5m)
+  (row, clicks, tiles) = each((5, 2, 26), (2, 1, 11))
+  var easel = Easel(:conga_line)
+  easel.drag(:dig, (19, row), (24, row))
+  easel.click(:grate, 19)
+  for tile in 21..=24 {
+    for _ in 0..clicks { easel.click(:lid, tile) }
+  }
+
+  reached = verdict_on(easel)
+  expect (reached.is_won, reached.figure, reached.tiles_used) == (false, 3, tiles)
+}
+
 test "in Old Faithful, an 80 kg lid's height doesn't count" {
   set_time_limit(5m)
   var easel = Easel.solved(:old_faithful)

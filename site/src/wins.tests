@@ -1,5 +1,5 @@
 import test_tabs { BrowserTab, css, wait }
-import ./playing { click_with, kit_left, open_challenge, run_trial, saved_sketch, verdict_in }
+import ./playing { click_with, dig, kit_left, open_challenge, run_trial, saved_sketch, verdict_in }
 
 with test_tabs
 
@@ -44,4 +44,16 @@ test "two tabs that win in the same frame both show the better record" {
     == ["Won with 4 tiles. No hops", "Won with 5 tiles. No hops"]
   second.reload()
   expect [first, second].all(tab => offered(tab)[0] == "Quiet Night ★ 4 tiles")
+}
+
+test "lids that hop together set no record in Conga Line" {
+  set_time_limit(12m)
+  tab = open_challenge("Conga Line")
+  dig(tab, 5, 19, 24)
+  click_with(tab, "Grate", 19)
+  for tile in 21..=24 {
+    for _ in 0..2 { click_with(tab, "Lid", tile) }
+  }
+
+  expect run_trial(tab) == "Not yet. Best run: 3 in turn" and offered(tab)[4] == "Conga Line"
 }
