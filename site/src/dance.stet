@@ -10,7 +10,7 @@ const hop_height = 0.5
 pub data Clang { column: Column, place: Int, weight: Weight, fall: F64 }
 
 // A run of hops that goes from each lid to the next along the street. `heading` is 1 or -1.
-type Run { last_column: Int = 0, heading: Int = 1, length: Int = 0 }
+type Run { last_column: Int = 0, heading: Int = 1, length: Size = 0 }
 
 // Takes the columns of the lids that hopped in one step. The latest lid may hop again without
 // breaking the run. If several others hop at once, none of them has taken a turn.
@@ -75,6 +75,15 @@ pub fn Dance.watch(edit self, mouths: [Mouth]) -> List<Clang> {
   claim @heavy_peak >= old @heavy_peak
     and every mouth in mouths { @heavy_peak >= heavy_height(mouth) }
   claim @heavy_peak == old @heavy_peak or any mouth in mouths { @heavy_peak == heavy_height(mouth) }
+
+  // No run counts a hop that came at the same moment as another: only a lone hop can lengthen one.
+  claim match @hops - old @hops {
+    0 => @in_turn() == old @in_turn()
+    1 => 1 <= @in_turn() <= old @in_turn() + 1
+    else => @in_turn() == 0
+  }
+
+  claim @longest_run == max(old @longest_run, @in_turn())
 
   var clangs = List<Clang>(), hopped = List<Int>(), place = 0
   for column, mouth in mouths {

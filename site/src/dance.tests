@@ -93,6 +93,36 @@ test "a run gains one new lid at a time, and is the same from either end of the 
   }
 }
 
+// The run at the end of these moments, each of which has the lids that hopped in it, read backward.
+fn run_at_end(moments: [List<Int>]) -> Int {
+  var run = List<Int>()
+  for _, hopped in reverse moments {
+    if hopped.size > 1 { break }
+    place = hopped.first() else continue
+    if run.last() == place { continue }
+    if run.last() is some(later) and (later - place).abs() != 1 or run.has(place) { break }
+    run.push(place)
+  }
+
+  run.size
+}
+
+test "in any four moments, the run is that of the lids that have hopped alone, each after the next" {
+  // Each has a lid, two of them, or none.
+  choices: List<List<Int>> = [[], [0], [1], [2], [3], [0, 1], [1, 2], [0, 3]]
+  for code in 0..choices.size.pow(4) {
+    var mouths = List.filled(4, Mouth(:lid(:light))), dance = Dance()
+    var moments = List<List<Int>>(), best = 0
+    for digit in 0..4 {
+      hopped = choices[code / choices.size.pow(digit) % choices.size]
+      pop_together(edit dance, edit mouths, hopped)
+      moments.push(hopped)
+      best = max(best, run_at_end(moments))
+      expect (dance.in_turn(), dance.longest_run) == (run_at_end(moments), best)
+    }
+  }
+}
+
 test "the score has each lid's own hops, and the peak of the heavy lids alone" {
   var mouths: List<Mouth> = [Mouth(:lid(:light)), Mouth(:vent), Mouth(:lid(:heavy))]
   var dance = Dance()
