@@ -9,9 +9,9 @@ Shelf is Json
 
 pub fn Shelf.keep(edit self, drawing: Sketch) {
   // That street gets it back, and no other street's drawing changes.
-  claim @sketch_for(drawing.street()) == drawing
+  claim if @sketch_for(drawing.street()) returns kept { kept == drawing }
   claim every other: Street {
-    other == drawing.street() or @sketch_for(other) == (old self).sketch_for(other)
+    other == drawing.street() or @plans.get(other.name()) == (old @plans).get(other.name())
   }
 
   @plans[drawing.street().name()] = drawing.plan
