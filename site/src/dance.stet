@@ -12,15 +12,18 @@ pub data Clang { column: Column, place: Int, weight: Weight, fall: F64 }
 // A run of hops that goes from each lid to the next along the street. `heading` is 1 or -1.
 type Run { last_column: Int = 0, heading: Int = 1, length: Size = 0 }
 
-// Takes the columns of the lids that hopped in one step. The latest lid may hop again without
-// breaking the run. If several others hop at once, none of them has taken a turn.
+// Takes the columns of the lids that hopped in one step. If there are several, none of them has
+// taken a turn. The latest lid may hop again alone, which changes nothing.
 fn Run.add(edit self, hopped: [Int], mouths: [Mouth]) {
-  newcomers = hopped.filter(column => @length == 0 or column != @last_column)
-  column = newcomers.first() else return
+  if hopped.size > 1 {
+    @length = 0
+    return
+  }
+
+  column = hopped.first() else return
+  if @length > 0 and column == @last_column { return }
   heading = if column < @last_column { -1 } else { 1 }
-  @length = if newcomers.size > 1 {
-    0
-  } else if @length == 0 or has_lid_between(mouths, column, @last_column) {
+  @length = if @length == 0 or has_lid_between(mouths, column, @last_column) {
     1
   } else if heading == @heading {
     @length + 1
@@ -87,6 +90,8 @@ pub fn Dance.watch(edit self, mouths: [Mouth]) -> List<Clang> {
 
   var clangs = List<Clang>(), hopped = List<Int>(), place = 0
   for column, mouth in mouths {
+    invariant hopped.size == @hops - old @hops
+
     peak = @peaks[column]
     @peaks[column] = if mouth.lift() == 0.0 { 0.0 } else { max(peak, mouth.lift()) }
     iron = mouth.lid else continue
