@@ -1,5 +1,6 @@
 // The drains that are slowest to come to rest: full caverns that trickle into sealed ones. Tiles
 // and rows are counted from 1.
+import random
 import ./cloud { Weather }
 import ./drawing { middle_of }
 import ./ground { Ground }
@@ -25,10 +26,12 @@ fn play(edit world: World, weather: Weather, seconds: Int) {
   for _ in 0..seconds * 60 { world.step(weather, none) }
 }
 
+// The limit is only measured, so it needs room to spare. Every lid has to be on its seat by half of
+// it, and stay there until after the whole.
 fn expect_rest_in_time(edit world: World, plan: Ground) {
   world.rebuild(plan)
-  play(edit world, :dry, limit_for(plan))
-  for _ in 0..20 * 60 {
+  play(edit world, :dry, limit_for(plan) / 2)
+  for _ in 0..(limit_for(plan) / 2 + 20) * 60 {
     world.step(:dry, none)
     expect world.snapshot().fittings.all(fitting => fitting.lift == 0.0)
   }
@@ -68,6 +71,24 @@ pub fn expect_large_drain_to_rest(rainy_seconds: Int) {
   click(edit plan, :lid, 2)
   expect tiles_in(plan) == 196
   expect_rest_in_time(edit world, plan)
+}
+
+// The sealed one is just small enough for its lid to lift in the end.
+pub fn expect_any_caverns_to_rest(seed: Int) {
+  var rng = random.new(u32(seed)), plan = Ground()
+  (first_tile, last_tile, floor) = (4 + rng.below(8), 32 + rng.below(4), 3 + rng.below(2))
+  dig(edit plan, (first_tile, last_tile), (2, floor))
+  var world = fill_and_cap(edit plan, last_tile, 10 * floor - 15 + rng.below(10), 15)
+  dig(edit plan, (last_tile, last_tile), (floor, 8))
+  dig(edit plan, (2, last_tile), (8, 8))
+  dig(edit plan, (2, 14 * floor - 38 + rng.below(16)), (9, 9))
+  click(edit plan, :lid, 2)
+  expect_rest_in_time(edit world, plan)
+}
+
+test "any full cavern that trickles into a sealed one is at rest in time" {
+  set_time_limit(30m)
+  expect_any_caverns_to_rest(each(0..2))
 }
 
 test "a drain of 98 tiles whose lid hops after a minute is at rest in time" {
