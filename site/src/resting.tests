@@ -7,10 +7,8 @@ import ./ground { Ground }
 import ./tools { Tool }
 import ./world { World }
 
-// README.md's limit, in seconds.
-fn limit_for(plan: Ground) -> Int {
-  if tiles_in(plan) <= 100 { 60 } else { 120 }
-}
+// README.md's limit for every drain.
+const limit_seconds = 5 * 60
 
 fn tiles_in(plan: Ground) -> Int { plan.dug.count(is_dug => is_dug) }
 
@@ -30,8 +28,8 @@ fn play(edit world: World, weather: Weather, seconds: Int) {
 // it, and stay there until after the whole.
 fn expect_rest_in_time(edit world: World, plan: Ground) {
   world.rebuild(plan)
-  play(edit world, :dry, limit_for(plan) / 2)
-  for _ in 0..(limit_for(plan) / 2 + 20) * 60 {
+  play(edit world, :dry, limit_seconds / 2)
+  for _ in 0..(limit_seconds / 2 + 20) * 60 {
     world.step(:dry, none)
     expect world.snapshot().fittings.all(fitting => fitting.lift == 0.0)
   }
