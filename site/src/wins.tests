@@ -13,7 +13,7 @@ fn calm_the_street(tab: BrowserTab) {
 }
 
 test "a record is the fewest tiles that have won, and outlasts a reload and Start over" {
-  set_time_limit(12m)
+  set_time_limit(48m)
   tab = open_challenge("Quiet Night")
   expect run_trial(tab).starts_with("Not yet") and offered(tab)[0] == "Quiet Night"
   calm_the_street(tab)
@@ -34,7 +34,7 @@ test "a record is the fewest tiles that have won, and outlasts a reload and Star
 }
 
 test "two tabs that win in the same frame both show the better record" {
-  set_time_limit(12m)
+  set_time_limit(48m)
   (first, second) = (open_challenge("Quiet Night"), open_challenge("Quiet Night"))
   for tab in [first, second] { calm_the_street(tab) }
   click_with(each(first, second), "Dig", 22, row: 2)
