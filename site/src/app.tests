@@ -1,9 +1,10 @@
-import test_tabs { BrowserTab, TestColor, css, open_tab, wait }
+import test_tabs { BrowserTab, TestColor, open_tab, wait }
+import ./playing { open_street }
 import ./scenes { Scene }
 import ./snapshot { Snapshot }
 import ./viewing {
   brightness, color, colors, drag, figure, glow_in_shaft, greenness, is_amber, is_dark, is_soil,
-  is_water, look_after, open_street, tap,
+  is_water, look_after, open_page, tap,
 }
 import ./world { World }
 
@@ -11,7 +12,7 @@ with test_tabs
 
 test "the first screen has the cloud, its rain, the covers and dry drains full of pale air" {
   set_time_limit(12m)
-  tab = open_street()
+  tab = open_page()
   look_after(tab, 50ms)
   expect is_soil(color(tab, 58.0, 10.0))
   canal = color(tab, -4.0, 39.0)
@@ -46,7 +47,7 @@ fn twin_of(tab: BrowserTab, scene: Scene = :cloudburst) -> Snapshot {
 
 test "in a storm, the water, the pockets, mist, ducks and a flying lid are drawn where they are" {
   set_time_limit(12m)
-  tab = open_street()
+  tab = open_page()
   look_after(tab, 5s)
   seen = twin_of(tab)
   expect colors(tab, (35.0, 27.5), (110.0, 27.5)).count(is_water) >= 10
@@ -81,8 +82,7 @@ test "in a storm, the water, the pockets, mist, ducks and a flying lid are drawn
 
 test "each lid's strip shows its push, and the air beneath goes from amber to red with it" {
   set_time_limit(12m)
-  tab = open_street()
-  tab.type("Street", "Chorus Line")
+  tab = open_street("Chorus Line")
   look_after(tab, 1950ms)
   lids = twin_of(tab, :chorus).fittings.filter(fitting => fitting.kind == :heavy_lid)
 
@@ -114,7 +114,7 @@ fn lit_windows(tab: BrowserTab, first: Int, last: Int) -> Int {
 
 test "the lamps are lit, and the lids wake the neighbors" {
   set_time_limit(12m)
-  tab = open_street()
+  tab = open_page()
   look_after(tab, 100ms)
   expect brightness(color(tab, 84.0, -7.4)) > 600 and lit_windows(tab, 6, 8) <= 2
   look_after(tab, 10s)
@@ -123,7 +123,7 @@ test "the lamps are lit, and the lids wake the neighbors" {
 
 test "the figures start from the air in the drains, and add up as the storm goes on" {
   set_time_limit(12m)
-  tab = open_street()
+  tab = open_page()
   tab.type("Weather", "Dry")
   tab.click("Start over")
   wait(1s)
@@ -148,8 +148,7 @@ test "the figures start from the air in the drains, and add up as the storm goes
 
 test "a minute after Dry is chosen, Hops has stopped and the lid is drawn on its seat" {
   set_time_limit(12m)
-  tab = open_street()
-  tab.type("Street", "Bare Street")
+  tab = open_street("Bare Street")
   drag(tab, (42.0, 22.0), (106.0, 22.0))
   tab.click("Grate")
   tap(tab, 74.0, -1.0)
@@ -167,7 +166,7 @@ test "a minute after Dry is chosen, Hops has stopped and the lid is drawn on its
 
 test "the storm carries on when a lost GPU comes back" {
   set_time_limit(12m)
-  tab = open_street()
+  tab = open_page()
   wait(2s)
   before = figure(tab, "water")[0]
   tab.lose_gpu(missing_for: 1s)

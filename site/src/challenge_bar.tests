@@ -1,9 +1,11 @@
 // The challenges, as they're played on the page. Tiles and rows are counted from 1.
 import test_tabs { BoundingBox, BrowserTab, css, open_tab, wait }
+import ./drawing { middle_of }
 import ./playing {
-  click_with, dig, draw_the_row, kit_left, open_challenge, run_trial, saved_sketch, verdict_in,
+  click_with, dig, draw_the_row, is_paused, kit_left, open_street, pinch, run_trial, saved_sketch,
+  verdict_in,
 }
-import ./viewing { drag, pixel_of, point_to }
+import ./viewing { point_to }
 
 with test_tabs
 
@@ -40,7 +42,7 @@ fn refusal_in(tab: BrowserTab) -> Text { tab.texts(css(".refusal"))[0] }
 
 test "what's refused changes nothing, adds no step to Undo, and says why" {
   set_time_limit(12m)
-  tab = open_challenge("Quiet Night")
+  tab = open_street("Quiet Night")
   click_with(tab, "Vent", 13)
   expect kit_left(tab) == "2 tiles, 1 vent" and refusal_in(tab) == ""
 
@@ -69,24 +71,16 @@ test "what's refused changes nothing, adds no step to Undo, and says why" {
   expect kit_left(tab) == "6 tiles, 2 vents" and tab.is_disabled("Undo")
 }
 
-fn pinch_at(tab: BrowserTab, x: F64, y: F64) {
-  (left, top) = pixel_of(tab, x, y)
-  tab.finger_down(css("canvas"), left, top)
-  tab.finger_down(css("canvas"), left + 40.0, top, finger: 2)
-  tab.finger_up()
-  tab.finger_up(finger: 2)
-}
-
 test "the first finger of a pinch isn't told that it was refused" {
   set_time_limit(12m)
-  tab = open_challenge("Quiet Night")
-  pinch_at(tab, 58.0, 2.0)
+  tab = open_street("Quiet Night")
+  pinch(tab, middle_of(15, 1))
   expect refusal_in(tab) == ""
 }
 
 test "Undo and Redo bring each drawing back under its own rules" {
   set_time_limit(12m)
-  tab = open_challenge("Sleepless Street")
+  tab = open_street("Sleepless Street")
   dig(tab, 2, 5, 30)
   tab.type("Street", "Quiet Night")
   expect kit_left(tab) == "6 tiles, 2 vents"
@@ -98,7 +92,7 @@ test "Undo and Redo bring each drawing back under its own rules" {
 
 test "Old Faithful is won only by a 130 kg lid, and a verdict stays until the drawing changes" {
   set_time_limit(12m)
-  tab = open_challenge("Old Faithful")
+  tab = open_street("Old Faithful")
   dig(tab, 5, 19, 23)
   click_with(tab, "Grate", 19)
   for _ in 0..2 { click_with(tab, "Lid", 23) }
@@ -108,7 +102,7 @@ test "Old Faithful is won only by a 130 kg lid, and a verdict stays until the dr
   // Neither a refusal nor a pinch changes the drawing.
   click_with(tab, "Vent", 5)
   tab.click("Dig")
-  pinch_at(tab, 20.0, 20.0)
+  pinch(tab, middle_of(6, 6), spread: 0.0)
   tab.type("Weather", "Dry")
   wait(1s)
   expect verdict_in(tab) == not_yet
@@ -132,7 +126,7 @@ fn last_frame_of_trial(tab: BrowserTab) -> List<Text> {
 
 test "a trial goes the same way whatever came before, and whatever is tried while it's on" {
   set_time_limit(20m)
-  tab = open_challenge("Hush the Row")
+  tab = open_street("Hush the Row")
   tab.click("Trial")
   first = last_frame_of_trial(tab)
   expect verdict_in(tab) == "Not yet. 49 hops"
@@ -176,7 +170,7 @@ test "a trial goes the same way whatever came before, and whatever is tried whil
 
 test "Stop calls a trial off, and nothing wins afterward" {
   set_time_limit(20m)
-  tab = open_challenge("Hush the Row")
+  tab = open_street("Hush the Row")
   draw_the_row(tab)
   tab.click("Trial")
   wait(20s)
@@ -196,12 +190,12 @@ test "Stop calls a trial off, and nothing wins afterward" {
 
 test "Start over and the picker call a trial off, and T does nothing on a free street" {
   set_time_limit(12m)
-  tab = open_challenge("Old Faithful")
+  tab = open_street("Old Faithful")
   for title in ["", "Conga Line", "Bare Street"] {
     // The picker that has the focus is disabled, and the keys still work.
     tab.press_in("Weather", "t")
     tab.press("p")
-    expect tab.is_visible("25 s left") and tab.attribute("Pause", "aria-pressed") == "true"
+    expect tab.is_visible("25 s left") and is_paused(tab)
     if title == "" { tab.click("Start over") } else { tab.type("Street", title) }
     wait(26s)
     expect verdict_in(tab) == "" and tab.is_enabled("Weather")
@@ -213,7 +207,7 @@ test "Start over and the picker call a trial off, and T does nothing on a free s
 
 test "in any window, a challenge's bar is in sight and clear of the picture, which keeps its size" {
   set_time_limit(12m)
-  tab = open_challenge(each("Old Faithful", "Conga Line"))
+  tab = open_street(each("Old Faithful", "Conga Line"))
   _ = run_trial(tab)
   tab.click("Pause")
   parts = [".goal dd", ".kit dd", ".challenge button", ".verdict strong", ".verdict span", "footer"]
@@ -257,7 +251,7 @@ fn pictures_in(tab: BrowserTab) -> List<BoundingBox> {
 
 test "in any window, a refusal is in sight, covers nothing and doesn't move the picture" {
   set_time_limit(12m)
-  tab = open_challenge(each("Quiet Night", "Old Faithful"))
+  tab = open_street(each("Quiet Night", "Old Faithful"))
   tab.click("Pause")
   pictures = pictures_in(tab)
 
@@ -279,7 +273,7 @@ type Change = redo | stroke | start_over | pick
 
 test "a refusal goes as soon as the drawing changes, and doesn't come back with it" {
   set_time_limit(12m)
-  tab = open_challenge("Quiet Night")
+  tab = open_street("Quiet Night")
   tab.click("Pause")
   click_with(tab, "Vent", 13)
   dig(tab, 5, 2, 7)
@@ -313,7 +307,7 @@ test "a refusal goes as soon as the drawing changes, and doesn't come back with 
 
 test "a refusal that's left alone stays for five seconds from the last time it was given" {
   set_time_limit(12m)
-  tab = open_challenge("Quiet Night")
+  tab = open_street("Quiet Night")
   tab.click("Pause")
   for _ in 0..2 {
     click_with(tab, "Fill", 6, row: 3)
@@ -328,7 +322,7 @@ test "a refusal that's left alone stays for five seconds from the last time it w
 
 test "in Conga Line, a scribble over all the ground stops at the kit, and a run of four wins" {
   set_time_limit(12m)
-  tab = open_challenge("Conga Line")
+  tab = open_street("Conga Line")
   point_to(tab, 2.0, 2.0)
   tab.pointer_down()
   for row in 0..9 {

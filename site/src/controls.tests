@@ -1,8 +1,9 @@
-import test_tabs { BrowserTab, css, wait }
+import test_tabs { css, wait }
+import ./playing { open_bare_street }
 import ./tools { Tool }
 import ./viewing {
-  brightness, color, colors, drag, is_amber, is_dark, is_soil, is_water, look_after,
-  open_bare_street, open_street, point_to, tap,
+  brightness, color, colors, drag, is_amber, is_dark, is_soil, is_water, look_after, open_page,
+  point_to, tap,
 }
 
 with test_tabs
@@ -57,7 +58,7 @@ test "the tile under the pointer is outlined" {
 
 test "the sound starts off, and the lids go on landing once it's on" {
   set_time_limit(12m)
-  tab = open_street()
+  tab = open_page()
   expect tab.attribute("Sound", "aria-pressed") == "false"
   tab.click("Sound")
   wait(4s)
@@ -67,7 +68,7 @@ test "the sound starts off, and the lids go on landing once it's on" {
 
 test "nothing flows while the world is paused" {
   set_time_limit(12m)
-  tab = open_street()
+  tab = open_page()
   wait(300ms)
   tab.click("Pause")
   paused = tab.texts(css(".figures dd"))
@@ -79,39 +80,22 @@ test "nothing flows while the world is paused" {
   expect tab.texts(css(".figures dd")) != paused
 }
 
-test "a pinch zooms in, and digs nothing" {
-  set_time_limit(12m)
-  tab = open_bare_street()
-  (x, y) = viewing.pixel_of(tab, 72.0, 20.0)
-  tab.finger_down(css("canvas"), x - 20.0, y)
-  tab.finger_down(css("canvas"), x + 20.0, y, finger: 2)
-  tab.finger_move(css("canvas"), x - 60.0, y)
-  tab.finger_move(css("canvas"), x + 60.0, y, finger: 2)
-  tab.finger_up()
-  tab.finger_up(finger: 2)
-  look_after(tab, 100ms)
-  expect tab.is_disabled("Undo") and tab.texts(css(".air dd"))[0].ends_with("= 0")
-
-  // Where the canal was, there's now earth.
-  expect is_soil(color(tab, -4.0, 5.0))
-}
-
 test "the page fits a phone" {
-  tab = open_street()
+  tab = open_page()
   tab.resize(390, 800)
   expect not tab.overflows_horizontally(css("main"))
   expect tab.bounding_box(css("canvas")).height > 400.0
 }
 
 test "a phone on its side still shows the street" {
-  tab = open_street()
+  tab = open_page()
   tab.resize(660, 300)
   expect tab.bounding_box(css("canvas")).height >= 150.0
 }
 
 test "in any window, the picture has half the height, and every control and figure is in sight" {
   set_time_limit(12m)
-  tab = open_street()
+  tab = open_page()
   tab.click("Pause")
   parts = [
     "Street", "Start over", "Pump out", "Pause", "Dig", "Vent", "Undo", "Redo", "Weather", "Sound",

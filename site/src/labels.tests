@@ -1,5 +1,5 @@
 import test_tabs { BrowserTab, css, wait }
-import ./playing { click_with, open_challenge, run_trial, verdict_in }
+import ./playing { click_with, open_street, run_trial, verdict_in }
 import ./viewing { pixel_of, point_to }
 
 type Hops = Int where 0 <= it <= 2
@@ -31,7 +31,7 @@ fn places_of_labels(tab: BrowserTab) -> List<(Int, Int)> {
 test "the labels stand over their lids, add up to the hops, and go when the drawing changes"
     with test_tabs {
   set_time_limit(12m)
-  tab = open_challenge("Quiet Night")
+  tab = open_street("Quiet Night")
   expect run_trial(tab) == "Not yet. 53 hops"
   wait(5s)
   expect tab.texts(css(".labels li")) == ["12", "8", "6", "4", "6", "17"]

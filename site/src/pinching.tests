@@ -2,13 +2,14 @@
 import random { Rng }
 import test_tabs { BrowserTab, css, wait }
 import ./drawing { middle_of }
-import ./playing { all_that_is_saved, click_with, kit_left, open_challenge }
+import ./playing {
+  all_that_is_saved, click_with, figures_in, kit_left, open_bare_street, open_street, pinch,
+  put_finger, slide_finger, tiles_dug,
+}
 import ./scenes { Scene }
 import ./specks { Point, point }
 import ./tools { Tool }
-import ./viewing {
-  brightness, color, figure, look_after, open_bare_street, open_street, pixel_of, point_to,
-}
+import ./viewing { brightness, color, figure, look_after, open_page, pixel_of, point_to }
 import ./world { World }
 
 with test_tabs
@@ -16,31 +17,9 @@ with test_tabs
 // Three tiles above tile 16.
 const on_the_houses = middle_of(16, -2)
 
-fn put_finger(tab: BrowserTab, at: Point) {
-  (left, top) = pixel_of(tab, at.x, at.y)
-  tab.finger_down(css("canvas"), left, top)
-}
-
-fn pinch(tab: BrowserTab, at: Point) {
-  (left, top) = pixel_of(tab, at.x, at.y)
-  put_finger(tab, at)
-  wait(50ms)
-  tab.finger_down(css("canvas"), left + 20.0, top, finger: 2)
-  tab.finger_move(css("canvas"), left - 20.0, top)
-  tab.finger_move(css("canvas"), left + 40.0, top, finger: 2)
-  tab.finger_up()
-  tab.finger_up(finger: 2)
-}
-
-fn sums(tab: BrowserTab) -> List<Text> {
-  wait(100ms)
-  tab.texts(css(".water dd, .air dd"))
-}
-
 test "a pinch on the houses zooms, and leaves the Chorus Line to dance" {
   set_time_limit(12m)
-  tab = open_street()
-  tab.type("Street", "Chorus Line")
+  tab = open_street("Chorus Line")
   pinch(tab, on_the_houses)
   look_after(tab, 20s)
   expect figure(tab, "hops") == [10] and figure(tab, "turns")[1] == 5
@@ -67,20 +46,23 @@ test "a pinch with Fill takes no water, and a quick tap still fills, as one step
   tab.type("Street", "Chorus Line")
   for control in ["Fill", "Pause"] { tab.click(control) }
   pinch(tab, middle_of(13, 6))
-  expect sums(tab) == ["1,024 in − 0 out = 1,024", "2,112 in − 0 out = 2,112"]
+  pinched = figures_in(tab)
+  expect pinched.water_sum == "1,024 in − 0 out = 1,024"
+  expect pinched.air_sum == "2,112 in − 0 out = 2,112"
   expect tab.is_disabled("Undo")
 
   // The tile has followed the first finger, to where tile 12 was.
   put_finger(tab, middle_of(12, 6))
   tab.finger_up()
-  expect sums(tab) == ["1,024 in − 64 out = 960", "2,112 in − 0 out = 2,112"]
+  tapped = figures_in(tab)
+  expect tapped.water_sum == "1,024 in − 64 out = 960" and tapped.air_sum == pinched.air_sum
   tab.click("Undo")
-  expect sums(tab)[1] == "2,144 in − 0 out = 2,144" and tab.is_disabled("Undo")
+  expect figures_in(tab).air_sum == "2,144 in − 0 out = 2,144" and tab.is_disabled("Undo")
 }
 
 test "a pinch in an older tab leaves another tab's drawing saved" {
   set_time_limit(12m)
-  (older, newer) = (open_challenge("Quiet Night"), open_challenge("Quiet Night"))
+  (older, newer) = (open_street("Quiet Night"), open_street("Quiet Night"))
   for tile in [12, 25] { click_with(newer, "Vent", tile) }
   newer.close()
   pinch(older, middle_of(26, 4))
@@ -106,17 +88,6 @@ test "a tap in the sky sends the cloud there, unless the world is paused" {
   tab.finger_up()
   tab.click("Pause")
   expect has_cloud_at(tab, 18.0)
-}
-
-// Each tile holds 32 specks of air.
-fn tiles_dug(tab: BrowserTab) -> Int {
-  wait(60ms)
-  figure(tab, "air")[2] / 32
-}
-
-fn slide_finger(tab: BrowserTab, to: Point) {
-  (left, top) = pixel_of(tab, to.x, to.y)
-  tab.finger_move(css("canvas"), left, top)
 }
 
 test "a finger digs once it lifts, has waited or has gone two tiles, and the mouse digs at once" {
@@ -157,7 +128,7 @@ type Interruption = call | pick | trial
 
 test "a finger that's still waiting does nothing after a call, a pick or the start of a trial" {
   set_time_limit(12m)
-  tab = open_challenge("Old Faithful")
+  tab = open_street("Old Faithful")
   for interruption in Interruption.all {
     put_finger(tab, middle_of(10, 4))
     match interruption {
@@ -195,10 +166,10 @@ fn pinch_anyhow(tab: BrowserTab, edit rng: Rng) {
 test "wherever it starts and whatever the tool, a pinch leaves the world and what's saved alone" {
   set_time_limit(12m)
   (title, scene) = each(("Chorus Line", Scene.chorus), ("Quiet Night", Scene.sleepless))
-  tab = open_street()
+  tab = open_page()
   tab.type("Weather", "Deluge")
   tab.type("Street", title)
-  newer = open_challenge(title)
+  newer = open_street(title)
   click_with(newer, "Vent", 12)
   newer.close()
 

@@ -1,7 +1,8 @@
 // Whatever the mouse can do to the street, the keyboard can do too.
 import test_tabs { BrowserTab, TestColor, css, wait }
+import ./playing { figures_in, open_bare_street }
 import ./tools { Tool }
-import ./viewing { brightness, color, drag, look_after, open_bare_street }
+import ./viewing { brightness, color, drag, look_after }
 
 with test_tabs
 
@@ -24,8 +25,7 @@ test "a tunnel is dug and the cloud is dragged with only the keyboard" {
   press_each(tab, "right right down")
   tab.key_up("space")
   press_each(tab, "right")
-  wait(200ms)
-  expect tab.texts(css(".air dd")) == ["128 in − 0 out = 128"]
+  expect figures_in(tab).air_sum == "128 in − 0 out = 128"
 
   // The sky is one step up from the street. The cursor shows where the cloud will go.
   press_each(tab, "up up up up up right right right right right right right right")

@@ -1,22 +1,16 @@
 // Pump out, as it's used on the page. Tiles and rows are counted from 1.
 import test_tabs { BrowserTab, TestColor, css, wait }
-import ./playing { click_with, dig, kit_left, open_challenge, run_trial, saved_sketch, verdict_in }
+import ./playing {
+  Figures, click_with, dig, figures_in, is_paused, kit_left, open_bare_street, open_street,
+  run_trial, saved_sketch, verdict_in,
+}
 import ./viewing {
-  colors, figure, glow_in_shaft, greenness, is_amber, is_water, look_after, open_bare_street,
-  open_street, point_to,
+  colors, figure, glow_in_shaft, greenness, is_amber, is_water, look_after, open_page, point_to,
 }
 
 with test_tabs
 
-// Water, Air and Trapped air.
-fn contents(tab: BrowserTab) -> (Int, Int, Int) {
-  wait(100ms)
-  (figure(tab, "water")[2], figure(tab, "air")[2], figure(tab, "trapped")[0])
-}
-
 fn hops(tab: BrowserTab) -> Int { figure(tab, "hops")[0] }
-
-fn is_paused(tab: BrowserTab) -> Bool { tab.attribute("Pause", "aria-pressed") == "true" }
 
 // It has 13 tiles, with a grate on tile 19 and a heavy lid on tile 23.
 fn open_full_drain() -> BrowserTab {
@@ -28,7 +22,7 @@ fn open_full_drain() -> BrowserTab {
   wait(10s)
   tab.type("Weather", "Dry")
   wait(60s)
-  expect contents(tab).0 > 700
+  expect figures_in(tab).water > 700
   tab
 }
 
@@ -50,7 +44,9 @@ test "a full drain is drawn empty in a pause, stays quiet, and dances again in a
 
   tab.click("Pump out")
   expect not look_at_drain(tab).any(is_water)
-  expect contents(tab) == (0, 416, 0) and is_paused(tab) and tab.value("Weather") == "dry"
+  expect figures_in(tab) is Figures { water: 0, air: 416, trapped: 0, .. }
+    and is_paused(tab)
+    and tab.value("Weather") == "dry"
   expect (hops(tab), figure(tab, "turns"), saved_sketch(tab)) == (earlier_hops, turns, drawn)
 
   tab.click("Pause")
@@ -68,7 +64,8 @@ test "a sealed drain that's pumped glows amber at once, and Undo brings back non
   click_with(tab, "Lid", 19)
   tab.click("Pause")
   tab.click("Pump out")
-  expect contents(tab) == (0, 416, 416) and look_at_drain(tab).all(is_amber)
+  expect figures_in(tab) is Figures { water: 0, air: 416, trapped: 416, .. }
+    and look_at_drain(tab).all(is_amber)
   expect [74.0, 90.0].all(x => greenness(glow_in_shaft(tab, x)) > 0.62)
 
   figures = tab.texts(css(".figures dd"))
@@ -76,7 +73,7 @@ test "a sealed drain that's pumped glows amber at once, and Undo brings back non
   wait(60s)
   expect tab.texts(css(".figures dd")) == figures
   tab.click("Undo")
-  expect saved_sketch(tab) == with_grate and contents(tab).0 == 0
+  expect saved_sketch(tab) == with_grate and figures_in(tab).water == 0
 }
 
 test "O pumps out the Chorus Line's own water wherever the focus is, and Start over brings it back" {
@@ -84,18 +81,19 @@ test "O pumps out the Chorus Line's own water wherever the focus is, and Start o
   tab = open_bare_street()
   tab.type("Street", "Chorus Line")
   tab.click("Pause")
-  (water, air, trapped) = contents(tab)
+  Figures { water, air, trapped, .. } = figures_in(tab)
   expect (water, air) == (1024, 2112) and trapped > 0
 
   // In the picker, O would otherwise choose Old Faithful.
   for control in ["Street", "Weather", "Pause"] {
     tab.press_in(control, "o")
-    expect contents(tab) == (0, 2624, 0) and tab.value("Street") == "chorus"
+    expect figures_in(tab) is Figures { water: 0, air: 2624, trapped: 0, .. }
+      and tab.value("Street") == "chorus"
   }
 
   expect tab.is_disabled("Undo") and figure(tab, "water") == [1024, 1024, 0]
   tab.click("Start over")
-  expect contents(tab).0 == 1024
+  expect figures_in(tab).water == 1024
 }
 
 test "a pump and a fresh start in the same frame come in the order that they were asked for" {
@@ -103,20 +101,22 @@ test "a pump and a fresh start in the same frame come in the order that they wer
   tab = open_bare_street()
   tab.type("Street", "Chorus Line")
   for control in ["Pump out", "Start over"] { tab.click(control) }
-  expect contents(tab).0 == 1024
+  expect figures_in(tab).water == 1024
   for control in ["Start over", "Pump out"] { tab.click(control) }
-  expect contents(tab).0 == 0
+  expect figures_in(tab).water == 0
 }
 
 test "on Cloudburst Row, the rain goes on after pumping, and the lids hop again" {
   set_time_limit(12m)
-  tab = open_street()
+  tab = open_page()
   tab.type("Weather", "Deluge")
   wait(8s)
   tab.click("Pause")
   (rain, earlier_hops) = (figure(tab, "water")[0], hops(tab))
   tab.click("Pump out")
-  expect contents(tab).0 > 500 and contents(tab).1 == 2560 and figure(tab, "water")[0] == rain
+  expect figures_in(tab).water > 500
+    and figures_in(tab).air == 2560
+    and figure(tab, "water")[0] == rain
   tab.click("Pause")
   wait(20s)
   expect figure(tab, "water")[0] > rain + 13_000 and hops(tab) > earlier_hops + 10
@@ -145,7 +145,7 @@ test "O lets go of neither the cloud nor a stroke" {
   tab.press("o")
   point_to(tab, 62.0, 14.0)
   tab.pointer_up()
-  expect contents(tab) == (0, 192, 192)
+  expect figures_in(tab) is Figures { water: 0, air: 192, trapped: 192, .. }
 
   point_to(tab, 72.0, -40.0)
   tab.pointer_down()
@@ -156,7 +156,7 @@ test "O lets go of neither the cloud nor a stroke" {
 
 test "pumping leaves a win, its record and the kit as they are, and isn't a step for Undo" {
   set_time_limit(12m)
-  tab = open_challenge("Quiet Night")
+  tab = open_street("Quiet Night")
   click_with(tab, "Vent", 12)
   with_one_vent = saved_sketch(tab)
   click_with(tab, "Vent", 25)
@@ -164,7 +164,7 @@ test "pumping leaves a win, its record and the kit as they are, and isn't a step
   wait(5s)
   tab.click("Pause")
   tab.click("Pump out")
-  expect contents(tab).1 == 132 * 32 and verdict_in(tab) == "Won with 4 tiles. No hops"
+  expect figures_in(tab).air == 132 * 32 and verdict_in(tab) == "Won with 4 tiles. No hops"
   expect tab.has_text(css("header"), "Quiet Night ★ 4 tiles")
     and kit_left(tab) == "2 tiles, 0 vents"
   tab.click("Undo")
@@ -173,12 +173,12 @@ test "pumping leaves a win, its record and the kit as they are, and isn't a step
 
 test "pumping calls a trial off, has no effect on the next, and leaves its labels standing" {
   set_time_limit(12m)
-  tab = open_challenge("Quiet Night")
+  tab = open_street("Quiet Night")
   tab.click("Trial")
   wait(3s)
   tab.press("p")
   tab.press("o")
-  expect contents(tab).1 == 128 * 32 and is_paused(tab) and tab.is_visible("Trial")
+  expect figures_in(tab).air == 128 * 32 and is_paused(tab) and tab.is_visible("Trial")
   tab.press("p")
   wait(25s)
   expect verdict_in(tab) == ""
@@ -194,7 +194,7 @@ test "pumping calls a trial off, has no effect on the next, and leaves its label
 
 test "Pump out is beside Start over in any window, even when a record has widened the picker" {
   set_time_limit(12m)
-  tab = open_challenge("Hush the Row")
+  tab = open_street("Hush the Row")
   playing.draw_the_row(tab)
   _ = run_trial(tab)
   tab.click("Pause")

@@ -1,40 +1,36 @@
 // Nothing that the player has drawn should be lost.
-import test_tabs { BrowserTab, css, open_tab, wait }
-import ./viewing { drag, open_bare_street, pixel_of, point_to }
+import test_tabs { BrowserTab, css, open_tab }
+import ./drawing { middle_of }
+import ./playing { dig, open_bare_street, put_finger, slide_finger, tiles_dug }
+import ./viewing { point_to }
 
 with test_tabs
-
-// Each tile of a sealed tunnel on a dry street holds 32 specks of air.
-fn has_tunnel(tab: BrowserTab, tiles: Int) -> Bool {
-  wait(200ms)
-  tab.value("Street") == "bare" and tab.texts(css(".air dd"))[0].ends_with("= {32 * tiles}")
-}
 
 test "Start over can be undone" {
   set_time_limit(12m)
   tab = open_bare_street()
-  drag(tab, (42.0, 14.0), (62.0, 14.0))
+  dig(tab, 4, 11, 16)
   tab.click("Start over")
-  expect has_tunnel(tab, 0) and not tab.is_disabled("Undo")
+  expect tab.value("Street") == "bare" and tiles_dug(tab) == 0 and not tab.is_disabled("Undo")
   tab.click("Undo")
-  expect has_tunnel(tab, 6)
+  expect tab.value("Street") == "bare" and tiles_dug(tab) == 6
   tab.click("Redo")
-  expect has_tunnel(tab, 0) and tab.is_disabled("Redo")
+  expect tab.value("Street") == "bare" and tiles_dug(tab) == 0 and tab.is_disabled("Redo")
 }
 
 test "after Start over and a look at another street, Undo goes back first, and then redraws" {
   set_time_limit(12m)
   tab = open_bare_street()
-  drag(tab, (42.0, 14.0), (62.0, 14.0))
+  dig(tab, 4, 11, 16)
   tab.click("Start over")
   tab.type("Street", "Geyser Square")
   for tiles in [0, 6] {
     tab.click("Undo")
-    expect has_tunnel(tab, tiles)
+    expect tab.value("Street") == "bare" and tiles_dug(tab) == tiles
   }
 
   tab.click("Redo")
-  expect has_tunnel(tab, 0)
+  expect tab.value("Street") == "bare" and tiles_dug(tab) == 0
   tab.click("Redo")
   expect tab.value("Street") == "geysers" and tab.is_disabled("Redo")
 }
@@ -42,16 +38,15 @@ test "after Start over and a look at another street, Undo goes back first, and t
 test "a drawing is still there after a reload" {
   set_time_limit(12m)
   tab = open_bare_street()
-  drag(tab, (42.0, 14.0), (62.0, 14.0))
+  dig(tab, 4, 11, 16)
   tab.reload()
-  expect has_tunnel(tab, 6)
+  expect tab.value("Street") == "bare" and tiles_dug(tab) == 6
 }
 
 // Draws a tunnel of six tiles, and leaves the finger down at its end.
 fn draw_with_finger(tab: BrowserTab) {
-  ((left, y), (right, _)) = (pixel_of(tab, 42.0, 14.0), pixel_of(tab, 62.0, 14.0))
-  tab.finger_down(css("canvas"), left, y)
-  tab.finger_move(css("canvas"), right, y)
+  put_finger(tab, middle_of(11, 4))
+  slide_finger(tab, middle_of(16, 4))
 }
 
 test "a second finger that brushes the screen doesn't wipe out a long stroke" {
@@ -61,7 +56,7 @@ test "a second finger that brushes the screen doesn't wipe out a long stroke" {
   tab.finger_down(css("canvas"), 600.0, 400.0, finger: 2)
   tab.finger_up(finger: 2)
   tab.finger_up()
-  expect has_tunnel(tab, 6)
+  expect tab.value("Street") == "bare" and tiles_dug(tab) == 6
 }
 
 test "a mouse that's nudged while a finger draws digs nothing" {
@@ -70,7 +65,7 @@ test "a mouse that's nudged while a finger draws digs nothing" {
   draw_with_finger(tab)
   point_to(tab, 120.0, 30.0)
   tab.finger_up()
-  expect has_tunnel(tab, 6)
+  expect tab.value("Street") == "bare" and tiles_dug(tab) == 6
 }
 
 type Slip = start_over | pick_street | arrow_in_picker | undo_key
@@ -90,15 +85,15 @@ test "whatever two slips follow a drawing, Undo or Redo brings it back" {
   tab = open_bare_street()
   for pair in 0..Slip.all.size * Slip.all.size {
     tab.click("Start over")
-    drag(tab, (42.0, 14.0), (42.0 + 4.0 * F64(pair), 14.0))
+    dig(tab, 4, 11, 11 + pair)
     Slip.all[pair / Slip.all.size].make(tab)
     Slip.all[pair % Slip.all.size].make(tab)
     for key in List.filled(2, Text("ctrl+z")) + List.filled(5, Text("ctrl+shift+z")) {
-      if has_tunnel(tab, pair + 1) { break }
+      if tab.value("Street") == "bare" and tiles_dug(tab) == pair + 1 { break }
       tab.press(key)
     }
 
-    expect has_tunnel(tab, pair + 1)
+    expect tab.value("Street") == "bare" and tiles_dug(tab) == pair + 1
   }
 }
 

@@ -1,7 +1,8 @@
-import test_tabs { BrowserTab, css, open_blank_tab, open_tab, wait }
+import test_tabs { BrowserTab, open_blank_tab, open_tab }
 import ./drawing { Easel }
-import ./playing { click_with, dig, draw_the_row, kit_left, open_challenge, saved_sketch }
-import ./viewing { open_bare_street }
+import ./playing {
+  click_with, dig, draw_the_row, figures_in, kit_left, open_bare_street, open_street, saved_sketch,
+}
 
 test "a kept plan that the tools couldn't have made gives way to the street, and spoils no other" {
   var shelf = Shelf {}
@@ -23,7 +24,7 @@ test "a kept plan that the tools couldn't have made gives way to the street, and
 
 test "each challenge has its own drawing, through picks, a reload and Start over" with test_tabs {
   set_time_limit(12m)
-  tab = open_challenge("Hush the Row")
+  tab = open_street("Hush the Row")
   draw_the_row(tab)
   drawn = saved_sketch(tab)
   tab.type("Street", "Quiet Night")
@@ -49,7 +50,7 @@ test "each challenge has its own drawing, through picks, a reload and Start over
 
 test "two tabs that play different challenges keep both drawings" with test_tabs {
   set_time_limit(12m)
-  (first, second) = (open_challenge("Old Faithful"), open_challenge("Conga Line"))
+  (first, second) = (open_street("Old Faithful"), open_street("Conga Line"))
   click_with(first, "Grate", 5)
   click_with(second, "Vent", 5)
   click_with(first, "Lid", 9)
@@ -59,14 +60,9 @@ test "two tabs that play different challenges keep both drawings" with test_tabs
   expect kit_left(first) == "49 tiles, 2 grates, 5 lids, 0 vents"
 }
 
-fn air_in(tab: BrowserTab) -> Text {
-  wait(100ms)
-  tab.texts(css(".air dd"))[0]
-}
-
 fn air_after_picking(tab: BrowserTab, title: Str) -> Text {
   tab.type("Street", title)
-  air_in(tab)
+  figures_in(tab).air_sum
 }
 
 fn kit_after_picking(tab: BrowserTab, title: Str) -> Text {
@@ -79,7 +75,7 @@ test "a free street has its own drawing, through picks, a reload and Start over"
   tab = open_bare_street()
   (tunnel, two_vents) = ("192 in − 0 out = 192", "2 tiles, 0 vents")
   dig(tab, 4, 11, 16)
-  expect air_in(tab) == tunnel
+  expect figures_in(tab).air_sum == tunnel
   tab.type("Street", "Quiet Night")
   for tile in [12, 25] { click_with(tab, "Vent", tile) }
   expect air_after_picking(tab, "Bare Street") == tunnel
@@ -92,9 +88,9 @@ test "a free street has its own drawing, through picks, a reload and Start over"
   expect kit_after_picking(tab, "Quiet Night") == two_vents
   tab.type("Street", "Bare Street")
   tab.click("Start over")
-  expect air_in(tab) == "0 in − 0 out = 0"
+  expect figures_in(tab).air_sum == "0 in − 0 out = 0"
   tab.click("Undo")
-  expect air_in(tab) == tunnel and kit_after_picking(tab, "Quiet Night") == two_vents
+  expect figures_in(tab).air_sum == tunnel and kit_after_picking(tab, "Quiet Night") == two_vents
 }
 
 test "what was saved when only challenges had their own drawings is all kept" with test_tabs {
@@ -130,16 +126,16 @@ test "when nothing can be saved, the drawings still last as long as the tab" wit
   dig(tab, 4, 11, 16)
   tab.type("Street", "Geyser Square")
   tab.press("ctrl+z")
-  expect air_in(tab) == "192 in − 0 out = 192"
+  expect figures_in(tab).air_sum == "192 in − 0 out = 192"
 }
 
 test "going back to a street by Undo shows another tab's newer drawing, and Redo leaves it saved"
     with test_tabs {
   set_time_limit(12m)
-  older = open_challenge("Quiet Night")
+  older = open_street("Quiet Night")
   click_with(older, "Vent", 12)
   older.type("Street", "Bare Street")
-  newer = open_challenge("Quiet Night")
+  newer = open_street("Quiet Night")
   click_with(newer, "Vent", 25)
   newer.close()
 

@@ -2,20 +2,13 @@
 import test_tabs { BrowserTab, TestColor, css, open_blank_tab, wait }
 
 // Nothing is drawn until a test asks to look, since the tests' GPU is slow.
-pub fn open_street() -> BrowserTab {
+pub fn open_page() -> BrowserTab {
   tab = open_blank_tab()
   tab.add_gpu()
   tab.resize(790, 700)
   tab.set_frame_rate(20)
   tab.set_gpu_drawing(false)
   tab.visit("/")
-  tab
-}
-
-pub fn open_bare_street() -> BrowserTab {
-  tab = open_street()
-  tab.type("Weather", "Dry")
-  tab.type("Street", "Bare Street")
   tab
 }
 
@@ -79,7 +72,11 @@ pub fn glow_in_shaft(tab: BrowserTab, x: F64) -> TestColor {
   colors(tab, (x - 1.0, 3.0), (x + 1.0, 9.0), count: 9).sorted_by(brightness)[2]
 }
 
-// The numbers in one of the page's figures.
+pub fn numbers_in(text: Str) -> List<Int> {
+  text.replace(",", "").words().list().filter_map(word => word.to_int())
+}
+
+// The numbers in one of the page's figures, as of the last frame.
 pub fn figure(tab: BrowserTab, name: Str) -> List<Int> {
-  tab.texts(css(".{name} dd"))[0].replace(",", "").words().list().filter_map(word => word.to_int())
+  numbers_in(tab.texts(css(".{name} dd"))[0])
 }

@@ -1,21 +1,15 @@
 // A player wanders from street to street in two tabs, and a plain model says what each should show.
 import json
 import random
-import test_tabs { BrowserTab, wait }
-import ./playing { dig }
+import test_tabs { BrowserTab }
+import ./playing { dig, open_bare_street, tiles_dug }
 import ./shelf { Shelf }
-import ./viewing { figure, open_bare_street }
 
 with test_tabs
 
 // They all start blank, and a drawing is a sealed tunnel, which is known by its length.
 const titles: List<Text> = ["Bare Street", "Old Faithful", "Conga Line"]
 const names: List<Text> = ["bare", "old_faithful", "conga_line"]
-
-fn tunnel_in(tab: BrowserTab) -> Int {
-  wait(60ms)
-  figure(tab, "air")[2] / 32
-}
 
 fn street_in(tab: BrowserTab) -> Int {
   names.find(tab.value("Street")) else panic("the player keeps to these")
@@ -36,7 +30,7 @@ test "a street shows its latest drawing on arrival, and only a change on that st
   for _ in 0..120 {
     which = rng.below(2)
     tab = tabs[which]
-    (street, shown) = (street_in(tab), tunnel_in(tab))
+    (street, shown) = (street_in(tab), tiles_dug(tab))
     seen.add((which, street, shown))
     var expected = shown
     match rng.below(10) {
@@ -52,7 +46,7 @@ test "a street shows its latest drawing on arrival, and only a change on that st
       3..=5 => tab.type("Street", titles[(street + 1 + rng.below(2)) % titles.size])
       else => {
         tab.press(if rng.below(3) == 0 { "ctrl+shift+z" } else { "ctrl+z" })
-        expected = tunnel_in(tab)
+        expected = tiles_dug(tab)
         expect street_in(tab) != street or seen.has((which, street, expected))
       }
     }
@@ -63,13 +57,13 @@ test "a street shows its latest drawing on arrival, and only a change on that st
       latest[street] = expected
     }
 
-    expect tunnel_in(tab) == expected and saved_tunnels(tab) == latest
+    expect tiles_dug(tab) == expected and saved_tunnels(tab) == latest
   }
 
   tabs[0].reload()
-  expect tunnel_in(tabs[0]) == latest[street_in(tabs[0])]
+  expect tiles_dug(tabs[0]) == latest[street_in(tabs[0])]
   for street, title in titles {
     tabs[0].type("Street", title)
-    expect tunnel_in(tabs[0]) == latest[street]
+    expect tiles_dug(tabs[0]) == latest[street]
   }
 }

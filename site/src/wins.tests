@@ -1,5 +1,5 @@
 import test_tabs { BrowserTab, css, wait }
-import ./playing { click_with, dig, kit_left, open_challenge, run_trial, saved_sketch, verdict_in }
+import ./playing { click_with, dig, kit_left, open_street, run_trial, saved_sketch, verdict_in }
 
 with test_tabs
 
@@ -14,7 +14,7 @@ fn calm_the_street(tab: BrowserTab) {
 
 test "a record is the fewest tiles that have won, and outlasts a reload and Start over" {
   set_time_limit(48m)
-  tab = open_challenge("Quiet Night")
+  tab = open_street("Quiet Night")
   expect run_trial(tab).starts_with("Not yet") and offered(tab)[0] == "Quiet Night"
   calm_the_street(tab)
   expect kit_left(tab) == "2 tiles, 0 vents"
@@ -35,7 +35,7 @@ test "a record is the fewest tiles that have won, and outlasts a reload and Star
 
 test "two tabs that win in the same frame both show the better record" {
   set_time_limit(48m)
-  (first, second) = (open_challenge("Quiet Night"), open_challenge("Quiet Night"))
+  (first, second) = (open_street("Quiet Night"), open_street("Quiet Night"))
   for tab in [first, second] { calm_the_street(tab) }
   click_with(each(first, second), "Dig", 22, row: 2)
   for tab in [first, second] { tab.click("Trial") }
@@ -48,7 +48,7 @@ test "two tabs that win in the same frame both show the better record" {
 
 test "lids that hop together set no record in Conga Line" {
   set_time_limit(12m)
-  tab = open_challenge("Conga Line")
+  tab = open_street("Conga Line")
   dig(tab, 5, 19, 24)
   click_with(tab, "Grate", 19)
   for tile in 21..=24 {

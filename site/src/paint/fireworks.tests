@@ -1,5 +1,5 @@
 import test_tabs { BrowserTab, wait }
-import ../playing { click_with, open_challenge, verdict_in }
+import ../playing { click_with, open_street, verdict_in }
 import ../viewing { color, look_after }
 
 test "there are always sparks, and none comes near the street" (tenths: u16) {
@@ -20,7 +20,7 @@ fn sparks_seen(tab: BrowserTab, time: F32) -> Int {
 test "a win brings fireworks and a fanfare, and the sky clears when the drawing changes"
     with test_tabs {
   set_time_limit(12m)
-  tab = open_challenge("Quiet Night")
+  tab = open_street("Quiet Night")
   tab.click("Sound")
   for tile in [12, 25] { click_with(tab, "Vent", tile) }
   tab.click("Trial")

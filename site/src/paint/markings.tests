@@ -1,5 +1,5 @@
 import test_tabs { TestColor }
-import ../playing { click_with, dig, open_challenge }
+import ../playing { click_with, dig, open_street }
 import ../viewing { brightness, color, colors, look_after }
 
 with test_tabs
@@ -9,7 +9,7 @@ fn is_pale(seen: TestColor) -> Bool { min(seen.r, min(seen.g, seen.b)) > 160 }
 test "the player's tiles and covers look different from the street's, but not on a free street" {
   set_time_limit(12m)
   title = each("Quiet Night", "Sleepless Street")
-  tab = open_challenge(title)
+  tab = open_street(title)
   tab.click("Pause")
   dig(tab, 5, 2, 4)
   click_with(tab, "Vent", 12)
@@ -27,7 +27,7 @@ test "the player's tiles and covers look different from the street's, but not on
 test "Old Faithful alone has a line in the sky, six tiles up" {
   set_time_limit(12m)
   title = each("Old Faithful", "Conga Line")
-  tab = open_challenge(title)
+  tab = open_street(title)
   look_after(tab, 100ms)
   for x in [2.0, 30.0, 142.0] {
     expect (brightness(color(tab, x, -24.0)) > 480) == (title == "Old Faithful")
