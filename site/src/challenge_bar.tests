@@ -341,3 +341,15 @@ test "in Conga Line, a scribble over all the ground stops at the kit, and a run 
 
   expect run_trial(tab) == "Won with 28 tiles. Best run: 4 in turn"
 }
+
+test "a verdict outlasts a Start over that changes nothing, but not a visit to another street" {
+  set_time_limit(12m)
+  tab = open_street("Quiet Night")
+  expect run_trial(tab) == "Not yet. 53 hops"
+  tab.click("Start over")
+  wait(100ms)
+  expect verdict_in(tab) == "Not yet. 53 hops" and tab.count(css(".labels li")) == 6
+  expect tab.is_disabled("Undo")
+  for title in ["Old Faithful", "Quiet Night"] { tab.type("Street", title) }
+  expect verdict_in(tab) == "" and tab.count(css(".labels li")) == 0
+}

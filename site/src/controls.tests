@@ -2,8 +2,8 @@ import test_tabs { css, wait }
 import ./playing { open_bare_street }
 import ./tools { Tool }
 import ./viewing {
-  brightness, color, colors, drag, is_amber, is_dark, is_soil, is_water, look_after, open_page,
-  point_to, tap,
+  brightness, color, colors, drag, figure, is_amber, is_dark, is_soil, is_water, look_after,
+  open_page, point_to, tap,
 }
 
 with test_tabs
@@ -153,4 +153,14 @@ test "each tool's key, and the key to pause, does just its own job wherever the 
 
     expect tab.value("Street") == "bare" and tab.value("Weather") == "dry"
   }
+}
+
+test "ten seconds of Drizzle bring about 1,080 specks of water, and of Deluge about 7,130" {
+  set_time_limit(12m)
+  (weather, least, most) = each(("Drizzle", 1050, 1110), ("Deluge", 7080, 7190))
+  tab = open_page()
+  tab.type("Weather", weather)
+  tab.type("Street", "Bare Street")
+  wait(10s)
+  expect least <= figure(tab, "water")[0] <= most
 }

@@ -1,8 +1,8 @@
 // Whatever the mouse can do to the street, the keyboard can do too.
-import test_tabs { BrowserTab, TestColor, css, wait }
-import ./playing { figures_in, open_bare_street }
+import test_tabs { BrowserTab, css, wait }
+import ./playing { Figures, figures_in, open_bare_street }
 import ./tools { Tool }
-import ./viewing { brightness, color, drag, look_after }
+import ./viewing { brightness, color, drag, is_canal, is_soil, look_after }
 
 with test_tabs
 
@@ -65,8 +65,6 @@ test "each tool does the same from the keyboard as under the mouse, as one step 
   }
 }
 
-fn is_canal(seen: TestColor) -> Bool { Int(seen.g) > Int(seen.r) + 30 }
-
 test "plus zooms in on the cursor, the view follows it to the quay, and minus zooms out" {
   set_time_limit(12m)
   tab = open_bare_street()
@@ -85,4 +83,27 @@ test "plus zooms in on the cursor, the view follows it to the quay, and minus zo
   press_each(tab, "- - -")
   look_after(tab, 100ms)
   expect is_canal(color(tab, -4.0, 39.0)) and is_canal(color(tab, 148.0, 39.0))
+}
+
+// Whether the canal shows in the bottom left and right corners of the picture.
+fn canal_in_corners(tab: BrowserTab) -> List<Bool> {
+  look_after(tab, 100ms)
+  tab.set_gpu_drawing(false)
+  [is_canal(color(tab, -4.0, 39.0)), is_canal(color(tab, 148.0, 39.0))]
+}
+
+test "the wheel zooms in, changes nothing else, and zooms out no further than the whole street" {
+  set_time_limit(12m)
+  tab = open_bare_street()
+  tab.scroll_by(css("canvas"), 0.0, -300.0)
+  expect canal_in_corners(tab) == [false, false]
+  expect figures_in(tab)
+    is Figures { air_sum: "0 in − 0 out = 0", water_sum: "0 in − 0 out = 0", .. }
+  expect tab.is_disabled("Undo")
+
+  for _ in 0..5 { tab.scroll_by(css("canvas"), 0.0, 600.0) }
+  expect canal_in_corners(tab) == [true, true]
+
+  // These are just inside the quays.
+  expect is_soil(color(tab, 4.0, 20.0)) and is_soil(color(tab, 140.0, 20.0))
 }

@@ -1,7 +1,9 @@
 // Nothing that the player has drawn should be lost.
 import test_tabs { BrowserTab, css, open_tab }
 import ./drawing { middle_of }
-import ./playing { dig, open_bare_street, put_finger, slide_finger, tiles_dug }
+import ./playing {
+  dig, figures_in, is_paused, open_bare_street, put_finger, slide_finger, tiles_dug,
+}
 import ./viewing { point_to }
 
 with test_tabs
@@ -33,14 +35,6 @@ test "after Start over and a look at another street, Undo goes back first, and t
   expect tab.value("Street") == "bare" and tiles_dug(tab) == 0
   tab.click("Redo")
   expect tab.value("Street") == "geysers" and tab.is_disabled("Redo")
-}
-
-test "a drawing is still there after a reload" {
-  set_time_limit(12m)
-  tab = open_bare_street()
-  dig(tab, 4, 11, 16)
-  tab.reload()
-  expect tab.value("Street") == "bare" and tiles_dug(tab) == 6
 }
 
 // Draws a tunnel of six tiles, and leaves the finger down at its end.
@@ -117,4 +111,36 @@ test "a saved drawing that the tools couldn't have made gives way to Cloudburst 
   )
   tab.reload()
   expect tab.value("Street") == "cloudburst"
+}
+
+test "going to a street by Undo or Redo keeps a pause, and Start over or a pick ends it" {
+  set_time_limit(12m)
+  tab = open_bare_street()
+  dig(tab, 4, 11, 16)
+  tab.type("Street", "Chorus Line")
+  tab.click("Pause")
+  tab.click("Undo")
+  expect figures_in(tab).air_sum == "192 in − 0 out = 192"
+  expect tab.value("Street") == "bare" and is_paused(tab)
+  tab.click("Redo")
+  expect figures_in(tab).water_sum == "1,024 in − 0 out = 1,024"
+  expect tab.value("Street") == "chorus" and is_paused(tab)
+
+  tab.click("Start over")
+  expect not is_paused(tab)
+  tab.click("Pause")
+  tab.type("Street", "Bare Street")
+  expect not is_paused(tab) and tab.value("Weather") == "dry"
+}
+
+test "a reload keeps the street and its drawing, and nothing else" {
+  set_time_limit(12m)
+  tab = open_bare_street()
+  dig(tab, 4, 11, 16)
+  for control in ["Vent", "Sound", "Pause"] { tab.click(control) }
+  tab.reload()
+  expect tab.value("Street") == "bare" and tiles_dug(tab) == 6
+  expect tab.value("Weather") == "bursts" and tab.attribute("Dig", "aria-pressed") == "true"
+  expect tab.attribute("Sound", "aria-pressed") == "false"
+  expect not is_paused(tab) and tab.is_disabled("Undo")
 }

@@ -48,6 +48,7 @@ pub fn is_water(seen: TestColor) -> Bool { seen.b > 140 and Int(seen.b) > Int(se
 pub fn is_amber(seen: TestColor) -> Bool { seen.r > 100 and Int(seen.r) > Int(seen.b) + 45 }
 pub fn is_dark(seen: TestColor) -> Bool { max(seen.r, seen.g) < 40 and seen.b < 60 }
 pub fn is_soil(seen: TestColor) -> Bool { 50 < seen.r < 125 and seen.r > seen.g and seen.b < 95 }
+pub fn is_canal(seen: TestColor) -> Bool { Int(seen.g) > Int(seen.r) + 30 }
 pub fn brightness(seen: TestColor) -> Int { Int(seen.r) + seen.g + seen.b }
 
 pub fn point_to(tab: BrowserTab, x: F64, y: F64) {
