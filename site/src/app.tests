@@ -55,7 +55,7 @@ test "in a storm, the water, the pockets, mist, ducks and a flying lid are drawn
   // Near the top of each shaft, the air is amber if it's trapped and not otherwise.
   var kinds = Set<Bool>()
   for x in [50.5, 70.5, 90.5, 110.5] {
-    haze = seen.pockets.first_where(glow => glow.at.x == F32(x) and glow.at.y == 4.5)?.haze else 0.0
+    haze = seen.glows.first_where(glow => glow.at.x == F32(x) and glow.at.y == 4.5)?.haze else 0.0
     if 0.0 < haze < 1.0 { continue }
     expect is_amber(color(tab, x, 4.5)) == (haze == 1.0)
     kinds.add(haze == 1.0)

@@ -1,6 +1,6 @@
 // The challenges, as they're played on the page. Tiles and rows are counted from 1.
 import test_tabs { BoundingBox, BrowserTab, css, open_tab, wait }
-import ./drawing { middle_of }
+import ./easel { middle_of }
 import ./playing {
   click_with, dig, draw_the_row, is_paused, kit_left, open_street, pinch, run_trial, saved_sketch,
   verdict_in,

@@ -39,15 +39,16 @@ pub fn Challenge.kit_left(self, plan: Ground) -> Kit {
 
 // The plan has all of the street's own works, and no more of anything than the street and the kit
 // have between them.
-spec fn is_fair(plan: Ground, street: Ground, given: Kit) -> Bool {
-  (every at, is_own in street.dug { plan.dug[at] or not is_own })
-    and (every column, own in street.covers { own == :paving or plan.covers[column] == own })
-    and plan.dug.count(is_dug => is_dug) <= street.dug.count(is_dug => is_dug) + given.tiles
+spec fn is_fair(plan: Ground, own_works: Ground, given: Kit) -> Bool {
+  (every at, is_own in own_works.dug { plan.dug[at] or not is_own })
+    and (every column, own in own_works.covers { own == :paving or plan.covers[column] == own })
+    and plan.dug.count(is_dug => is_dug) <= own_works.dug.count(is_dug => is_dug) + given.tiles
     and plan.covers.count(it => it is :grate)
-      <= street.covers.count(it => it is :grate) + given.grates
+      <= own_works.covers.count(it => it is :grate) + given.grates
     and plan.covers.count(it => it is :lid(_))
-      <= street.covers.count(it => it is :lid(_)) + given.lids
-    and plan.covers.count(it => it is :vent) <= street.covers.count(it => it is :vent) + given.vents
+      <= own_works.covers.count(it => it is :lid(_)) + given.lids
+    and plan.covers.count(it => it is :vent)
+      <= own_works.covers.count(it => it is :vent) + given.vents
 }
 
 pub fn Challenge.allows(self, plan: Ground) -> Bool {

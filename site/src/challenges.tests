@@ -1,4 +1,4 @@
-import ./drawing { Easel }
+import ./easel { Easel }
 import ./ground { Tile }
 import ./tools { Tool }
 
@@ -6,9 +6,9 @@ fn left(easel: Easel) -> Kit { easel.challenge.kit_left(easel.plan) }
 
 // The tiles that the player has dug, counted from 1.
 fn added(easel: Easel) -> List<(Int, Int)> {
-  street = easel.challenge.scene.plan()
+  own_works = easel.challenge.scene.plan()
   ground.all_tiles()
-    .filter(tile => easel.plan.is_dug(tile) and not street.is_dug(tile))
+    .filter(tile => easel.plan.is_dug(tile) and not own_works.is_dug(tile))
     .map(tile => (tile.column + 1, tile.row + 1))
 }
 
@@ -78,14 +78,14 @@ test "whatever is drawn, the street's works stand, and the kit and the additions
   strokes: List<Stroke>,
 ) {
   var easel = Easel(challenge)
-  street = challenge.scene.plan()
+  own_works = challenge.scene.plan()
   for Stroke { tool, from, to } in strokes {
     easel.click(tool, from.0, row: from.1)
     easel.drag(tool, (from.0, from.1), (to.0, to.1))
 
     var unused = Kit { ..challenge.kit(), tiles: challenge.kit().tiles - added(easel).size }
     for column, cover in easel.plan.covers {
-      match (street.covers[column], cover) {
+      match (own_works.covers[column], cover) {
         (:paving, :grate) => unused.grates -= 1
         (:paving, :lid(_)) => unused.lids -= 1
         (:paving, :vent) => unused.vents -= 1
@@ -93,7 +93,7 @@ test "whatever is drawn, the street's works stand, and the kit and the additions
       }
     }
 
-    expect ground.all_tiles().all(tile => easel.plan.is_dug(tile) or not street.is_dug(tile))
+    expect ground.all_tiles().all(tile => easel.plan.is_dug(tile) or not own_works.is_dug(tile))
     expect left(easel) == unused and Part.all.all(part => unused.count(part) >= 0)
     expect challenge.allows(easel.plan)
   }

@@ -8,7 +8,7 @@ import ./mouth { Draft, Mouth }
 import ./physics
 import ./space { Space }
 import ./specks { Point, Speck, Specks, point }
-import ./water { Street }
+import ./water { Runoff }
 
 // Water leaves the world when it falls this far, which it can only do beside the quays.
 pub const canal_level = F64(grid.ground_depth) + 1.5
@@ -145,13 +145,13 @@ pub fn Drains.add_raindrop(edit self, at: Point) {
 
 // Pushes something that isn't water as it would a drop.
 pub fn Drains.push_drop(self, edit speck: Speck) {
-  water.push(edit speck, @flow, @mouths, @street())
+  water.push(edit speck, @flow, @mouths, @runoff())
 }
 
-fn Drains.street(self) -> Street {
+fn Drains.runoff(self) -> Runoff {
   is_surging = @surge_left > 0.0
   downpour = min(@recent_drops / drops_in_downpour, 1.0)
-  Street { is_surging, downpour, downhill: water.slopes(@mouths, is_surging) }
+  Runoff { is_surging, downpour, downhill: water.slopes(@mouths, is_surging) }
 }
 
 pub fn Drains.step(edit self) {
@@ -173,10 +173,10 @@ pub fn Drains.step(edit self) {
     or air.is_blown_in(@flow, old @room)
     or any column: Column { air.is_drawn_down(@mouths[column], old @surge_left > 0.0) }
 
-  street = @street()
+  runoff = @runoff()
   @recent_drops *= 1.0 - physics.step_seconds
   @surge_left = max(@surge_left - physics.step_seconds, 0.0)
-  @water.move_each((edit speck) => water.push(edit speck, @flow, @mouths, street))
+  @water.move_each((edit speck) => water.push(edit speck, @flow, @mouths, runoff))
   @flow.solve(@room, @water.all, @air.all)
   @water.move_each((edit speck) => water.move(edit speck, @flow, @room))
   @air.move_each((edit speck) => air.move(edit speck, @flow, @room))
@@ -188,12 +188,12 @@ pub fn Drains.step(edit self) {
   spec blown_in = @air.entered
   for column in 0..ground.tiles_across {
     invariant @air.entered == blown_in
-      or any done in 0..column { air.is_drawn_down(@mouths[done], street.is_surging) }
+      or any done in 0..column { air.is_drawn_down(@mouths[done], runoff.is_surging) }
 
     edit mouth = @mouths[column]
     if mouth.cover == :paving { continue }
     mouth.step(Draft.at(@flow, column))
-    air.draw_down(edit @air, edit @rng, mouth, column, @room.plan, @water, street.is_surging)
+    air.draw_down(edit @air, edit @rng, mouth, column, @room.plan, @water, runoff.is_surging)
     @room.mouths[column] = mouth.gate()
   }
 }

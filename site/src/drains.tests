@@ -14,7 +14,7 @@ fn pour(edit drains: Drains, steps: Int, drops_per_step: Int) {
 
 // A grate and a second shaft, which meet at the bottom.
 fn u_bend(cover: Str) -> Drains {
-  Drains(Ground.from_drawing("..G.{cover}\n..#.#\n..#.#\n..#.#\n..###"))
+  Drains(Ground.from_layout("..G.{cover}\n..#.#\n..#.#\n..#.#\n..###"))
 }
 
 fn in_second_shaft(fluid: Specks) -> Int {
@@ -22,7 +22,7 @@ fn in_second_shaft(fluid: Specks) -> Int {
 }
 
 test "air in a sealed tunnel stays there, at the open air's pressure" {
-  var drains = Drains(Ground.from_drawing("..\n.###"))
+  var drains = Drains(Ground.from_layout("..\n.###"))
   pour(edit drains, 60, 0)
   expect (drains.air.entered, drains.air.left) == (96, 0)
   expect drains.flow.pressures[grid.cell(9, 5)].abs() < 0.2
@@ -66,7 +66,7 @@ test "a vent lets the air out, and keeps the water in" {
 }
 
 test "rain that goes down a grate comes out in the canal, and every drop is counted" {
-  var drains = Drains(Ground.from_drawing("..G\n###")), spilled = 0
+  var drains = Drains(Ground.from_layout("..G\n###")), spilled = 0
   for step in 0..400 {
     pour(edit drains, 1, if step < 100 { 2 } else { 0 })
     expect drains.spilled.all(speck => speck.at.x < 0.0)
@@ -77,7 +77,7 @@ test "rain that goes down a grate comes out in the canal, and every drop is coun
 }
 
 test "digging a tile lets in its air, and filling it takes away just what was in it" {
-  var plan = Ground.from_drawing("..\n.#"), drains = Drains(plan)
+  var plan = Ground.from_layout("..\n.#"), drains = Drains(plan)
   plan.dig(Tile { column: 5, row: 5 })
   drains.rebuild(plan)
   expect (drains.air.entered, drains.air.left) == (64, 0)
@@ -167,7 +167,7 @@ test "a still, sealed drain does just the same in any rain as in none" (
 
 test "water that drains from under a shut lid sucks in air, unless the lid is under water" {
   is_raining = each(false, true)
-  var drains = Drains(Ground.from_drawing("..H\n..#\n..#\n###"))
+  var drains = Drains(Ground.from_layout("..H\n..#\n..#\n###"))
   for step in 0..90 {
     if step == 60 {
       for row in 0..4 { drains.flood(Tile { column: 2, row }) }
@@ -203,7 +203,7 @@ fn nearly_full(plan: Ground, missing: Int) -> Drains {
 }
 
 test "a lid sits still over a sealed pit that's one speck short of full" {
-  var drains = nearly_full(Ground.from_drawing("..L"), 1)
+  var drains = nearly_full(Ground.from_layout("..L"), 1)
   for _ in 0..120 {
     drains.step()
     expect drains.mouths[2].lift() == 0.0
@@ -298,7 +298,7 @@ test "a bounce in the water dies away, however deep and long its drain is" (
 }
 
 test "after a dry spell, the last drops of a shower still run the length of the street to a grate" {
-  var drains = Drains(Ground.from_drawing("................................G"))
+  var drains = Drains(Ground.from_layout("................................G"))
   pour(edit drains, 15 * 60, 0)
   pour(edit drains, 10, 2)
   pour(edit drains, 15 * 60, 0)
@@ -309,13 +309,13 @@ test "a surge dies away, and a change to the ground starts another" {
   var drains = u_bend("L")
   pour(edit drains, 1, 1)
   pour(edit drains, 13 * 60, 0)
-  expect not drains.street().is_surging
+  expect not drains.runoff().is_surging
 
   var plan = copy drains.room.plan
   plan.set_cover(4, :lid(:heavy))
   drains.rebuild(plan)
   pour(edit drains, 11 * 60, 0)
-  expect drains.street().is_surging
+  expect drains.runoff().is_surging
 }
 
 type Surplus = Int where 1 <= it <= 12

@@ -1,6 +1,6 @@
 // Rubber ducks, which come down with the rain and show where the water goes. They push nothing.
 import ./cloud { Cloud }
-import ./drains { Drains }
+import ./drains { Drains, canal_level }
 import ./grid
 import ./physics { step_seconds }
 import ./space
@@ -16,11 +16,11 @@ pub type Ducks { pub readonly all: List<Speck> = [], wait: F64 = 0.3 }
 
 pub fn Ducks.new() -> Ducks { Ducks {} }
 
-pub fn Ducks.step(edit self, street: Drains, rain: Cloud) {
+pub fn Ducks.step(edit self, drains: Drains, rain: Cloud) {
   @all.retain(
-    duck => duck.at.y < drains.canal_level and space.region_at(street.room.plan, duck.at) != :earth
+    duck => duck.at.y < canal_level and space.region_at(drains.room.plan, duck.at) != :earth
   )
-  for edit duck in @all { float(edit duck, street) }
+  for edit duck in @all { float(edit duck, drains) }
 
   if rain.strength < 0.5 or @all.size >= most_ducks { return }
   @wait -= step_seconds
@@ -32,22 +32,22 @@ pub fn Ducks.step(edit self, street: Drains, rain: Cloud) {
 
 // A duck that kept its speed with no water round it would fly up a shaft, or skate out of an
 // outfall.
-pub fn Ducks.strand(edit self, street: Drains) {
+pub fn Ducks.strand(edit self, drains: Drains) {
   for edit duck in @all {
-    if space.region_at(street.room.plan, duck.at) == :drain { duck.velocity = point(0.0, 0.0) }
+    if space.region_at(drains.room.plan, duck.at) == :drain { duck.velocity = point(0.0, 0.0) }
   }
 }
 
 // A duck falls and rides a geyser as a drop does. The wetter its cell, the more it goes with the
 // flow.
-fn float(edit duck: Speck, street: Drains) {
-  street.push_drop(edit duck)
+fn float(edit duck: Speck, drains: Drains) {
+  drains.push_drop(edit duck)
   if grid.cell_at(duck.at) is some(own) {
-    current = street.flow.water.current_at(street.room.regions, own, duck.at).after
-    wetness = min(street.flow.wetness(own), 1.0)
+    current = drains.flow.water.current_at(drains.room.regions, own, duck.at).after
+    wetness = min(drains.flow.wetness(own), 1.0)
     duck.velocity = duck.velocity.mix(current - point(0.0, buoyancy * wetness), wetness * 0.4)
   }
 
   duck.velocity = physics.limited(duck.velocity)
-  street.room.slide(edit duck, :water, duck.velocity * step_seconds, girth: 1.0)
+  drains.room.slide(edit duck, :water, duck.velocity * step_seconds, girth: 1.0)
 }

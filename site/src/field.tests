@@ -1,7 +1,7 @@
 import ./ground { Ground }
 import ./space { Space }
 
-fn tunnel() -> List<Region> { Space(Ground.from_drawing("....\n.##.")).regions }
+fn tunnel() -> List<Region> { Space(Ground.from_layout("....\n.##.")).regions }
 
 test "a speck in a tunnel counts once, however near a wall it is" (across: u8, down: u8) {
   (regions, at) = (tunnel(), point(4.0 + F64(across) / 32.0, 4.0 + F64(down) / 64.0))

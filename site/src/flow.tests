@@ -10,7 +10,7 @@ fn packed(room: Space, per_cell: Int, falling: F64) -> List<Speck> {
 }
 
 test "in a shaft of still water, the pressure is the depth" {
-  var room = Space(Ground.from_drawing(".G\n.#\n.#")), flow = Flow()
+  var room = Space(Ground.from_layout(".G\n.#\n.#")), flow = Flow()
   room.mouths[1] = space.wide_open
   for _ in 0..40 {
     // Still water has sunk a little, by as much as all that's below it is squeezed.
@@ -29,7 +29,7 @@ test "in a shaft of still water, the pressure is the depth" {
 
 test "twice as much air in a sealed chamber is at one atmosphere more" {
   var flow = Flow()
-  room = Space(Ground.from_drawing("..\n.#"))
+  room = Space(Ground.from_layout("..\n.#"))
   for _ in 0..100 { flow.solve(room, [], packed(room, 4, 0.0)) }
 
   expect (flow.pressures[grid.cell(5, 5)] - atmosphere).abs() < 0.01

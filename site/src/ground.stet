@@ -48,11 +48,11 @@ pub fn Ground.new() -> Ground {
   }
 }
 
-// Reads a drawing that has a line for each row of tiles, in which a dot is earth. In the first
+// Reads a layout that has a line for each row of tiles, in which a dot is earth. In the first
 // line, G is a grate, V is a vent, and L, M and H are light, medium and heavy lids.
-pub fn Ground.from_drawing(drawing: Str) -> Ground {
+pub fn Ground.from_layout(layout: Str) -> Ground {
   var ground = Ground()
-  for row, line in drawing.lines() {
+  for row, line in layout.lines() {
     for column, mark in line.bytes {
       if mark == '.' { continue }
       ground.dig(Tile { column, row })

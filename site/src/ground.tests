@@ -4,14 +4,14 @@ fn dug_rows(ground: Ground, column: Column) -> List<Int> {
     .map(tile => Int(tile.row))
 }
 
-test "a drawing gives the tunnels and the covers" {
-  ground = Ground.from_drawing("GVLMH.\n#....#")
+test "a layout gives the tunnels and the covers" {
+  ground = Ground.from_layout("GVLMH.\n#....#")
   expect ground.covers[..6] == [:grate, :vent, :lid(:light), :lid(:medium), :lid(:heavy), :paving]
   expect dug_rows(ground, 0) == [0, 1] and dug_rows(ground, 1) == [0] and dug_rows(ground, 5) == [1]
 }
 
 test "a new cover sinks a shaft to the first tunnel and no further, or else makes a pit" {
-  var ground = Ground.from_drawing(".\n.\n#\n.\n#")
+  var ground = Ground.from_layout(".\n.\n#\n.\n#")
   ground.set_cover(0, :vent)
   ground.set_cover(1, :grate)
   expect dug_rows(ground, 0) == [0, 1, 2, 4] and dug_rows(ground, 1) == [0]
@@ -44,13 +44,13 @@ test "a point is in a tile only when it's under the street and between the quays
 }
 
 test "a drain is sealed unless it has a grate, a vent or an outfall of its own" {
-  plan = Ground.from_drawing("""
+  plan = Ground.from_layout("""
     .L.L.H..L.G.L.V.L..................L
     ##.###..###.###.#..................#
     .................#..................
     """)
   expect [1, 3, 8, 12, 16, 35].map(column => plan.drain_under(column).is_sealed())
     == [false, true, false, false, true, false]
-  expect plan.drain_under(3) == Ground.from_drawing("...L.H\n...###")
+  expect plan.drain_under(3) == Ground.from_layout("...L.H\n...###")
   expect plan.drain_under(16).dug.count(is_dug => is_dug) == 2
 }

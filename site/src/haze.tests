@@ -12,14 +12,14 @@ fn haze_of(drains: Drains) -> Haze {
 fn is_wet(drains: Drains, at: Cell) -> Bool { flow.wet_cells(drains.room, drains.water.all)[at] }
 
 test "air is trapped under a shut lid, but not under a grate or a vent, or beside an outfall" {
-  drains = Drains(Ground.from_drawing("..L.G.V\n#.#.#.#"))
+  drains = Drains(Ground.from_layout("..L.G.V\n#.#.#.#"))
   haze = haze_of(drains)
   expect [2, 10, 18, 26].map(x => haze.cells[grid.cell(x, 6)] > 0) == [false, true, false, false]
   expect haze.count_trapped(drains) == 64
 }
 
 test "water in a bend traps the air beyond it, until the lid lifts" {
-  var drains = Drains(Ground.from_drawing("..G.L\n..#.#\n..#.#\n..#.#\n..###"))
+  var drains = Drains(Ground.from_layout("..G.L\n..#.#\n..#.#\n..#.#\n..###"))
   under_lid = grid.cell(18, 1)
   var states = List<Bool>()
   for step in 0..400 {
@@ -39,7 +39,7 @@ test "water in a bend traps the air beyond it, until the lid lifts" {
 }
 
 test "a plug of water that's dug out traps nothing, even before the next step" {
-  var plan = Ground.from_drawing("..G\n..#\n..#"), drains = Drains(plan)
+  var plan = Ground.from_layout("..G\n..#\n..#"), drains = Drains(plan)
   plug = ground.Tile { column: 2, row: 1 }
   drains.flood(plug)
   drains.step()
@@ -53,7 +53,7 @@ test "a plug of water that's dug out traps nothing, even before the next step" {
 }
 
 test "a puddle blocks a grate, but not a vent" {
-  var drains = Drains(Ground.from_drawing("..G.V\n..#.#"))
+  var drains = Drains(Ground.from_layout("..G.V\n..#.#"))
   for k in 0..24 * 8 {
     drains.add_raindrop(point(8.25 + F64(k / 8) / 2.0, -0.25 - F64(k % 8) / 2.0))
   }
@@ -63,14 +63,14 @@ test "a puddle blocks a grate, but not a vent" {
 }
 
 test "water in the drain cuts air off from a vent" {
-  var drains = Drains(Ground.from_drawing("..V\n..#\n..#"))
+  var drains = Drains(Ground.from_layout("..V\n..#\n..#"))
   drains.flood(ground.Tile { column: 2, row: 1 })
   drains.step()
   expect [1, 10].map(y => haze_of(drains).cells[grid.cell(10, y)] > 0) == [false, true]
 }
 
 test "a puddle blocks a raised lid" {
-  var drains = Drains(Ground.from_drawing("..G.L\n..#.#\n..#.#\n..#.#\n..###")), blocked_steps = 0
+  var drains = Drains(Ground.from_layout("..G.L\n..#.#\n..#.#\n..#.#\n..###")), blocked_steps = 0
   for step in 0..200 {
     for drop in 0..16 {
       drains.add_raindrop(point(10.0 + F64((step * 16 + drop) % 41) * 0.3, -6.0))

@@ -15,9 +15,9 @@ pub fn Kit.count(self, part: Part) -> Int {
   }
 }
 
-// What's in `plan` beyond what's in `street`, which is its cost if it leaves the street's alone.
-pub fn Kit.spent_on(plan: Ground, street: Ground) -> Kit {
-  Kit.in_all(plan).without(Kit.in_all(street))
+// What's in `plan` beyond what's in `earlier`, which is its cost if it leaves all of that alone.
+pub fn Kit.spent_on(plan: Ground, earlier: Ground) -> Kit {
+  Kit.in_all(plan).without(Kit.in_all(earlier))
 }
 
 fn Kit.in_all(plan: Ground) -> Kit {
@@ -44,16 +44,16 @@ pub fn Kit.shortfall(self, cost: Kit) -> Part? {
 }
 
 // Whether `plan` has each of the street's own tiles and covers, just as they were.
-pub fn keeps(plan: Ground, street: Ground) -> Bool {
+pub fn keeps(plan: Ground, own_works: Ground) -> Bool {
   claim result
-    == ((every at, is_own in street.dug { plan.dug[at] or not is_own })
-      and (every column, own in street.covers { own == :paving or plan.covers[column] == own }))
+    == ((every at, is_own in own_works.dug { plan.dug[at] or not is_own })
+      and (every column, own in own_works.covers { own == :paving or plan.covers[column] == own }))
 
-  for at, is_own in street.dug {
+  for at, is_own in own_works.dug {
     if is_own and not plan.dug[at] { return false }
   }
 
-  for column, own in street.covers {
+  for column, own in own_works.covers {
     if own != :paving and plan.covers[column] != own { return false }
   }
 

@@ -3,13 +3,15 @@ import ./playing { click_with, open_street, run_trial, verdict_in }
 import ./viewing { pixel_of, point_to }
 
 type Hops = Int where 0 <= it <= 2
-type Street = List<Hops> where it.size <= 36
+type HopsByColumn = List<Hops> where it.size <= 36
 
-test "just the lids that hopped are labeled, and close ones never share a tier" (street: Street) {
-  labels = labels_for(street.map(hops => Int(hops)))
-  expect labels.size == street.count(hops => hops > 0)
+test "just the lids that hopped are labeled, and close ones never share a tier" (
+  by_column: HopsByColumn,
+) {
+  labels = labels_for(by_column.map(hops => Int(hops)))
+  expect labels.size == by_column.count(hops => hops > 0)
   for label in labels {
-    expect label.hops == street[label.column] and label.hops > 0
+    expect label.hops == by_column[label.column] and label.hops > 0
     expect labels.count(
       other => other.tier == label.tier and (Int(other.column) - label.column).abs() < 3
     ) == 1
@@ -19,11 +21,11 @@ test "just the lids that hopped are labeled, and close ones never share a tier" 
 // Each label's middle, and how far its foot is above the street, in pixels of the picture.
 fn places_of_labels(tab: BrowserTab) -> List<(Int, Int)> {
   picture = tab.bounding_box(css("canvas"))
-  (_, street) = pixel_of(tab, 0.0, 0.0)
+  (_, street_y) = pixel_of(tab, 0.0, 0.0)
   tab.bounding_boxes(css(".labels li")).map(
     box => (
       (box.x + box.width / 2.0 - picture.x).round().to_int_clamped(),
-      (picture.y + street - box.y - box.height).floor().to_int_clamped(),
+      (picture.y + street_y - box.y - box.height).floor().to_int_clamped(),
     )
   )
 }

@@ -1,7 +1,7 @@
 // A pinch changes only the view. Tiles and rows are counted from 1.
 import random { Rng }
 import test_tabs { BrowserTab, css, wait }
-import ./drawing { middle_of }
+import ./easel { middle_of }
 import ./playing {
   all_that_is_saved, click_with, figures_in, kit_left, open_bare_street, open_street, pinch,
   put_finger, slide_finger, tiles_dug,

@@ -99,8 +99,8 @@ pub fn trapped_squares(drains: Drains) -> Set<Square> {
 // Every cell and speck of trapped air has to glow and be counted, and nothing else may.
 pub fn expect_true_marks(drains: Drains, seen: Snapshot, count: Int) {
   trapped = trapped_squares(drains)
-  expect seen.pockets.size == trapped.size
-  expect seen.pockets.all(glow => glow.haze > 0.0 and trapped.has(square_of(glow.at.to_f64())))
+  expect seen.glows.size == trapped.size
+  expect seen.glows.all(glow => glow.haze > 0.0 and trapped.has(square_of(glow.at.to_f64())))
 
   are_trapped = drains.air.all.map(speck => trapped.has(square_of(speck.at)))
   expect seen.air.map(bubble => bubble.haze > 0.0) == are_trapped

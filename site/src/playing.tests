@@ -1,6 +1,6 @@
 // Helpers for tests that play on the page. Tiles and rows are counted from 1.
 import test_tabs { BrowserTab, css, wait }
-import ./drawing { middle_of }
+import ./easel { middle_of }
 import ./specks { Point }
 import ./viewing { drag, numbers_in, open_page, pixel_of, tap }
 

@@ -2,7 +2,7 @@
 // and rows are counted from 1.
 import random
 import ./cloud { Weather }
-import ./drawing { middle_of }
+import ./easel { middle_of }
 import ./ground { Ground }
 import ./tools { Tool }
 import ./world { World }

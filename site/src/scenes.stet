@@ -1,10 +1,10 @@
-// The streets that the player can start from. Ground.from_drawing says how to read them, and a ~
-// is a tile that starts full of water.
+// The streets that the player can start from. Ground.from_layout says how to read their layouts,
+// and a ~ is a tile that starts full of water.
 import json { Json }
 import ./ground { Ground, Tile }
 
 // Each street's cloudbursts last about as long as its drains can bear.
-pub table Scene | title: Str         | cloud_x: F64 | burst_seconds: F64 | drawing: Str {
+pub table Scene | title: Str         | cloud_x: F64 | burst_seconds: F64 | layout: Str {
   cloudburst    | "Cloudburst Row"   | 20.0         | 12.0               | cloudburst_row
   chorus        | "Chorus Line"      | 16.56        | 13.0               | chorus_line
   sleepless     | "Sleepless Street" | 72.0         | 13.0               | sleepless_street
@@ -24,11 +24,11 @@ table note_for(scene: Scene) -> Str {
 
 pub fn Scene.note(self) -> Str { note_for(self) }
 
-pub fn Scene.plan(self) -> Ground { Ground.from_drawing(@drawing) }
+pub fn Scene.plan(self) -> Ground { Ground.from_layout(@layout) }
 
 pub fn Scene.flooded_tiles(self) -> List<Tile> {
   var tiles = List<Tile>()
-  for row, line in @drawing.lines() {
+  for row, line in @layout.lines() {
     for column, mark in line.bytes {
       if mark == '~' { tiles.push(Tile { column, row }) }
     }

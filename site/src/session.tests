@@ -1,6 +1,6 @@
 // Nothing that the player has drawn should be lost.
 import test_tabs { BrowserTab, css, open_tab }
-import ./drawing { middle_of }
+import ./easel { middle_of }
 import ./playing {
   dig, figures_in, is_paused, open_bare_street, put_finger, slide_finger, tiles_dug,
 }

@@ -1,5 +1,5 @@
 import test_tabs { BrowserTab, open_blank_tab, open_tab }
-import ./drawing { Easel }
+import ./easel { Easel }
 import ./playing {
   click_with, dig, draw_the_row, figures_in, kit_left, open_bare_street, open_street, saved_sketch,
 }

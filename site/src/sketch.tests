@@ -1,4 +1,4 @@
-import ./drawing { Easel }
+import ./easel { Easel }
 import ./ground { Tile }
 
 // The text that the page saved before it had challenges.

@@ -5,7 +5,7 @@ import ./grid { Cell }
 import ./ground { Column, Cover }
 import ./mist { Puff }
 import ./mouth { Mouth }
-import ./haze { Haze }
+import ./haze { Haze, thickest }
 import ./specks { Speck }
 
 pub data Drop { at: Vec2, velocity: Vec2, shade: F32 }
@@ -34,7 +34,7 @@ pub data Snapshot {
   fittings: List<Fitting>,
   water: List<Drop>,
   air: List<Bubble>,
-  pockets: List<Glow>,
+  glows: List<Glow>,
   ducks: List<Drop>,
   mist: List<Wisp>,
 }
@@ -98,19 +98,19 @@ pub fn Wisp.of(puff: Puff) -> Wisp {
   Wisp { at: puff.at.to_f32(), shade: F32(puff.shade), age: F32(puff.age) }
 }
 
-pub fn Bubble.of(speck: Speck, drains: Drains, pockets: Haze) -> Bubble {
-  glow = Glow.of(grid.cell_at(speck.at) else panic("air is only in the drains"), drains, pockets)
+pub fn Bubble.of(speck: Speck, drains: Drains, haze: Haze) -> Bubble {
+  glow = Glow.of(grid.cell_at(speck.at) else panic("air is only in the drains"), drains, haze)
   Drop { at, velocity, shade } = Drop.of(speck)
   Bubble { at, velocity, shade, haze: glow.haze, squeeze: glow.squeeze }
 }
 
 // The squeeze is 1.0 at the pressure that lifts a heavy lid.
-fn Glow.of(cell: Cell, drains: Drains, pockets: Haze) -> Glow {
-  claim (result.haze > 0.0) == (pockets.cells[cell] > 0)
+fn Glow.of(cell: Cell, drains: Drains, haze: Haze) -> Glow {
+  claim (result.haze > 0.0) == (haze.cells[cell] > 0)
 
   Glow {
     at: grid.center_of(cell).to_f32(),
-    haze: F32(pockets.cells[cell]) / F32(haze.thickest),
+    haze: F32(haze.cells[cell]) / F32(thickest),
     squeeze: saturate(F32(drains.flow.pressures[cell]) / 13.0),
   }
 }
@@ -119,18 +119,18 @@ pub spec fn is_over(glow: Glow, cell: Cell) -> Bool {
   identical(glow.at, grid.center_of(cell).to_f32()) and glow.haze > 0.0
 }
 
-pub fn glows_of(drains: Drains, pockets: Haze) -> List<Glow> {
+pub fn glows_of(drains: Drains, haze: Haze) -> List<Glow> {
   claim every glow in result {
-    any cell: Cell { pockets.cells[cell] > 0 and is_over(glow, cell) }
+    any cell: Cell { haze.cells[cell] > 0 and is_over(glow, cell) }
   }
 
   claim every cell in drains.room.drain_cells {
-    if pockets.cells[cell] > 0 {
+    if haze.cells[cell] > 0 {
       any glow in result { is_over(glow, cell) }
     }
   }
 
   drains.room.drain_cells
-    .filter(cell => pockets.cells[cell] > 0)
-    .map(cell => Glow.of(cell, drains, pockets))
+    .filter(cell => haze.cells[cell] > 0)
+    .map(cell => Glow.of(cell, drains, haze))
 }

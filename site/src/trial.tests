@@ -1,5 +1,5 @@
 import ./cloud { Cloud }
-import ./drawing { Easel }
+import ./easel { Easel }
 
 fn verdict_on(easel: Easel) -> Verdict {
   var (trial, world) = Trial.begin(easel.challenge, easel.plan)

@@ -28,9 +28,9 @@ const thickness_outdoors = 0.03
 // Grates draw water in, and spouts throw it up, with energy that comes from nowhere. Between them
 // they could pump it round through the lids for ever, so they only do that in a surge. `downhill`
 // says which way the street slopes at each column, as -1.0 or 1.0. `downpour` runs from 0.0 to 1.0.
-pub data Street { is_surging: Bool, downhill: List<F64>, downpour: F64 }
+pub data Runoff { is_surging: Bool, downhill: List<F64>, downpour: F64 }
 
-pub fn push(edit speck: Speck, flow: Flow, mouths: [Mouth], street: Street) {
+pub fn push(edit speck: Speck, flow: Flow, mouths: [Mouth], runoff: Runoff) {
   height = -speck.at.y
   speck.velocity.y = if height > spray_height {
     min(speck.velocity.y + spray_gravity * step_seconds, rain_speed)
@@ -40,14 +40,14 @@ pub fn push(edit speck: Speck, flow: Flow, mouths: [Mouth], street: Street) {
 
   if height <= 0.0 { return }
   column = Column.of(ground.tiles_to(speck.at.x)) else return
-  if street.is_surging and mouths[column].cover == :grate and height < spray_height {
+  if runoff.is_surging and mouths[column].cover == :grate and height < spray_height {
     speck.velocity.x *= 0.8
-    speck.velocity.y += whirlpool * street.downpour * gravity * step_seconds
+    speck.velocity.y += whirlpool * runoff.downpour * gravity * step_seconds
   } else {
-    run_along_street(edit speck, flow, street.downhill[column])
+    run_along_street(edit speck, flow, runoff.downhill[column])
   }
 
-  if street.is_surging {
+  if runoff.is_surging {
     ride_spout(edit speck, mouths[column], speck.at.x - ground.mouth_of(column).x)
   }
 }

@@ -98,7 +98,7 @@ export fn World.snapshot(self) -> Snapshot {
     result.water.map(drop => drop.at),
     @drains.water.all.map(speck => speck.at.to_f32()),
   )
-  claim every glow in result.pockets {
+  claim every glow in result.glows {
     any at: Cell {
       airways.is_trapped(@drains, at) and snapshot.is_over(glow, at)
     }
@@ -106,7 +106,7 @@ export fn World.snapshot(self) -> Snapshot {
 
   claim every at: Cell {
     if airways.is_trapped(@drains, at) {
-      any glow in result.pockets { snapshot.is_over(glow, at) }
+      any glow in result.glows { snapshot.is_over(glow, at) }
     }
   }
 
@@ -141,7 +141,7 @@ export fn World.snapshot(self) -> Snapshot {
     air: @drains.air.all.map(speck => Bubble.of(speck, @drains, @haze)),
     ducks: @ducks.all.map(Drop.of),
     mist: @mist.puffs.map(Wisp.of),
-    pockets: snapshot.glows_of(@drains, @haze),
+    glows: snapshot.glows_of(@drains, @haze),
   }
 }
 

@@ -9,7 +9,7 @@ import ./tools { Tool }
 import ./audit { Cause, Way }
 import ./field
 import ./random_play
-import ./drawing { Easel }
+import ./easel { Easel }
 import ./trial { Trial }
 
 // The three rules, as they can be seen from outside. It returns why specks came and went.
@@ -235,7 +235,7 @@ test "a pit that's dug in a pause, where a squeezed pocket has been filled in, l
   world.rebuild(plan)
 
   for _ in 0..30 {
-    in_pit = world.snapshot().pockets.filter(glow => glow.at.x > 128.0 and glow.at.y < 4.0)
+    in_pit = world.snapshot().glows.filter(glow => glow.at.x > 128.0 and glow.at.y < 4.0)
     expect in_pit.size == 16 and in_pit.all(glow => glow.squeeze < 0.1)
     world.step(:bursts, none)
     expect world.drains.mouths[32].lift() == 0.0
@@ -313,7 +313,7 @@ test "air under a vent isn't trapped by a flood, but is when the shaft is filled
   set_cover(edit world, middle, :vent)
   for _ in 0..25 * 60 {
     world.step(:deluge, none)
-    expect world.tally().trapped == 0 and world.snapshot().pockets.is_empty()
+    expect world.tally().trapped == 0 and world.snapshot().glows.is_empty()
     expect not world.drains.water.all.any(speck => speck.at.y >= 0.0 and 0.0 <= speck.at.x < 144.0)
   }
 
@@ -324,7 +324,7 @@ test "air under a vent isn't trapped by a flood, but is when the shaft is filled
   world.rebuild(plan)
   for _ in 0..30 {
     // Ten tiles of 16 cells glow, all of them below the one that was filled.
-    glows = world.snapshot().pockets
+    glows = world.snapshot().glows
     expect glows.size == 160 and glows.all(glow => glow.at.y > 8.0)
     expect world.tally().trapped == world.drains.air.all.count(speck => speck.at.y > 8.0) > 300
     world.step(:deluge, none)
@@ -569,7 +569,7 @@ fn pump_and_check(edit world: World) {
   expect_true_marks(world)
 
   now = world.snapshot()
-  expect now.pockets.all(glow => glow.haze == 1.0 and glow.squeeze == 0.0)
+  expect now.glows.all(glow => glow.haze == 1.0 and glow.squeeze == 0.0)
   expect now.fittings == seen.fittings.map(fitting => snapshot.Fitting { ..fitting, load: 0.0 })
   expect now.ducks.map(duck => duck.at) == seen.ducks.map(duck => duck.at)
   expect (now.cloud_x, now.storm, world.score()) == (seen.cloud_x, seen.storm, score)

@@ -20,10 +20,10 @@ const edge_width = 0.3
 pub data Markings { added: List<Vec2>, heights: List<F32>, is_won: Bool }
 
 pub fn Markings.of(challenge: Challenge, plan: Ground, is_won: Bool) -> Markings {
-  street = challenge.scene.plan()
+  own_works = challenge.scene.plan()
   Markings {
     added: ground.all_tiles()
-      .filter(tile => plan.is_dug(tile) and not street.is_dug(tile))
+      .filter(tile => plan.is_dug(tile) and not own_works.is_dug(tile))
       .map(tile => tile.corner().to_f32() + half_tile),
     heights: if challenge.goal is :heavy_lid_reaches(tiles) {
       [F32(tiles * ground.tile_size)]

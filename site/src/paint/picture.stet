@@ -88,7 +88,7 @@ fn draw_fluids(
   water: Buffer<Drop>,
   density: Texture,
 ) {
-  fluids.draw_haze(edit pass, seen.pockets)
+  fluids.draw_haze(edit pass, seen.glows)
   pass.fill_with_alpha(
     :alpha,
     pixel => fluids.water_color(pixel.sample(density, pixel.uv), pixel.position_2d()),
