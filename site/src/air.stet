@@ -12,8 +12,9 @@ import ./specks { Point, Speck, Specks, point }
 // The volume of air that a grate's whirlpool drags down, for each volume of water.
 const gulp = 0.2
 
-// Suction draws air in round a shut lid's seal, at this many specks a second for each unit. The
-// seal lets none out.
+// A shut lid's seal holds against this much suction. Each unit beyond that draws in `seepage`
+// specks a second. The seal lets none out.
+const seal_strength = 0.5
 const seepage = 24.0
 
 // Air has too little weight to keep a velocity of its own, so it takes the grid's.
@@ -103,7 +104,7 @@ pub spec fn is_drawn_down(mouth: Mouth, is_surging: Bool) -> Bool {
 // Water is so stiff that a speck of air too many would throw the lid. So a sealed drain sucks in no
 // more than it has room for at the open air's pressure.
 fn seepage_rate(draft: Draft, column: Column, plan: Ground, water: Specks, air: Specks) -> F64 {
-  rate = (-draft.pressure - 0.5) * seepage
+  rate = (-draft.pressure - seal_strength) * seepage
   if rate <= 0.0 or draft.is_under_water { return 0.0 }
   drain = plan.drain_under(column)
   if not drain.is_sealed() { return rate }
@@ -118,14 +119,7 @@ fn count_in(drain: Ground, fluid: Specks) -> F64 {
 }
 
 // Adds one step's worth of specks, in a square. `rate` is how many come in a second.
-fn admit(
-  edit air: Specks,
-  edit rng: Rng,
-  rate: F64,
-  center: Point,
-  velocity: Point,
-  width: F64 = 1.0,
-) {
+fn admit(edit air: Specks, edit rng: Rng, rate: F64, center: Point, velocity: Point, width: F64) {
   if rate <= 0.0 { return }
   for _ in 0..(rate * step_seconds + rng.float()).floor().to_int_clamped() {
     air.add(Speck { at: center + scatter(edit rng, width), velocity, shade: rng.float() })

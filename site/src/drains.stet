@@ -42,9 +42,9 @@ pub type Drains {
   // The earth holds no pressure, so there's none waiting in a tile when it's dug.
   claim @flow.is_clear_of_earth(@room)
 
-pub fn Drains.new(plan: Ground, seed: u32 = 1) -> Drains {
+pub fn Drains.new(plan: Ground) -> Drains {
   mouths = List.filled(ground.tiles_across, Mouth(:paving))
-  var drains = Drains { room: Space(Ground()), mouths, rng: random.new(seed) }
+  var drains = Drains { room: Space(Ground()), mouths, rng: random.new(1) }
   drains.rebuild(plan)
   drains
 }

@@ -22,6 +22,10 @@ const strongest_suction = -0.7 * atmosphere
 // This much water blocks the air.
 const half_full = 0.5
 
+// Outdoors, a cell that's this full of water is part of a puddle, and has a pressure. Any less is
+// rain or spray.
+const pooled = 0.7
+
 pub type Flow {
   pub readonly water: Field = Field(),
   pub readonly air: Field = Field(),
@@ -136,7 +140,7 @@ fn Flow.find_unknowns(self, room: Space) -> Unknowns {
 
   var cells = List<Cell>(), numbers = List.filled(cell_count, -1)
   for at, region in room.regions {
-    if region == :drain or (region == :outdoors and @wetness(at) >= 0.7 and grid.is_inner(at)) {
+    if region == :drain or (region == :outdoors and @wetness(at) >= pooled and grid.is_inner(at)) {
       numbers[at] = cells.size
       cells.push(at)
     }

@@ -29,6 +29,11 @@ const shortest_geyser = 5.0
 // A geyser dies down over a moment. This much of its speed is left after each step.
 const lingering = 0.92
 
+// A mouth is full to the brim when water has this share of it. That water is going nowhere unless
+// it sinks faster than this, in cells a second.
+const brim_full = 0.7
+const slowest_sinking = 2.0
+
 // What's crossing a mouth. `pressure` is that of the drain just below it, and `overhead` is that of
 // the water on top. `air` and `water` are how fast each fluid is rising, scaled by its share of the
 // mouth. `wetness` is water's share.
@@ -107,7 +112,7 @@ pub fn Mouth.lift(self) -> F64 { F64(@lid?.height else 0) / F64(lid.thousandths_
 
 // A grate takes the rain unless it's full to the brim with water that's going nowhere.
 pub fn Mouth.takes_rain(self) -> Bool {
-  @cover == :grate and (@draft.wetness < 0.7 or @draft.water < -2.0)
+  @cover == :grate and (@draft.wetness < brim_full or @draft.water < -slowest_sinking)
 }
 
 pub fn Mouth.gate(self) -> Gate {

@@ -37,8 +37,8 @@ fn branch_out(edit rng: Rng, edit plan: Ground) {
   dig_between(edit plan, from, to)
 }
 
-// A branching drain of up to 100 tiles, with at least one grate and one lid. It may reach a
-// quay by chance, and is sure to with `needs_outfall`.
+// A branching drain, with at least one grate and one lid. It may reach a quay by chance, and is
+// sure to with `needs_outfall`.
 pub fn any_plan(edit rng: Rng, needs_outfall: Bool) -> Ground {
   var plan = Ground()
   (grate, row) = (rng.below(36), 1 + rng.below(8))
@@ -56,13 +56,8 @@ pub fn any_plan(edit rng: Rng, needs_outfall: Bool) -> Ground {
   plan
 }
 
-// Branches out this many times, but never beyond 100 tiles.
 pub fn grow(edit rng: Rng, edit plan: Ground, times: Int) {
-  for _ in 0..times {
-    var larger = copy plan
-    branch_out(edit rng, edit larger)
-    if tiles_in(larger) <= 100 { plan = larger }
-  }
+  for _ in 0..times { branch_out(edit rng, edit plan) }
 }
 
 // Somewhere over the drain.
