@@ -2,9 +2,11 @@
 import icons { Icon }
 import ./challenges { Challenge }
 import ./cloud { Weather }
+import ./saving
 import ./scenes { Scene }
 import ./session
 import ./sound
+import ./street { Street }
 import ./tally { Count, Tally }
 import ./tools { Tool }
 import ./wins
@@ -21,13 +23,17 @@ table icon_for(tool: Tool) -> icons.Drawing {
 pub view TopBar(figures: Tally) {
   <header>
     <h1>"Dancing Manhole Covers"</h1>
-    <select aria-label="Street" value={session.picked} on.change={session.pick(value)}>
+    <select
+      aria-label="Street"
+      value={Text(session.street.name())}
+      on.change={session.pick(Street.named(value) else panic("the picker has no other names"))}
+    >
       <optgroup label="Free play">
         for scene in Scene.all { <option value={scene.name}>{scene.title}</option> }
       </optgroup>
       <optgroup label="Challenges">
         for challenge in Challenge.all {
-          record = wins.record_of(challenge, session.all_wins)
+          record = wins.record_of(challenge, saving.all_wins)
           <option value={challenge.name}>{wording.title(challenge, record)}</option>
         }
       </optgroup>

@@ -1,12 +1,12 @@
 // The page's state, and all that the player can do to it.
-import storage
 import ./challenges { Refusal }
 import ./cloud { Weather }
+import ./drawing { Drawing }
 import ./ground { Ground }
 import ./history { History }
-import ./shelf { Shelf }
-import ./sketch { Sketch, Street }
+import ./saving
 import ./specks { Point }
+import ./street { Street }
 import ./tools { Tool }
 import ./trial
 import ./verdict { Verdict }
@@ -22,17 +22,9 @@ const pinch_reach = 8.0
 
 // What a pressed pointer is doing. A finger that's waiting has done nothing yet. A stroke remembers
 // the ground that it began with, for Undo, and the first thing that it was refused.
-type Grip = waiting(path: List<Point>) | cloud | stroke(before: Sketch, refusal: Refusal?)
+type Grip = waiting(path: List<Point>) | cloud | stroke(before: Drawing, refusal: Refusal?)
 
-// The street that the page opens on, which is the last that any tab went to or changed.
-live saved = storage.slot("sketch", Sketch.of(:free(:cloudburst)))
-
-// It has the free streets' drawings too, under the key that it had when it didn't.
-live shelved = storage.slot("challenges", Shelf {})
-live won = storage.records<Win>("wins")
-
-// Only `visit` and `redraw` set this.
-var drawing = @saved.value
+var drawing = saving.last_shown()
 pub var weather = Weather.bursts
 pub var is_paused = false
 pub var tool = Tool.dig
@@ -44,10 +36,10 @@ var steps = History()
 pub var seconds_left: Int? = none
 
 // The last trial's verdict, and the drawing that it was given for.
-var judged: (Verdict, Sketch)? = none
+var judged: (Verdict, Drawing)? = none
 
 // Why a tool was last refused, and the drawing as that left it.
-var refused: (Refusal, Sketch)? = none
+var refused: (Refusal, Drawing)? = none
 
 // The world begins afresh whenever this changes.
 pub var starts = 0
@@ -58,25 +50,24 @@ var is_pump_due = false
 // Where a finger has taken the cloud since the world's last step. After a tap, it has already gone.
 var tapped_x: F64? = none
 
-pub live scene = @drawing.scene
+pub live street = @drawing.street
+pub live scene = @street.scene()
 pub live plan = @drawing.plan
-pub live challenge = @drawing.challenge
-pub live picked = Text(@drawing.street().name())
+pub live challenge = @street.as_challenge()
 pub live is_on_trial = @seconds_left is not none
 pub live can_undo = @steps.can_undo() and not @is_on_trial
 pub live can_redo = @steps.can_redo() and not @is_on_trial
-pub live all_wins = @won.all.values()
 pub live is_pressed = @grip is not none
 live hand_x = if @grip is some(:cloud) { @pointer?.x } else { none }
 
 // A stroke hides the verdict at once, and it's forgotten when the stroke ends.
-pub live standing: Verdict? = if @judged is some((given, sketch)) and sketch == @drawing {
+pub live standing: Verdict? = if @judged is some((given, about)) and about == @drawing {
   given
 } else {
   none
 }
 
-pub live latest_refusal: Refusal? = if @refused is some((why, sketch)) and sketch == @drawing {
+pub live latest_refusal: Refusal? = if @refused is some((why, about)) and about == @drawing {
   why
 } else {
   none
@@ -90,27 +81,13 @@ pub live is_at_cloud = match @grip {
   some(:waiting(_)) | none => (@pointer?.y else 0.0) < sky_line
 }
 
-// Earlier versions of the page kept a free street's drawing only in `saved`.
-task reopen {
-  last = copy @drawing
-  if not last.is_untouched() { @shelved.change(it => it.keep(last)) }
-  visit(last.street())
-}
-
-// Shows a street's latest drawing, from whichever tab, and changes none.
-fn visit(street: Street) {
-  @shelved.read_again()
-  @drawing = @shelved.value.sketch_for(street)
-  @saved.set(@drawing)
-}
+task reopen { @drawing = saving.reopen() }
 
 // Changes this street's drawing. If it's no change here, another tab's newer one stays saved.
 fn redraw(plan: Ground) {
   if plan == @drawing.plan { return }
-  changed = Sketch { ..@drawing, plan }
-  @drawing = changed
-  @shelved.change(it => it.keep(changed))
-  @saved.set(changed)
+  @drawing = Drawing { ..@drawing, plan }
+  saving.keep(@drawing)
 }
 
 pub fn choose_tool(chosen: Tool) { @tool = chosen }
@@ -121,12 +98,11 @@ pub fn choose_weather(chosen: Weather) {
 
 pub fn toggle_pause() { @is_paused = not @is_paused }
 
-// Takes the name of a challenge or of a free street.
-pub fn pick(name: Str) {
+pub fn pick(picked: Street) {
   release()
   left = copy @drawing
-  visit(Street.named(name) else panic("the picker has no other names"))
-  if not left.is_untouched() or not @drawing.is_untouched() { @steps.record(:visit(left.street())) }
+  @drawing = saving.visit(picked)
+  if not left.is_untouched() or not @drawing.is_untouched() { @steps.record(:visit(left.street)) }
   start()
 }
 
@@ -183,8 +159,7 @@ pub fn end_trial(given: Verdict) {
   @seconds_left = none
   @judged = (given, @drawing)
   if given.is_won and @challenge is some(played) {
-    win = Win { challenge: played, tiles: given.tiles_used }
-    @won.set(win.key(), win)
+    saving.keep_win(Win { challenge: played, tiles: given.tiles_used })
   }
 }
 
@@ -239,9 +214,9 @@ pub fn move(to: Point) {
     if (to - path[0]).length() < pinch_reach { path.push(to) } else { stop_waiting() }
   }
 
-  if edit @grip is some(:stroke(before, refusal)) and @pointer is some(from) {
+  if edit @grip is some(:stroke(_, refusal)) and @pointer is some(from) {
     var dragged = copy @plan
-    latest = @tool.drag(edit dragged, from, to, challenge: before.challenge)
+    latest = @tool.drag(edit dragged, from, to, challenge: @challenge)
     if refusal is none { refusal = latest }
     redraw(dragged)
   }
@@ -277,13 +252,13 @@ pub fn put_back() { retrace(is_forward: true) }
 fn retrace(is_forward: Bool) {
   if @is_on_trial { return }
   release()
-  street = copy @picked
+  left = @street
   step = @steps.retrace(@drawing, is_forward) else return
   match step {
-    :visit(other) => visit(other)
+    :visit(other) => @drawing = saving.visit(other)
     :redraw(earlier) => redraw(earlier.plan)
   }
 
   forget_stale_reports()
-  if @picked != street { begin_afresh() }
+  if @street != left { begin_afresh() }
 }

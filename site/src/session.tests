@@ -1,5 +1,5 @@
 // Nothing that the player has drawn should be lost.
-import test_tabs { BrowserTab, css, open_tab }
+import test_tabs { BrowserTab, css }
 import ./easel { middle_of }
 import ./playing {
   dig, figures_in, is_paused, open_bare_street, put_finger, slide_finger, tiles_dug,
@@ -89,28 +89,6 @@ test "whatever two slips follow a drawing, Undo or Redo brings it back" {
 
     expect tab.value("Street") == "bare" and tiles_dug(tab) == pair + 1
   }
-}
-
-test "a saved drawing that the tools couldn't have made gives way to Cloudburst Row" {
-  tab = open_tab("/")
-  tab.type("Street", "Chorus Line")
-  text = tab.stored(:local, "sketch") else panic("picking a street saves it")
-  tab.reload()
-  expect tab.value("Street") == "chorus"
-
-  // These are a grate with no shaft, a shaft with no cover, a missing tile and half a drawing.
-  tab.store(
-    :local,
-    "sketch",
-    each(
-      text.replace("paving", "grate"),
-      text.replace("grate", "paving"),
-      text.replace("[false,", "["),
-      text.first_bytes(text.size / 2),
-    ),
-  )
-  tab.reload()
-  expect tab.value("Street") == "cloudburst"
 }
 
 test "going to a street by Undo or Redo keeps a pause, and Start over or a pick ends it" {

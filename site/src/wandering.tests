@@ -1,9 +1,8 @@
 // A player wanders from street to street in two tabs, and a plain model says what each should show.
-import json
 import random
 import test_tabs { BrowserTab }
 import ./playing { dig, open_bare_street, tiles_dug }
-import ./shelf { Shelf }
+import ./saving
 
 with test_tabs
 
@@ -16,8 +15,8 @@ fn street_in(tab: BrowserTab) -> Int {
 }
 
 fn saved_tunnels(tab: BrowserTab) -> List<Int> {
-  shelf = json.decode<Shelf>(tab.stored(:local, "challenges") else "\{}")
-  names.map(name => shelf.plans.get(name)?.dug.count(is_dug => is_dug) else 0)
+  plans = saving.shelved_plans(tab)
+  names.map(name => plans.get(name)?.dug.count(is_dug => is_dug) else 0)
 }
 
 test "a street shows its latest drawing on arrival, and only a change on that street replaces it" {

@@ -1,7 +1,52 @@
 import test_tabs { BrowserTab, open_blank_tab, open_tab }
 import ./easel { Easel }
+import ./ground { Tile }
 import ./playing {
   click_with, dig, draw_the_row, figures_in, kit_left, open_bare_street, open_street, saved_sketch,
+}
+
+// The text that the page saved before it had challenges.
+fn as_saved_before(scene: Scene, plan: Ground) -> Text {
+  "\{\"scene\":\"{scene.name}\",\"plan\":{json.encode(plan)}}"
+}
+
+fn read_as(challenge: Challenge, scene: Scene, plan: Ground) -> Sketch? {
+  json.try_decode<Sketch>(
+    "\{\"challenge\":\"{challenge.name}\"," + as_saved_before(scene, plan)[1..]
+  )
+}
+
+test "a drawing from before the challenges opens as a free street" {
+  plan = Scene.geysers.plan()
+  expect json.try_decode<Sketch>(as_saved_before(:sleepless, plan))
+    == Sketch { scene: :sleepless, plan, challenge: none }
+}
+
+test "a drawing is still saved as earlier versions saved it, and is read back the same" {
+  plan = Easel.solved(:quiet_night).plan
+  free_text = as_saved_before(:sleepless, plan)
+  (street, text) = each(
+    (Street.free(:sleepless), free_text),
+    (Street.challenge(:quiet_night), free_text.replace("]}}", `]},"challenge":"quiet_night"}`)),
+  )
+  expect json.encode(Sketch.of(Drawing { street, plan })) == text
+  expect json.decode<Sketch>(text).drawing() == Drawing { street, plan }
+}
+
+test "a saved drawing opens only on its challenge's street, within its kit, with the works intact" {
+  plan = Easel.solved(:quiet_night).plan
+  expect read_as(:quiet_night, :sleepless, plan)?.plan == plan
+  expect read_as(:quiet_night, :geysers, plan) is none
+
+  var cheat = copy plan
+  match each(0..4) {
+    0 => for column in 0..3 { cheat.dig(Tile { column, row: 4 }) }
+    1 => cheat.set_cover(3, :vent)
+    2 => cheat.set_cover(2, :lid(:heavy))
+    else => cheat.fill(Tile { column: 5, row: 2 })
+  }
+
+  expect read_as(:quiet_night, :sleepless, cheat) is none
 }
 
 test "a kept plan that the tools couldn't have made gives way to the street, and spoils no other" {
@@ -18,8 +63,8 @@ test "a kept plan that the tools couldn't have made gives way to the street, and
     (Street.free(:bare), uncovered),
   )
   shelf.plans[street.name()] = plan
-  expect shelf.sketch_for(street) == Sketch.of(street)
-  expect shelf.sketch_for(:challenge(:old_faithful)).plan == faithful
+  expect shelf.drawing_on(street) == Drawing.untouched(street)
+  expect shelf.drawing_on(:challenge(:old_faithful)).plan == faithful
 }
 
 test "each challenge has its own drawing, through picks, a reload and Start over" with test_tabs {
@@ -60,6 +105,10 @@ test "two tabs that play different challenges keep both drawings" with test_tabs
   expect kit_left(first) == "49 tiles, 2 grates, 5 lids, 0 vents"
 }
 
+pub fn shelved_plans(tab: BrowserTab) -> Map<Text, Ground> {
+  json.decode<Shelf>(tab.stored(:local, "challenges") else "\{}").plans
+}
+
 fn air_after_picking(tab: BrowserTab, title: Str) -> Text {
   tab.type("Street", title)
   figures_in(tab).air_sum
@@ -81,7 +130,7 @@ test "a free street has its own drawing, through picks, a reload and Start over"
   expect air_after_picking(tab, "Bare Street") == tunnel
   expect air_after_picking(tab, "Old Faithful") == "0 in − 0 out = 0"
   tab.type("Street", "Sleepless Street")
-  expect json.decode<Sketch>(saved_sketch(tab)) == Sketch.of(:free(:sleepless))
+  expect json.decode<Sketch>(saved_sketch(tab)).drawing() == Drawing.untouched(:free(:sleepless))
 
   tab.reload()
   expect air_after_picking(tab, "Bare Street") == tunnel
@@ -106,7 +155,7 @@ test "what was saved when only challenges had their own drawings is all kept" wi
   expect json.decode<Sketch>(saved_sketch(tab)).plan == tunnel
 
   // In a tab that still has that version, picking the street saves a blank one.
-  tab.store(:local, "sketch", json.encode(Sketch.of(:free(:bare))))
+  tab.store(:local, "sketch", json.encode(Sketch.of(Drawing.untouched(:free(:bare)))))
   tab.reload()
   expect json.decode<Sketch>(saved_sketch(tab)).plan == tunnel
 }
@@ -144,4 +193,27 @@ test "going back to a street by Undo shows another tab's newer drawing, and Redo
   older.click("Redo")
   expect older.value("Street") == "bare"
   expect kit_after_picking(older, "Quiet Night") == "2 tiles, 0 vents"
+}
+
+test "a saved drawing that the tools couldn't have made gives way to Cloudburst Row"
+    with test_tabs {
+  tab = open_tab("/")
+  tab.type("Street", "Chorus Line")
+  text = tab.stored(:local, "sketch") else panic("picking a street saves it")
+  tab.reload()
+  expect tab.value("Street") == "chorus"
+
+  // These are a grate with no shaft, a shaft with no cover, a missing tile and half a drawing.
+  tab.store(
+    :local,
+    "sketch",
+    each(
+      text.replace("paving", "grate"),
+      text.replace("grate", "paving"),
+      text.replace("[false,", "["),
+      text.first_bytes(text.size / 2),
+    ),
+  )
+  tab.reload()
+  expect tab.value("Street") == "cloudburst"
 }
