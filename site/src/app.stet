@@ -8,6 +8,7 @@ import widgets/tooltips
 import ./challenge_bar { ChallengeBar }
 import ./chime { Chime }
 import ./controls { ToolBar, TopBar }
+import ./drafting
 import ./framing
 import ./keyboard
 import ./labels { HopLabels }
@@ -16,6 +17,7 @@ import ./paint/markings { Markings }
 import ./paint/picture
 import ./physics { step_seconds }
 import ./pointing
+import ./reports
 import ./session
 import ./sound
 import ./tally { Tally }
@@ -56,7 +58,7 @@ task play {
     last_frame = now
     if @has_gpu != true { continue }
     if not session.is_on_trial { trial = none }
-    world.rebuild(session.plan)
+    world.rebuild(drafting.plan)
     if session.take_pump() { world.pump_out() }
     if session.is_paused { unspent = step_seconds / 4.0 }
     while unspent >= step_seconds {
@@ -88,16 +90,16 @@ task play {
 }
 
 fn new_world() -> (Trial?, World) {
-  if session.is_on_trial and session.challenge is some(challenge) {
-    (trial, world) = Trial.begin(challenge, session.plan)
+  if session.is_on_trial and drafting.challenge is some(challenge) {
+    (trial, world) = Trial.begin(challenge, drafting.plan)
     return (trial, world)
   }
 
-  (none, World(session.scene, session.weather))
+  (none, World(drafting.scene, session.weather))
 }
 
-live marks: Markings? = if session.challenge is some(challenge) {
-  Markings.of(challenge, session.plan, session.has_won)
+live marks: Markings? = if drafting.challenge is some(challenge) {
+  Markings.of(challenge, drafting.plan, reports.has_won)
 } else {
   none
 }
@@ -112,7 +114,7 @@ live cursor_shown: Cursor? = match session.pointer {
 view Page() {
   <main class="dark" on.keydown={keyboard.press(event)}>
     <TopBar figures={@figures}/>
-    if session.challenge is some(challenge) { <ChallengeBar challenge={challenge}/> }
+    if drafting.challenge is some(challenge) { <ChallengeBar challenge={challenge}/> }
     <canvas
       role="application"
       tabindex="0"
@@ -135,7 +137,7 @@ view Page() {
     <p id="keys">
       "Arrows move the cursor, up to the cloud. Hold Space to use the tool. + and − zoom."
     </p>
-    if session.standing is some(given) and @last_camera is some(camera) {
+    if reports.verdict is some(given) and @last_camera is some(camera) {
       <HopLabels given={given} camera={camera}/>
     }
     <ToolBar/>

@@ -1,25 +1,29 @@
 // The bar that's shown in a challenge.
 import icons { Icon }
 import ./challenges { Challenge }
+import ./drafting
+import ./reports
 import ./session
 import ./trial
 import ./wording
 
 pub view ChallengeBar(challenge: Challenge) {
-  <aside class="challenge" aria-label="Challenge" class.won={session.has_won}>
+  <aside class="challenge" aria-label="Challenge" class.won={reports.has_won}>
     <dl class="terms">
       <div class="goal"><dt>"Goal"</dt><dd>{wording.goal(challenge.goal)}</dd></div>
-      <div class="kit"><dt>"Kit left"</dt><dd>{wording.kit_left(challenge, session.plan)}</dd></div>
+      <div class="kit">
+        <dt>"Kit left"</dt><dd>{wording.kit_left(challenge, drafting.plan)}</dd>
+      </div>
     </dl>
     <TrialButton/>
     <div class="report">
       if session.seconds_left is some(seconds) {
         <p role="timer"><strong>"{seconds} s left"</strong><span>"The drawing is locked."</span></p>
-      } else if session.standing is none {
+      } else if reports.verdict is none {
         <p class="muted">"A trial lasts {trial.seconds} seconds and has one cloudburst."</p>
       }
       <p class="verdict" role="status">
-        if session.standing is some(given) {
+        if reports.verdict is some(given) {
           <strong>
             if given.is_won { <Icon name={icons.trophy}/> }
             {wording.outcome(given)}
@@ -29,7 +33,7 @@ pub view ChallengeBar(challenge: Challenge) {
       </p>
     </div>
     <p class="refusal" role="status">
-      if session.latest_refusal is some(why) { <span>{wording.refusal(why)}</span> }
+      if reports.refusal is some(why) { <span>{wording.refusal(why)}</span> }
     </p>
   </aside>
 }

@@ -2,6 +2,7 @@
 import icons { Icon }
 import ./challenges { Challenge }
 import ./cloud { Weather }
+import ./drafting
 import ./saving
 import ./scenes { Scene }
 import ./session
@@ -25,7 +26,7 @@ pub view TopBar(figures: Tally) {
     <h1>"Dancing Manhole Covers"</h1>
     <select
       aria-label="Street"
-      value={Text(session.street.name())}
+      value={Text(drafting.street.name())}
       on.change={session.pick(Street.named(value) else panic("the picker has no other names"))}
     >
       <optgroup label="Free play">
@@ -100,7 +101,7 @@ pub view ToolBar() {
       aria-label="Undo"
       data-tip="Undo"
       disabled={not session.can_undo}
-      on.click={session.take_back()}
+      on.click={session.undo()}
     >
       <Icon name={icons.undo_2}/>
     </button>
@@ -109,17 +110,17 @@ pub view ToolBar() {
       aria-label="Redo"
       data-tip="Redo"
       disabled={not session.can_redo}
-      on.click={session.put_back()}
+      on.click={session.redo()}
     >
       <Icon name={icons.redo_2}/>
     </button>
     <p class="hint">
       <span>
         {
-          if session.challenge is some(challenge) {
+          if drafting.challenge is some(challenge) {
             wording.hint(challenge)
           } else {
-            session.scene.note()
+            drafting.scene.note()
           }
         }
       </span>

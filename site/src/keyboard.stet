@@ -23,8 +23,8 @@ pub fn press(event: KeyEvent) {
   deed = @listener.press(KeyEvent { ..event, in_text_field: false }, commands) else return
   match deed {
     :choose(tool) => session.choose_tool(tool)
-    :undo => session.take_back()
-    :redo => session.put_back()
+    :undo => session.undo()
+    :redo => session.redo()
     :pause => session.toggle_pause()
     :pump => session.pump_out()
     :trial => session.begin_trial()

@@ -1,9 +1,9 @@
 // The page's state, and all that the player can do to it.
 import ./challenges { Refusal }
 import ./cloud { Weather }
+import ./drafting
 import ./drawing { Drawing }
-import ./ground { Ground }
-import ./history { History }
+import ./reports
 import ./saving
 import ./specks { Point }
 import ./street { Street }
@@ -24,22 +24,14 @@ const pinch_reach = 8.0
 // the ground that it began with, for Undo, and the first thing that it was refused.
 type Grip = waiting(path: List<Point>) | cloud | stroke(before: Drawing, refusal: Refusal?)
 
-var drawing = saving.last_shown()
 pub var weather = Weather.bursts
 pub var is_paused = false
 pub var tool = Tool.dig
 pub var pointer: Point? = none
 var grip: Grip? = none
-var steps = History()
 
 // It's none between trials.
 pub var seconds_left: Int? = none
-
-// The last trial's verdict, and the drawing that it was given for.
-var judged: (Verdict, Drawing)? = none
-
-// Why a tool was last refused, and the drawing as that left it.
-var refused: (Refusal, Drawing)? = none
 
 // The world begins afresh whenever this changes.
 pub var starts = 0
@@ -50,44 +42,16 @@ var is_pump_due = false
 // Where a finger has taken the cloud since the world's last step. After a tap, it has already gone.
 var tapped_x: F64? = none
 
-pub live street = @drawing.street
-pub live scene = @street.scene()
-pub live plan = @drawing.plan
-pub live challenge = @street.as_challenge()
 pub live is_on_trial = @seconds_left is not none
-pub live can_undo = @steps.can_undo() and not @is_on_trial
-pub live can_redo = @steps.can_redo() and not @is_on_trial
+pub live can_undo = drafting.steps.can_undo() and not @is_on_trial
+pub live can_redo = drafting.steps.can_redo() and not @is_on_trial
 pub live is_pressed = @grip is not none
 live hand_x = if @grip is some(:cloud) { @pointer?.x } else { none }
-
-// A stroke hides the verdict at once, and it's forgotten when the stroke ends.
-pub live standing: Verdict? = if @judged is some((given, about)) and about == @drawing {
-  given
-} else {
-  none
-}
-
-pub live latest_refusal: Refusal? = if @refused is some((why, about)) and about == @drawing {
-  why
-} else {
-  none
-}
-
-pub live has_won = @standing?.is_won else false
 
 pub live is_at_cloud = match @grip {
   some(:cloud) => true
   some(:stroke(_, _)) => false
   some(:waiting(_)) | none => (@pointer?.y else 0.0) < sky_line
-}
-
-task reopen { @drawing = saving.reopen() }
-
-// Changes this street's drawing. If it's no change here, another tab's newer one stays saved.
-fn redraw(plan: Ground) {
-  if plan == @drawing.plan { return }
-  @drawing = Drawing { ..@drawing, plan }
-  saving.keep(@drawing)
 }
 
 pub fn choose_tool(chosen: Tool) { @tool = chosen }
@@ -100,21 +64,18 @@ pub fn toggle_pause() { @is_paused = not @is_paused }
 
 pub fn pick(picked: Street) {
   release()
-  left = copy @drawing
-  @drawing = saving.visit(picked)
-  if not left.is_untouched() or not @drawing.is_untouched() { @steps.record(:visit(left.street)) }
+  drafting.go_to(picked)
   start()
 }
 
 pub fn start_over() {
   release()
-  if not @drawing.is_untouched() { @steps.record(:redraw(@drawing)) }
-  redraw(@scene.plan())
+  drafting.clear()
   start()
 }
 
 fn start() {
-  forget_stale_reports()
+  reports.forget_stale()
   call_off_trial()
   begin_afresh()
   @is_paused = false
@@ -143,9 +104,9 @@ pub fn take_hand() -> F64? {
 }
 
 pub fn begin_trial() {
-  if @challenge is none or @is_on_trial { return }
+  if drafting.challenge is none or @is_on_trial { return }
   release()
-  @judged = none
+  reports.withdraw_verdict()
   @seconds_left = trial.seconds
   begin_afresh()
   @is_paused = false
@@ -157,23 +118,10 @@ pub fn call_off_trial() { @seconds_left = none }
 
 pub fn end_trial(given: Verdict) {
   @seconds_left = none
-  @judged = (given, @drawing)
-  if given.is_won and @challenge is some(played) {
+  reports.give_verdict(given)
+  if given.is_won and drafting.challenge is some(played) {
     saving.keep_win(Win { challenge: played, tiles: given.tiles_used })
   }
-}
-
-fn forget_stale_reports() {
-  if @standing is none { @judged = none }
-  if @latest_refusal is none { @refused = none }
-}
-
-action report_refusal(why: Refusal) {
-  restart if running
-
-  @refused = (why, @drawing)
-  await sleep(5s)
-  @refused = none
 }
 
 pub fn press(at: Point) {
@@ -183,9 +131,9 @@ pub fn press(at: Point) {
   if at.y < sky_line {
     @grip = :cloud
   } else {
-    var pressed = copy @plan
-    @grip = :stroke(@drawing, @tool.press(edit pressed, at, challenge: @challenge))
-    redraw(pressed)
+    var pressed = copy drafting.plan
+    @grip = :stroke(drafting.drawing, @tool.press(edit pressed, at, challenge: drafting.challenge))
+    drafting.redraw(pressed)
   }
 }
 
@@ -215,10 +163,10 @@ pub fn move(to: Point) {
   }
 
   if edit @grip is some(:stroke(_, refusal)) and @pointer is some(from) {
-    var dragged = copy @plan
-    latest = @tool.drag(edit dragged, from, to, challenge: @challenge)
+    var dragged = copy drafting.plan
+    latest = @tool.drag(edit dragged, from, to, challenge: drafting.challenge)
     if refusal is none { refusal = latest }
-    redraw(dragged)
+    drafting.redraw(dragged)
   }
 
   @pointer = to
@@ -226,9 +174,9 @@ pub fn move(to: Point) {
 
 pub fn release() {
   if @grip is some(:stroke(before, refusal)) {
-    if before != @drawing { @steps.record(:redraw(before)) }
-    forget_stale_reports()
-    if refusal is some(why) { report_refusal(why) }
+    drafting.finish_step(before)
+    reports.forget_stale()
+    if refusal is some(why) { reports.give_refusal(why) }
   }
 
   @grip = none
@@ -244,21 +192,16 @@ pub fn leave() {
   if @grip is none { @pointer = none }
 }
 
-pub fn take_back() { retrace(is_forward: false) }
+pub fn undo() { retrace(is_forward: false) }
 
-pub fn put_back() { retrace(is_forward: true) }
+pub fn redo() { retrace(is_forward: true) }
 
 // On the same street, the water and the air carry on from where they are.
 fn retrace(is_forward: Bool) {
   if @is_on_trial { return }
   release()
-  left = @street
-  step = @steps.retrace(@drawing, is_forward) else return
-  match step {
-    :visit(other) => @drawing = saving.visit(other)
-    :redraw(earlier) => redraw(earlier.plan)
-  }
-
-  forget_stale_reports()
-  if @street != left { begin_afresh() }
+  left = copy drafting.street
+  drafting.retrace(is_forward)
+  reports.forget_stale()
+  if drafting.street != left { begin_afresh() }
 }
