@@ -16,6 +16,7 @@ import ./paint/cursor { Cursor }
 import ./paint/markings { Markings }
 import ./paint/picture
 import ./physics { step_seconds }
+import ./playback
 import ./pointing
 import ./reports
 import ./session
@@ -46,7 +47,7 @@ task find_gpu {
 
 task play {
   run while @screen is some(canvas)
-  restart on session.starts
+  restart on playback.round_number
 
   var (trial, world) = new_world()
   var last_frame = await Window.next_frame(), unspent = step_seconds / 4.0
@@ -57,15 +58,15 @@ task play {
     unspent = min(unspent + (now - last_frame) / 1000.0, 3.25 * step_seconds)
     last_frame = now
     if @has_gpu != true { continue }
-    if not session.is_on_trial { trial = none }
+    if not playback.is_on_trial { trial = none }
     world.rebuild(drafting.plan)
-    if session.take_pump() { world.pump_out() }
-    if session.is_paused { unspent = step_seconds / 4.0 }
+    if playback.take_pump() { world.pump_out() }
+    if playback.is_paused { unspent = step_seconds / 4.0 }
     while unspent >= step_seconds {
       clangs = if edit trial is some(running) {
         running.step(edit world)
       } else {
-        world.step(session.weather, session.take_hand())
+        world.step(playback.weather, session.take_hand())
       }
 
       for clang in clangs { sound.ring(Chime.of(clang)) }
@@ -79,7 +80,9 @@ task play {
       }
     }
 
-    if session.is_on_trial and trial is some(running) { session.count_down(running.seconds_left()) }
+    if playback.is_on_trial and trial is some(running) {
+      playback.count_down(running.seconds_left())
+    }
 
     @figures = world.tally()
     graphics.resize_to_display(canvas)
@@ -90,12 +93,12 @@ task play {
 }
 
 fn new_world() -> (Trial?, World) {
-  if session.is_on_trial and drafting.challenge is some(challenge) {
+  if playback.is_on_trial and drafting.challenge is some(challenge) {
     (trial, world) = Trial.begin(challenge, drafting.plan)
     return (trial, world)
   }
 
-  (none, World(drafting.scene, session.weather))
+  (none, World(drafting.scene, playback.weather))
 }
 
 live marks: Markings? = if drafting.challenge is some(challenge) {
@@ -105,7 +108,7 @@ live marks: Markings? = if drafting.challenge is some(challenge) {
 }
 
 live cursor_shown: Cursor? = match session.pointer {
-  some(_) if session.is_on_trial and not pointing.is_by_keys => none
+  some(_) if playback.is_on_trial and not pointing.is_by_keys => none
   some(at) if not session.is_at_cloud => Cursor.of(session.tool, at)
   some(at) if pointing.is_by_keys => Cursor.in_sky(at)
   else => none
@@ -121,7 +124,7 @@ view Page() {
       aria-describedby="keys"
       aria-label="A street in cutaway, with rain pouring into the drains beneath it."
       class.at-cloud={session.is_at_cloud}
-      class.locked={session.is_on_trial}
+      class.locked={playback.is_on_trial}
       on.mount={@screen = element}
       on.pointerdown={pointing.press(event)}
       on.pointermove={pointing.move(event)}

@@ -2,6 +2,7 @@
 import icons { Icon }
 import ./challenges { Challenge }
 import ./drafting
+import ./playback
 import ./reports
 import ./session
 import ./trial
@@ -17,7 +18,7 @@ pub view ChallengeBar(challenge: Challenge) {
     </dl>
     <TrialButton/>
     <div class="report">
-      if session.seconds_left is some(seconds) {
+      if playback.seconds_left is some(seconds) {
         <p role="timer"><strong>"{seconds} s left"</strong><span>"The drawing is locked."</span></p>
       } else if reports.verdict is none {
         <p class="muted">"A trial lasts {trial.seconds} seconds and has one cloudburst."</p>
@@ -41,12 +42,12 @@ pub view ChallengeBar(challenge: Challenge) {
 // It's one button, so that it keeps the focus when a trial begins or ends.
 view TrialButton() {
   <button
-    class.primary={not session.is_on_trial}
-    data-tip={if session.is_on_trial { "Call off the trial" } else { "Put the drawing on trial" }}
-    data-tip-keys={if session.is_on_trial { none } else { "t" }}
-    on.click={if session.is_on_trial { session.call_off_trial() } else { session.begin_trial() }}
+    class.primary={not playback.is_on_trial}
+    data-tip={if playback.is_on_trial { "Call off the trial" } else { "Put the drawing on trial" }}
+    data-tip-keys={if playback.is_on_trial { none } else { "t" }}
+    on.click={if playback.is_on_trial { playback.stop_trial() } else { session.begin_trial() }}
   >
-    if session.is_on_trial {
+    if playback.is_on_trial {
       <Icon name={icons.square}/>"Stop"
     } else {
       <Icon name={icons.cloud_lightning}/>"Trial"

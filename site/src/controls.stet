@@ -3,6 +3,7 @@ import icons { Icon }
 import ./challenges { Challenge }
 import ./cloud { Weather }
 import ./drafting
+import ./playback
 import ./saving
 import ./scenes { Scene }
 import ./session
@@ -50,9 +51,9 @@ pub view TopBar(figures: Tally) {
     <button
       class="ghost icon"
       aria-label="Pump out"
-      data-tip={if session.is_on_trial { "Call off the trial, and pump out" } else { "Pump out" }}
+      data-tip={if playback.is_on_trial { "Call off the trial, and pump out" } else { "Pump out" }}
       data-tip-keys="o"
-      on.click={session.pump_out()}
+      on.click={playback.pump_out()}
     >
       <Icon name={icons.droplet_off}/>
     </button>
@@ -61,10 +62,10 @@ pub view TopBar(figures: Tally) {
       aria-label="Pause"
       data-tip="Pause"
       data-tip-keys="p"
-      aria-pressed={session.is_paused}
-      on.click={session.toggle_pause()}
+      aria-pressed={playback.is_paused}
+      on.click={playback.toggle_pause()}
     >
-      <Icon name={if session.is_paused { icons.play } else { icons.pause }}/>
+      <Icon name={if playback.is_paused { icons.play } else { icons.pause }}/>
     </button>
     <dl class="figures">
       <div class="water"><dt>"Water"</dt><dd>{sum(figures.water)}</dd></div>
@@ -128,9 +129,9 @@ pub view ToolBar() {
     </p>
     <select
       aria-label="Weather"
-      disabled={session.is_on_trial}
-      value={session.weather}
-      on.change={session.choose_weather(value)}
+      disabled={playback.is_on_trial}
+      value={playback.weather}
+      on.change={playback.choose_weather(value)}
     >
       for weather in Weather.all { <option value={weather.name}>{weather.label}</option> }
     </select>

@@ -1,5 +1,6 @@
 // The keyboard's shortcuts.
 import widgets/shortcuts { Command, Listener }
+import ./playback
 import ./session
 import ./tools { Tool }
 
@@ -25,8 +26,8 @@ pub fn press(event: KeyEvent) {
     :choose(tool) => session.choose_tool(tool)
     :undo => session.undo()
     :redo => session.redo()
-    :pause => session.toggle_pause()
-    :pump => session.pump_out()
+    :pause => playback.toggle_pause()
+    :pump => playback.pump_out()
     :trial => session.begin_trial()
   }
 }

@@ -1,14 +1,13 @@
 // The page's state, and all that the player can do to it.
 import ./challenges { Refusal }
-import ./cloud { Weather }
 import ./drafting
 import ./drawing { Drawing }
+import ./playback
 import ./reports
 import ./saving
 import ./specks { Point }
 import ./street { Street }
 import ./tools { Tool }
-import ./trial
 import ./verdict { Verdict }
 import ./wins { Win }
 
@@ -24,27 +23,12 @@ const pinch_reach = 8.0
 // the ground that it began with, for Undo, and the first thing that it was refused.
 type Grip = waiting(path: List<Point>) | cloud | stroke(before: Drawing, refusal: Refusal?)
 
-pub var weather = Weather.bursts
-pub var is_paused = false
 pub var tool = Tool.dig
 pub var pointer: Point? = none
 var grip: Grip? = none
 
-// It's none between trials.
-pub var seconds_left: Int? = none
-
-// The world begins afresh whenever this changes.
-pub var starts = 0
-
-// The world is pumped out in the next frame.
-var is_pump_due = false
-
-// Where a finger has taken the cloud since the world's last step. After a tap, it has already gone.
-var tapped_x: F64? = none
-
-pub live is_on_trial = @seconds_left is not none
-pub live can_undo = drafting.steps.can_undo() and not @is_on_trial
-pub live can_redo = drafting.steps.can_redo() and not @is_on_trial
+pub live can_undo = drafting.steps.can_undo() and not playback.is_on_trial
+pub live can_redo = drafting.steps.can_redo() and not playback.is_on_trial
 pub live is_pressed = @grip is not none
 live hand_x = if @grip is some(:cloud) { @pointer?.x } else { none }
 
@@ -55,12 +39,6 @@ pub live is_at_cloud = match @grip {
 }
 
 pub fn choose_tool(chosen: Tool) { @tool = chosen }
-
-pub fn choose_weather(chosen: Weather) {
-  if not @is_on_trial { @weather = chosen }
-}
-
-pub fn toggle_pause() { @is_paused = not @is_paused }
 
 pub fn pick(picked: Street) {
   release()
@@ -74,50 +52,27 @@ pub fn start_over() {
   start()
 }
 
-fn start() {
-  reports.forget_stale()
-  call_off_trial()
-  begin_afresh()
-  @is_paused = false
-}
-
-// A pump or a tap that's still due was meant for the old world.
-fn begin_afresh() {
-  @starts += 1
-  @is_pump_due = false
-  @tapped_x = none
-}
-
-// A trial that went on would no longer be a verdict on the drawing alone.
-pub fn pump_out() {
-  call_off_trial()
-  @is_pump_due = true
-}
-
-// It's true just once for each time that a pump is due.
-pub fn take_pump() -> Bool { replace(edit @is_pump_due, false) }
-
 // Where the cloud is held in the next step. A tap holds it for just one.
 pub fn take_hand() -> F64? {
-  tapped = @tapped_x.take()
+  tapped = playback.take_tap()
   if @hand_x is none { tapped } else { @hand_x }
 }
 
 pub fn begin_trial() {
-  if drafting.challenge is none or @is_on_trial { return }
+  if drafting.challenge is none or playback.is_on_trial { return }
   release()
   reports.withdraw_verdict()
-  @seconds_left = trial.seconds
-  begin_afresh()
-  @is_paused = false
+  start(is_trial: true)
 }
 
-pub fn count_down(seconds: Int) { @seconds_left = seconds }
-
-pub fn call_off_trial() { @seconds_left = none }
+fn start(is_trial: Bool = false) {
+  reports.forget_stale()
+  playback.begin_round(is_trial: is_trial)
+  playback.unpause()
+}
 
 pub fn end_trial(given: Verdict) {
-  @seconds_left = none
+  playback.stop_trial()
   reports.give_verdict(given)
   if given.is_won and drafting.challenge is some(played) {
     saving.keep_win(Win { challenge: played, tiles: given.tiles_used })
@@ -127,7 +82,7 @@ pub fn end_trial(given: Verdict) {
 pub fn press(at: Point) {
   release()
   @pointer = at
-  if @is_on_trial { return }
+  if playback.is_on_trial { return }
   if at.y < sky_line {
     @grip = :cloud
   } else {
@@ -143,7 +98,7 @@ pub action touch(at: Point) {
 
   release()
   @pointer = at
-  if @is_on_trial { return }
+  if playback.is_on_trial { return }
   @grip = :waiting([at])
   await sleep(pinch_time)
   stop_waiting()
@@ -154,7 +109,7 @@ pub fn stop_waiting() {
   some(:waiting(path)) = copy @grip else return
   press(path[0])
   for at in path[1..] { move(at) }
-  if not @is_paused { @tapped_x = @hand_x }
+  playback.note_tap(@hand_x)
 }
 
 pub fn move(to: Point) {
@@ -198,10 +153,10 @@ pub fn redo() { retrace(is_forward: true) }
 
 // On the same street, the water and the air carry on from where they are.
 fn retrace(is_forward: Bool) {
-  if @is_on_trial { return }
+  if playback.is_on_trial { return }
   release()
   left = copy drafting.street
   drafting.retrace(is_forward)
   reports.forget_stale()
-  if drafting.street != left { begin_afresh() }
+  if drafting.street != left { playback.begin_round() }
 }
