@@ -24,6 +24,7 @@ import ./sound
 import ./tally { Tally }
 import ./trial { Trial }
 import ./world { World }
+import ./zooming
 
 const config = site.Config { wasm: ["site/src/world"] }
 
@@ -66,7 +67,7 @@ task play {
       clangs = if edit trial is some(running) {
         running.step(edit world)
       } else {
-        world.step(playback.weather, session.take_hand())
+        world.step(playback.weather, pointing.take_hand())
       }
 
       for clang in clangs { sound.ring(Chime.of(clang)) }
@@ -86,7 +87,7 @@ task play {
 
     @figures = world.tally()
     graphics.resize_to_display(canvas)
-    camera = framing.camera_for(F64(canvas.width), F64(canvas.height), pointing.view_zoom)
+    camera = framing.camera_for(F64(canvas.width), F64(canvas.height), zooming.view_zoom)
     @last_camera = camera
     picture.draw(canvas, world.snapshot(), camera, @cursor_shown, @marks)
   }
@@ -107,9 +108,9 @@ live marks: Markings? = if drafting.challenge is some(challenge) {
   none
 }
 
-live cursor_shown: Cursor? = match session.pointer {
+live cursor_shown: Cursor? = match pointing.cursor {
   some(_) if playback.is_on_trial and not pointing.is_by_keys => none
-  some(at) if not session.is_at_cloud => Cursor.of(session.tool, at)
+  some(at) if not pointing.is_at_cloud => Cursor.of(pointing.tool, at)
   some(at) if pointing.is_by_keys => Cursor.in_sky(at)
   else => none
 }
@@ -123,16 +124,16 @@ view Page() {
       tabindex="0"
       aria-describedby="keys"
       aria-label="A street in cutaway, with rain pouring into the drains beneath it."
-      class.at-cloud={session.is_at_cloud}
+      class.at-cloud={pointing.is_at_cloud}
       class.locked={playback.is_on_trial}
       on.mount={@screen = element}
       on.pointerdown={pointing.press(event)}
       on.pointermove={pointing.move(event)}
       on.pointerup={pointing.lift(event)}
-      on.pointercancel={pointing.cancel(event)}
+      on.pointercancel={pointing.lift(event, is_canceled: true)}
       on.wheel={pointing.turn_wheel(event)}
       on.contextmenu={event.prevent_default()}
-      on.pointerleave={session.leave()}
+      on.pointerleave={pointing.leave()}
       on.keydown={if @screen is some(canvas) { pointing.press_key(event, canvas) }}
       on.keyup={pointing.lift_key(event)}
       on.blur={pointing.let_go_of_keys()}

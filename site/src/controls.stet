@@ -4,6 +4,7 @@ import ./challenges { Challenge }
 import ./cloud { Weather }
 import ./drafting
 import ./playback
+import ./pointing
 import ./saving
 import ./scenes { Scene }
 import ./session
@@ -88,10 +89,10 @@ pub view ToolBar() {
     <div class="segmented" role="group" aria-label="Tool">
       for tool in Tool.all {
         <button
-          aria-pressed={tool == session.tool}
+          aria-pressed={tool == pointing.tool}
           data-tip={tool.label}
           data-tip-keys={tool.key}
-          on.click={session.choose_tool(tool)}
+          on.click={pointing.choose_tool(tool)}
         >
           <Icon name={icon_for(tool)}/>{tool.label}
         </button>
@@ -125,7 +126,7 @@ pub view ToolBar() {
           }
         }
       </span>
-      <span class="muted">{session.tool.hint}</span>
+      <span class="muted">{pointing.tool.hint}</span>
     </p>
     <select
       aria-label="Weather"

@@ -1,6 +1,7 @@
 // The keyboard's shortcuts.
 import widgets/shortcuts { Command, Listener }
 import ./playback
+import ./pointing
 import ./session
 import ./tools { Tool }
 
@@ -23,7 +24,7 @@ pub fn press(event: KeyEvent) {
   // The page has no text fields, but a picker counts as one, and would keep the letters for itself.
   deed = @listener.press(KeyEvent { ..event, in_text_field: false }, commands) else return
   match deed {
-    :choose(tool) => session.choose_tool(tool)
+    :choose(tool) => pointing.choose_tool(tool)
     :undo => session.undo()
     :redo => session.redo()
     :pause => playback.toggle_pause()
