@@ -8,14 +8,15 @@ import widgets/tooltips
 import ./challenge_bar { ChallengeBar }
 import ./chime { Chime }
 import ./controls { ToolBar, TopBar }
+import ./dance { Clang }
 import ./drafting
 import ./framing
 import ./keyboard
 import ./labels { HopLabels }
+import ./pacing { Pacer }
 import ./paint/cursor { Cursor }
 import ./paint/markings { Markings }
 import ./paint/picture
-import ./physics { step_seconds }
 import ./playback
 import ./pointing
 import ./reports
@@ -51,45 +52,19 @@ task play {
   restart on playback.round_number
 
   var (trial, world) = new_world()
-  var last_frame = await Window.next_frame(), unspent = step_seconds / 4.0
+  var pacer = Pacer(await Window.next_frame())
   loop {
-    now = await Window.next_frame()
-
-    // Steps are all the same length. A hidden tab gets no frames, so the gap is limited.
-    unspent = min(unspent + (now - last_frame) / 1000.0, 3.25 * step_seconds)
-    last_frame = now
+    pacer.note_frame(await Window.next_frame())
     if @has_gpu != true { continue }
     if not playback.is_on_trial { trial = none }
-    world.rebuild(drafting.plan)
-    if playback.take_pump() { world.pump_out() }
-    if playback.is_paused { unspent = step_seconds / 4.0 }
-    while unspent >= step_seconds {
-      clangs = if edit trial is some(running) {
-        running.step(edit world)
-      } else {
-        world.step(playback.weather, pointing.take_hand())
-      }
-
-      for clang in clangs { sound.ring(Chime.of(clang)) }
-      unspent -= step_seconds
-
-      // The frame that brings a verdict shows the trial's last step, whatever the frame rate.
-      if trial is some(running) and running.verdict(world) is some(given) {
-        session.end_trial(given)
-        if given.is_won { sound.play_fanfare() }
-        break
-      }
+    follow_player(edit world, edit pacer)
+    if edit trial is some(running) {
+      advance_trial(edit running, edit world, edit pacer)
+    } else {
+      advance(edit world, edit pacer)
     }
 
-    if playback.is_on_trial and trial is some(running) {
-      playback.count_down(running.seconds_left())
-    }
-
-    @figures = world.tally()
-    graphics.resize_to_display(canvas)
-    camera = framing.camera_for(F64(canvas.width), F64(canvas.height), zooming.view_zoom)
-    @last_camera = camera
-    picture.draw(canvas, world.snapshot(), camera, @cursor_shown, @marks)
+    show(world, canvas)
   }
 }
 
@@ -100,6 +75,43 @@ fn new_world() -> (Trial?, World) {
   }
 
   (none, World(drafting.scene, playback.weather))
+}
+
+fn follow_player(edit world: World, edit pacer: Pacer) {
+  world.rebuild(drafting.plan)
+  if playback.take_pump() { world.pump_out() }
+  if playback.is_paused { pacer.skip() }
+}
+
+fn advance(edit world: World, edit pacer: Pacer) {
+  while pacer.take_step() { ring(world.step(playback.weather, pointing.take_hand())) }
+}
+
+fn advance_trial(edit trial: Trial, edit world: World, edit pacer: Pacer) {
+  while pacer.take_step() {
+    ring(trial.step(edit world))
+
+    // The frame that brings a verdict shows the trial's last step, whatever the frame rate.
+    if trial.verdict(world) is some(given) {
+      session.end_trial(given)
+      if given.is_won { sound.play_fanfare() }
+      return
+    }
+  }
+
+  playback.count_down(trial.seconds_left())
+}
+
+fn ring(clangs: [Clang]) {
+  for clang in clangs { sound.ring(Chime.of(clang)) }
+}
+
+fn show(world: World, canvas: HTMLCanvasElement) {
+  @figures = world.tally()
+  graphics.resize_to_display(canvas)
+  camera = framing.camera_for(F64(canvas.width), F64(canvas.height), zooming.view_zoom)
+  @last_camera = camera
+  picture.draw(canvas, world.snapshot(), camera, @cursor_shown, @marks)
 }
 
 live marks: Markings? = if drafting.challenge is some(challenge) {
