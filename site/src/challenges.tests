@@ -2,11 +2,11 @@ import ./easel { Easel }
 import ./ground { Tile }
 import ./tools { Tool }
 
-fn left(easel: Easel) -> Kit { easel.challenge.kit_left(easel.plan) }
+fn left(easel: Easel) -> Kit { easel.challenge().kit_left(easel.plan) }
 
 // The tiles that the player has dug, counted from 1.
 fn added(easel: Easel) -> List<(Int, Int)> {
-  own_works = easel.challenge.scene.plan()
+  own_works = easel.challenge().scene.plan()
   ground.all_tiles()
     .filter(tile => easel.plan.is_dug(tile) and not own_works.is_dug(tile))
     .map(tile => (tile.column + 1, tile.row + 1))

@@ -3,24 +3,44 @@
 import ./challenges { Challenge, Refusal }
 import ./ground { Ground }
 import ./specks { Point, point }
+import ./street { Street }
 import ./tools { Tool }
 
 pub fn middle_of(tile: Int, row: Int) -> Point {
   point(F64(tile) * 4.0 - 2.0, F64(row) * 4.0 - 2.0)
 }
 
-pub data Easel { challenge: Challenge, plan: Ground }
+pub fn tiles_in(plan: Ground) -> Int { plan.dug.count(is_dug => is_dug) }
+
+pub data Easel { street: Street, plan: Ground }
 
 pub fn Easel.new(challenge: Challenge) -> Easel {
-  Easel { challenge, plan: challenge.scene.plan() }
+  Easel { street: :challenge(challenge), plan: challenge.scene.plan() }
+}
+
+// Bare Street, which has no kit to keep to.
+pub fn Easel.bare() -> Easel { Easel { street: :free(:bare), plan: Ground() } }
+
+pub fn Easel.challenge(self) -> Challenge {
+  @street.as_challenge() else panic("it's a free street")
 }
 
 pub fn Easel.click(edit self, tool: Tool, tile: Int, row: Int = 1) -> ignorable Refusal? {
-  tool.press(edit @plan, middle_of(tile, row), challenge: @challenge)
+  tool.press(edit @plan, middle_of(tile, row), challenge: @street.as_challenge())
 }
 
 pub fn Easel.drag(edit self, tool: Tool, from: (Int, Int), to: (Int, Int)) -> ignorable Refusal? {
-  tool.drag(edit @plan, middle_of(from.0, from.1), middle_of(to.0, to.1), challenge: @challenge)
+  tool.drag(
+    edit @plan,
+    middle_of(from.0, from.1),
+    middle_of(to.0, to.1),
+    challenge: @street.as_challenge(),
+  )
+}
+
+// Digs all of a block, from its first tile and row to its last.
+pub fn Easel.dig(edit self, tiles: (Int, Int), rows: (Int, Int)) {
+  for row in rows.0..=rows.1 { @drag(:dig, (tiles.0, row), (tiles.1, row)) }
 }
 
 // A drawing that wins.

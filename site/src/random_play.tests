@@ -1,10 +1,9 @@
 // Drains and storms that a player might make, each drawn from a seed.
 import random { Rng }
+import ./easel { tiles_in }
 import ./ground { Column, Cover, Ground, Tile }
 
 const covers: List<Cover> = [:grate, :grate, :vent, :lid(:light), :lid(:medium), :lid(:heavy)]
-
-fn tiles_in(plan: Ground) -> Int { plan.dug.count(is_dug => is_dug) }
 
 fn any_dug_tile(edit rng: Rng, plan: Ground) -> Tile {
   dug = ground.all_tiles().filter(tile => plan.is_dug(tile))

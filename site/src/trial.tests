@@ -1,8 +1,8 @@
 import ./cloud { Cloud }
-import ./easel { Easel }
+import ./easel { Easel, tiles_in }
 
 fn verdict_on(easel: Easel) -> Verdict {
-  var (trial, world) = Trial.begin(easel.challenge, easel.plan)
+  var (trial, world) = Trial.begin(easel.challenge(), easel.plan)
   while trial.seconds_left() > 0 { trial.step(edit world) }
   trial.verdict(world) else panic("the trial is over")
 }
@@ -52,11 +52,11 @@ test "in Old Faithful, an 80 kg lid's height doesn't count" {
 test "a trial starts from nothing, lasts 25 seconds, and has just the street's first cloudburst" {
   set_time_limit(5m)
   easel = Easel.solved(each(Challenge.quiet_night, Challenge.old_faithful))
-  var (trial, world) = Trial.begin(easel.challenge, easel.plan)
-  air = 32 * easel.plan.dug.count(is_dug => is_dug)
+  var (trial, world) = Trial.begin(easel.challenge(), easel.plan)
+  air = 32 * tiles_in(easel.plan)
   expect world.tally().water.entered == 0 and world.tally().air.entered == air
 
-  scene = easel.challenge.scene
+  scene = easel.challenge().scene
   var street_cloud = Cloud(scene.cloud_x, scene.burst_seconds), rain = 0
   for step in 0..25 * 60 {
     expect trial.verdict(world) is none and trial.seconds_left() == 25 - step / 60

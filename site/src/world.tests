@@ -1,16 +1,21 @@
 import random { Rng }
+import ./audit { Cause, Way }
+import ./easel { Easel }
+import ./field
 import ./grid { Cell }
 import ./ground { Column, Cover, Row, Tile }
 import ./lid { Weight }
 import ./plain_pockets
+import ./random_play
 import ./space
 import ./specks { Point, point }
+import ./storms { let_pass, middle, set_cover, with_drain }
 import ./tools { Tool }
-import ./audit { Cause, Way }
-import ./field
-import ./random_play
-import ./easel { Easel }
 import ./trial { Trial }
+
+// Only this file can look inside a World, so other files' tests do so through these.
+pub fn drains_of(world: World) -> edit Drains { world.drains }
+pub fn ducks_of(world: World) -> Ducks { world.ducks }
 
 // The three rules, as they can be seen from outside. It returns why specks came and went.
 fn step_and_check(
@@ -67,7 +72,7 @@ fn expect_true_marks(world: World) {
   plain_pockets.expect_true_marks(world.drains, world.snapshot(), world.tally().trapped)
 }
 
-fn run(edit world: World, seconds: Int) {
+fn play_and_check(edit world: World, seconds: Int) {
   for _ in 0..seconds * 60 { step_and_check(edit world) }
 }
 
@@ -97,7 +102,7 @@ test "on Cloudburst Row every lid hops, and a geyser throws one high" {
 test "on the Chorus Line all five lids hop in turn" {
   set_time_limit(5m)
   var world = World(:chorus, :bursts)
-  run(edit world, 18)
+  play_and_check(edit world, 18)
   expect world.tally().longest_run == 5
 }
 
@@ -107,10 +112,10 @@ test "two vents calm Sleepless Street, and one doesn't" {
   var world = World(:sleepless, :bursts), plan = Scene.sleepless.plan()
   for column in vents { plan.set_cover(column, :vent) }
   world.rebuild(plan)
-  run(edit world, 2)
+  play_and_check(edit world, 2)
 
   earlier_hops = world.tally().hops
-  run(edit world, 14)
+  play_and_check(edit world, 14)
   expect if vents.size == 2 {
     world.tally().hops == earlier_hops
   } else {
@@ -201,7 +206,7 @@ test "the rules hold in long play on branching drains, which meets every way in 
 test "the rules hold in every step of a trial" {
   set_time_limit(10m)
   easel = each(Easel(:quiet_night), Easel.solved(:old_faithful), Easel.solved(:hush_the_row))
-  var (trial, world) = Trial.begin(easel.challenge, easel.plan)
+  var (trial, world) = Trial.begin(easel.challenge(), easel.plan)
   expect_true_marks(world)
   while trial.seconds_left() > 0 {
     before = copy world.drains
@@ -213,15 +218,15 @@ test "the rules hold in every step of a trial" {
 test "sealing a flooded drain, and then digging out all the ground, breaks no rule" {
   set_time_limit(5m)
   var world = World(:cloudburst, :bursts), plan = Scene.cloudburst.plan()
-  run(edit world, 6)
+  play_and_check(edit world, 6)
   Tool.fill.drag(edit plan, point(0.0, 1.0), point(143.0, 1.0))
   Tool.fill.press(edit plan, point(142.0, 34.0))
   world.rebuild(plan)
-  run(edit world, 1)
+  play_and_check(edit world, 1)
 
   for tile in ground.all_tiles() { plan.dig(tile) }
   world.rebuild(plan)
-  run(edit world, 1)
+  play_and_check(edit world, 1)
   expect world.tally().air.here > 8000
 }
 
@@ -242,33 +247,12 @@ test "a pit that's dug in a pause, where a squeezed pocket has been filled in, l
   }
 }
 
-// The 19th tile from the left, where Bare Street's cloud starts.
-const middle = 18
-
-fn set_cover(edit world: World, column: Column, cover: Cover) {
-  var plan = copy world.drains.room.plan
-  plan.set_cover(column, cover)
-  world.rebuild(plan)
-}
-
-// Bare Street, with a tunnel that runs `reach` tiles each way from the middle.
-fn with_tunnel(weather: Weather, row: Row, reach: Int) -> World {
-  var world = World(:bare, weather), plan = Ground()
-  for column in middle - reach..=middle + reach { plan.dig(Tile { column, row }) }
-  world.rebuild(plan)
-  world
-}
-
-fn let_pass(edit world: World, weather: Weather, steps: Int) {
-  for _ in 0..steps { world.step(weather, none) }
-}
-
 // The middle lid has to stay on its seat, and the count of air to stay at `air`.
 fn expect_calm(edit world: World, weather: Weather, seconds: Int, air: Count) {
   hops = world.tally().hops
   for _ in 0..seconds * 60 {
     world.step(weather, none)
-    expect world.drains.mouths[middle].lift() == 0.0 and Count.of(world.drains.air) == air
+    expect world.drains.mouths[middle - 1].lift() == 0.0 and Count.of(world.drains.air) == air
   }
 
   expect world.tally().hops == hops
@@ -284,8 +268,7 @@ test "a minute of rain neither lifts the lid of a sealed pit nor adds to its air
 
 test "a minute of rain neither lifts the lid of a long sealed tunnel nor adds to its air" {
   set_time_limit(10m)
-  var world = with_tunnel(:bursts, 5, 8)
-  set_cover(edit world, middle, :lid(each(Weight.light, Weight.heavy)))
+  var world = with_drain(6, 11, 27, [(middle, :lid(each(Weight.light, Weight.heavy)))])
   expect_calm(edit world, :bursts, 60, Count { entered: 704, left: 0, here: 704 })
 }
 
@@ -303,14 +286,13 @@ test "a deluge doesn't lift the lid of a pit that's full of water" {
   expect_calm(edit world, :deluge, 30, world.tally().air)
 }
 
-fn is_puddle_over(world: World, column: Column) -> Bool {
-  world.drains.flow.is_wet(grid.cell(column * 4 + 1, -1))
+fn is_puddle_over(world: World, tile: Int) -> Bool {
+  world.drains.flow.is_wet(grid.cell((tile - 1) * 4 + 1, -1))
 }
 
 test "air under a vent isn't trapped by a flood, but is when the shaft is filled in" {
   set_time_limit(10m)
-  var world = with_tunnel(:deluge, 3, 4)
-  set_cover(edit world, middle, :vent)
+  var world = with_drain(4, 15, 23, [(middle, :vent)], weather: :deluge)
   for _ in 0..25 * 60 {
     world.step(:deluge, none)
     expect world.tally().trapped == 0 and world.snapshot().glows.is_empty()
@@ -320,7 +302,7 @@ test "air under a vent isn't trapped by a flood, but is when the shaft is filled
   expect is_puddle_over(world, middle) and (world.tally().air.here - 384).abs() < 10
 
   var plan = copy world.drains.room.plan
-  plan.fill(Tile { column: middle, row: 1 })
+  plan.fill(Tile { column: middle - 1, row: 1 })
   world.rebuild(plan)
   for _ in 0..30 {
     // Ten tiles of 16 cells glow, all of them below the one that was filled.
@@ -333,13 +315,13 @@ test "air under a vent isn't trapped by a flood, but is when the shaft is filled
 
 test "on Cloudburst Row, air that can reach a vent never glows" {
   set_time_limit(10m)
-  var world = World(:cloudburst, :bursts), puddled = Set<Column>()
-  vents: List<Column> = [9, 15, 20]
-  for column in vents { set_cover(edit world, column, :vent) }
+  var world = World(:cloudburst, :bursts), puddled = Set<Int>()
+  vents: List<Int> = [10, 16, 21]
+  for tile in vents { set_cover(edit world, tile, :vent) }
   for _ in 0..25 * 60 {
     world.step(:bursts, none)
     expect_true_marks(world)
-    for column in vents.filter(column => is_puddle_over(world, column)) { puddled.add(column) }
+    for tile in vents.filter(tile => is_puddle_over(world, tile)) { puddled.add(tile) }
   }
 
   expect puddled.size == 3
@@ -364,201 +346,12 @@ test "wherever the vents are, and however deep the flood, air that can reach one
 ) {
   set_time_limit(5m)
   var world = World(scene, :bursts)
-  for column in vents { set_cover(edit world, column, :vent) }
+  for column in vents { set_cover(edit world, column + 1, :vent) }
   flood_street(edit world, depth)
   for _ in 0..10 {
     world.step(:bursts, none)
     expect_true_marks(world)
   }
-}
-
-// Bare Street with one tunnel. Rows and tiles are counted from 1, as a player would count them.
-fn with_drain(row: Int, from: Int, to: Int, covers: [(Int, Cover)]) -> World {
-  var world = World(:bare, :bursts), plan = Ground()
-  for tile in from..=to { plan.dig(Tile { column: tile - 1, row: row - 1 }) }
-  world.rebuild(plan)
-  for (tile, cover) in covers { set_cover(edit world, tile - 1, cover) }
-  world
-}
-
-// After a dry minute, every lid has to stay on its seat for this much longer.
-fn expect_rest(edit world: World, seconds: Int = 120) {
-  let_pass(edit world, :dry, 60 * 60)
-  hops = world.tally().hops
-  for _ in 0..seconds * 60 {
-    expect world.drains.mouths.all(mouth => mouth.lift() == 0.0)
-    world.step(:dry, none)
-  }
-
-  expect world.tally().hops == hops
-}
-
-test "the lids of a deep tunnel hop in a storm, and come to rest after it" {
-  set_time_limit(10m)
-  (light, medium) = (Cover.lid(:light), Cover.lid(:medium))
-  var world = match each(1..=4) {
-    1 => with_drain(6, 11, 27, [(19, :grate), (11, light)])
-    2 => with_drain(6, 10, 32, [(19, :grate), (10, light), (14, light), (23, medium)])
-    3 => with_drain(8, 6, 30, [(19, :grate), (23, light)])
-    else => with_drain(6, 14, 30, [(19, :grate), (20, medium)])
-  }
-
-  let_pass(edit world, :bursts, 40 * 60)
-  expect world.tally().hops > 0
-  expect_rest(edit world)
-}
-
-test "a brim-full drain with only a lid and a vent comes to rest" {
-  set_time_limit(10m)
-  var world = with_drain(3, 17, 21, [(19, :grate), (21, :vent)])
-  let_pass(edit world, :bursts, 40 * 60)
-  let_pass(edit world, :dry, 10 * 60)
-  set_cover(edit world, middle, :lid(:light))
-  expect_rest(edit world)
-}
-
-test "each ready-made street comes to rest, and a deluge starts Cloudburst Row dancing again" {
-  set_time_limit(10m)
-  scene = each(Scene.cloudburst, Scene.chorus, Scene.sleepless, Scene.geysers)
-  var world = World(scene, :bursts)
-  let_pass(edit world, :bursts, 40 * 60)
-  expect_rest(edit world)
-  if scene != :cloudburst { return }
-
-  hops = world.tally().hops
-  let_pass(edit world, :deluge, 25 * 60)
-  expect world.tally().hops >= hops + 10
-}
-
-test "the gutters don't keep a long, shallow tunnel sloshing" {
-  set_time_limit(10m)
-  var world = with_drain(2, 3, 34, [(19, :grate), (17, :lid(:heavy))])
-  let_pass(edit world, :bursts, 40 * 60)
-  expect_rest(edit world)
-}
-
-test "a geyser that falls back into grates doesn't become a fountain" {
-  set_time_limit(10m)
-  covers: List<(Int, Cover)> = [
-    (19, :grate), (22, :grate), (24, :lid(:light)), (28, :grate), (29, :grate),
-  ]
-  var world = with_drain(3, 17, 29, covers)
-  let_pass(edit world, :deluge, 15 * 60)
-  expect_rest(edit world)
-}
-
-// A tunnel under the cloud with a grate in the middle, and up to `most` other covers of these
-// kinds.
-fn any_drain(edit rng: Rng, most: Int, kinds: [Cover]) -> World {
-  (from, to) = (19 - rng.below(12), 20 + rng.below(12))
-  covers = List.filled_by(
-    1 + rng.below(most),
-    _ => (from + rng.below(to - from + 1), kinds[rng.below(kinds.size)]),
-  )
-  with_drain(2 + rng.below(8), from, to, covers + [(19, :grate)])
-}
-
-test "whatever its covers, a drain has stopped spilling onto the street after a dry minute" {
-  set_time_limit(20m)
-  var rng = random.new(each(0..12))
-  var world = any_drain(edit rng, 10, [:grate, :grate, :grate, :vent, :lid(:light), :lid(:medium)])
-  let_pass(edit world, :deluge, (10 + rng.below(10)) * 60)
-  let_pass(edit world, :dry, 60 * 60)
-  for _ in 0..60 {
-    world.step(:dry, none)
-    expect world.drains.mouths.all(mouth => mouth.lift() == 0.0)
-    expect world.drains.water.all.all(speck => speck.at.y > -1.0)
-  }
-}
-
-test "branching drains come to rest, with outfalls or without, wherever the cloud has been" {
-  set_time_limit(20m)
-  seed = u32(each(0..16))
-  var rng = random.new(seed), world = World(:bare, :dry)
-  var plan = random_play.any_plan(edit rng, needs_outfall: seed % 2 == 0)
-  world.rebuild(plan)
-  for _ in 0..3 {
-    hand_x = random_play.any_cloud_x(edit rng, plan)
-    for _ in 0..(2 + rng.below(6)) * 60 { world.step(:dry, hand_x) }
-  }
-
-  // A full drain is slowest to settle when it's given somewhere new to empty into.
-  if seed % 4 >= 2 {
-    random_play.grow(edit rng, edit plan, 12)
-    world.rebuild(plan)
-  }
-
-  expect_rest(edit world, seconds: 20)
-}
-
-// Fills a drain through its grate, lets it stand, and then sets a lid in place of the grate.
-fn fill_and_cap(edit world: World, rainy_seconds: Int, dry_seconds: Int) {
-  let_pass(edit world, :deluge, rainy_seconds * 60)
-  let_pass(edit world, :dry, dry_seconds * 60)
-  set_cover(edit world, middle, :lid(:light))
-}
-
-test "a vent doesn't rattle the lid of a small, full drain" {
-  set_time_limit(10m)
-  var world = with_drain(2, 18, 20, [(19, :grate), (18, :vent)])
-  fill_and_cap(edit world, 4, 5)
-  expect_rest(edit world)
-}
-
-test "air that's left along a ceiling doesn't creep under a lid minutes later" {
-  set_time_limit(10m)
-  var world = with_drain(9, 15, 31, [(19, :grate), (16, :lid(:light))])
-  fill_and_cap(edit world, 10, 15)
-  expect_rest(edit world)
-}
-
-// A late hop is rare, so this looks for anything that could lead to one.
-test "after a dry minute the water is still, no air comes in, and the push on each lid is steady" {
-  set_time_limit(20m)
-  var rng = random.new(each(0..12))
-  var world = any_drain(edit rng, 3, [:vent, :lid(:light), :lid(:medium), :lid(:heavy)])
-  if rng.below(3) == 0 {
-    let_pass(edit world, :bursts, 40 * 60)
-  } else {
-    fill_and_cap(edit world, 4 + rng.below(12), rng.below(15))
-  }
-
-  let_pass(edit world, :dry, 60 * 60)
-  calm = copy world.drains
-  for _ in 0..20 * 60 {
-    world.step(:dry, none)
-    for column, mouth in world.drains.mouths {
-      if mouth.lid is none { continue }
-      expect mouth.lift() == 0.0 and (mouth.push - calm.mouths[column].push).abs() <= 2
-    }
-  }
-
-  expect world.drains.air.entered == calm.air.entered and world.drains.water.left == calm.water.left
-  for k, speck in world.drains.water.all { expect (speck.at - calm.water.all[k].at).length() < 0.5 }
-}
-
-test "a huge cavern that empties into another is at rest within two minutes" {
-  set_time_limit(20m)
-  var world = World(:bare, :dry), plan = Ground()
-  for tile in ground.all_tiles() {
-    if 3 <= tile.column <= 34 and 1 <= tile.row <= 4 { plan.dig(tile) }
-  }
-
-  plan.set_cover(middle, :lid(:light))
-  plan.set_cover(34, :lid(:heavy))
-  world.rebuild(plan)
-  for tile in ground.all_tiles().filter(tile => plan.is_dug(tile)) { world.drains.flood(tile) }
-
-  for tile in ground.all_tiles() {
-    if 1 <= tile.column <= 34 and tile.row >= 6 { plan.dig(tile) }
-  }
-
-  plan.set_cover(1, :lid(:light))
-  plan.dig(Tile { column: 4, row: 5 })
-  world.rebuild(plan)
-  let_pass(edit world, :dry, 60 * 60)
-  expect world.tally().hops > 0
-  expect_rest(edit world, seconds: 20)
 }
 
 // The page draws the result as it is if the world is paused.
