@@ -1,5 +1,5 @@
 import ./easel { Easel }
-import ./ground { Tile }
+import ./ground
 import ./tools { Tool }
 
 fn left(easel: Easel) -> Kit { easel.challenge().kit_left(easel.plan) }

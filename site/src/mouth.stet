@@ -3,7 +3,7 @@ import ./field { top_of }
 import ./flow { Flow }
 import ./grid
 import ./ground { Column, Cover, tile_size }
-import ./lid { Lid, Push, Weight }
+import ./lid { Lid, Push }
 import ./physics { air_density, gravity, step_seconds }
 import ./space { Gate }
 

@@ -7,7 +7,7 @@ import ./playing {
   put_finger, slide_finger, tiles_dug,
 }
 import ./scenes { Scene }
-import ./specks { Point, point }
+import ./specks { point }
 import ./tools { Tool }
 import ./viewing { brightness, color, figure, look_after, open_page, pixel_of, point_to }
 import ./world { World }

@@ -1,7 +1,7 @@
 // Drains and storms that a player might make, each drawn from a seed.
 import random { Rng }
 import ./easel { tiles_in }
-import ./ground { Column, Cover, Ground, Tile }
+import ./ground { Cover, Ground, Tile }
 
 const covers: List<Cover> = [:grate, :grate, :vent, :lid(:light), :lid(:medium), :lid(:heavy)]
 
