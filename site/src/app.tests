@@ -3,8 +3,8 @@ import ./playing { open_street }
 import ./scenes { Scene }
 import ./snapshot { Snapshot }
 import ./viewing {
-  brightness, color, colors, drag, figure, glow_in_shaft, greenness, is_amber, is_dark, is_soil,
-  is_water, look_after, open_page, tap,
+  brightness, color, colors, figure, glow_in_shaft, greenness, is_amber, is_dark, is_soil, is_water,
+  look_after, open_page,
 }
 import ./world { World }
 
@@ -144,24 +144,6 @@ test "the figures start from the air in the drains, and add up as the storm goes
   expect 5000 < figure(tab, "water")[0] < 5280
   expect 0 < figure(tab, "trapped")[0] <= figure(tab, "air")[2]
   expect figure(tab, "hops")[0] > figure(tab, "turns")[1] > 1
-}
-
-test "a minute after Dry is chosen, Hops has stopped and the lid is drawn on its seat" {
-  set_time_limit(12m)
-  tab = open_street("Bare Street")
-  drag(tab, (42.0, 22.0), (106.0, 22.0))
-  tab.click("Grate")
-  tap(tab, 74.0, -1.0)
-  tab.click("Lid")
-  tap(tab, 42.0, -1.0)
-  wait(12s)
-  tab.type("Weather", "Dry")
-  wait(60s)
-
-  (hops, air) = (figure(tab, "hops"), figure(tab, "air"))
-  look_after(tab, 10s)
-  expect hops[0] > 0 and figure(tab, "hops") == hops and figure(tab, "air") == air
-  expect is_amber(color(tab, 39.8, -0.2)) and is_water(color(tab, 42.0, 10.0))
 }
 
 test "the storm carries on when a lost GPU comes back" {

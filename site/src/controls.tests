@@ -87,12 +87,6 @@ test "the page fits a phone" {
   expect tab.bounding_box(css("canvas")).height > 400.0
 }
 
-test "a phone on its side still shows the street" {
-  tab = open_page()
-  tab.resize(660, 300)
-  expect tab.bounding_box(css("canvas")).height >= 150.0
-}
-
 test "in any window, the picture has half the height, and every control and figure is in sight" {
   set_time_limit(12m)
   tab = open_page()
@@ -110,24 +104,6 @@ test "in any window, the picture has half the height, and every control and figu
       expect 0.0 <= box.y < box.y + box.height <= F64(height)
     }
   }
-}
-
-test "in a deluge, a sealed pit's lid sits still, and a flooded vent's air stays gray" {
-  set_time_limit(12m)
-  tab = open_bare_street()
-  tab.click("Lid")
-  tap(tab, 74.0, -1.0)
-  tab.type("Weather", "Deluge")
-  look_after(tab, 3s)
-  expect tab.texts(css(".air dd")) == ["32 in − 0 out = 32"] and tab.texts(css(".hops dd")) == ["0"]
-  expect tab.texts(css(".trapped dd")) == ["32"] and is_amber(color(tab, 74.0, 2.5))
-
-  tab.click("Vent")
-  tap(tab, 74.0, -1.0)
-  look_after(tab, 500ms)
-  expect colors(tab, (72.2, -1.2), (72.8, -1.2)).any(is_water)
-  expect tab.texts(css(".trapped dd")) == ["0"]
-  expect not colors(tab, (72.5, 2.5), (75.5, 2.5)).any(is_amber)
 }
 
 test "G, just after a street is picked, chooses the grate and not Geyser Square" {

@@ -47,12 +47,6 @@ fn pop_together(edit dance: Dance, edit mouths: List<Mouth>, columns: [Int]) {
   }
 }
 
-test "lids that hop at the same moment aren't hopping in turn" {
-  var mouths = List.filled(5, Mouth(:lid(:light))), dance = Dance()
-  pop_together(edit dance, edit mouths, [0, 1, 2, 3, 4])
-  expect dance.hops == 5 and dance.longest_run <= 1
-}
-
 test "setting a lid further up the street doesn't make one lid's two hops a run" {
   var mouths = [Mouth(:paving)] + List.filled(2, Mouth(:lid(:light))), dance = Dance()
   pop_together(edit dance, edit mouths, [2])
@@ -119,6 +113,7 @@ test "in any four moments, the run is that of the lids that have hopped alone, e
       moments.push(hopped)
       best = max(best, run_at_end(moments))
       expect (dance.in_turn(), dance.longest_run) == (run_at_end(moments), best)
+      expect dance.hops == moments.sum(lids => lids.size)
     }
   }
 }

@@ -1,12 +1,15 @@
 // Water on the street never lifts a shut lid or puts air beneath it, and never blocks a vent.
+import test_tabs { css }
 import ./cloud { Weather }
 import ./grid
 import ./ground { Column, Tile }
 import ./lid { Weight }
+import ./playing { open_bare_street }
 import ./scenes { Scene }
 import ./specks { point }
 import ./storms { let_pass, middle, set_cover, with_drain }
 import ./tally { Count }
+import ./viewing { color, colors, is_amber, is_water, look_after, tap }
 import ./world { World, drains_of, expect_true_marks }
 
 // The middle lid has to stay on its seat, and the count of air to stay at `air`.
@@ -116,4 +119,23 @@ test "wherever the vents are, and however deep the flood, air that can reach one
     world.step(:bursts, none)
     expect_true_marks(world)
   }
+}
+
+test "in a deluge, a sealed pit's lid sits still, and a flooded vent's air stays gray"
+    with test_tabs {
+  set_time_limit(12m)
+  tab = open_bare_street()
+  tab.click("Lid")
+  tap(tab, 74.0, -1.0)
+  tab.type("Weather", "Deluge")
+  look_after(tab, 3s)
+  expect tab.texts(css(".air dd")) == ["32 in − 0 out = 32"] and tab.texts(css(".hops dd")) == ["0"]
+  expect tab.texts(css(".trapped dd")) == ["32"] and is_amber(color(tab, 74.0, 2.5))
+
+  tab.click("Vent")
+  tap(tab, 74.0, -1.0)
+  look_after(tab, 500ms)
+  expect colors(tab, (72.2, -1.2), (72.8, -1.2)).any(is_water)
+  expect tab.texts(css(".trapped dd")) == ["0"]
+  expect not colors(tab, (72.5, 2.5), (75.5, 2.5)).any(is_amber)
 }

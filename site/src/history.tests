@@ -2,7 +2,9 @@
 import json
 import test_tabs { BrowserTab, css, open_tab }
 import ./ground { Cover }
-import ./playing { click_with, dig, figures_in, open_bare_street, saved_sketch, tiles_dug }
+import ./playing {
+  click_with, dig, figures_in, kit_left, open_bare_street, open_street, saved_sketch, tiles_dug,
+}
 import ./viewing { open_page, point_to }
 
 with test_tabs
@@ -60,4 +62,74 @@ test "Undo keeps the last 1,000 steps" {
   }
 
   expect tab.is_disabled("Undo") and cover_of(tab, 10) == :lid(:light)
+}
+
+test "Start over can be undone" {
+  set_time_limit(12m)
+  tab = open_bare_street()
+  dig(tab, 4, 11, 16)
+  tab.click("Start over")
+  expect tab.value("Street") == "bare" and tiles_dug(tab) == 0 and not tab.is_disabled("Undo")
+  tab.click("Undo")
+  expect tab.value("Street") == "bare" and tiles_dug(tab) == 6
+  tab.click("Redo")
+  expect tab.value("Street") == "bare" and tiles_dug(tab) == 0 and tab.is_disabled("Redo")
+}
+
+test "after Start over and a look at another street, Undo goes back first, and then redraws" {
+  set_time_limit(12m)
+  tab = open_bare_street()
+  dig(tab, 4, 11, 16)
+  tab.click("Start over")
+  tab.type("Street", "Geyser Square")
+  for tiles in [0, 6] {
+    tab.click("Undo")
+    expect tab.value("Street") == "bare" and tiles_dug(tab) == tiles
+  }
+
+  tab.click("Redo")
+  expect tab.value("Street") == "bare" and tiles_dug(tab) == 0
+  tab.click("Redo")
+  expect tab.value("Street") == "geysers" and tab.is_disabled("Redo")
+}
+
+test "Undo and Redo bring each drawing back under its own rules" {
+  set_time_limit(12m)
+  tab = open_street("Sleepless Street")
+  dig(tab, 2, 5, 30)
+  tab.type("Street", "Quiet Night")
+  expect kit_left(tab) == "6 tiles, 2 vents"
+  tab.click("Undo")
+  expect tab.value("Street") == "sleepless" and tab.count(css(".challenge")) == 0
+  tab.click("Redo")
+  expect tab.value("Street") == "quiet_night" and kit_left(tab) == "6 tiles, 2 vents"
+}
+
+type Slip = start_over | pick_street | arrow_in_picker | undo_key
+
+fn Slip.make(self, tab: BrowserTab) {
+  match self {
+    :start_over => tab.click("Start over")
+    :pick_street => tab.type("Street", "Geyser Square")
+    :arrow_in_picker => tab.press_in("Street", "up")
+    :undo_key => tab.press("ctrl+z")
+  }
+}
+
+// A tab is slow to open, so the pairs share one, and each has a tunnel of its own length.
+test "whatever two slips follow a drawing, Undo or Redo brings it back" {
+  set_time_limit(12m)
+  tab = open_bare_street()
+  for pair in 0..Slip.all.size * Slip.all.size {
+    tab.click("Start over")
+    dig(tab, 4, 11, 11 + pair)
+    Slip.all[pair / Slip.all.size].make(tab)
+    Slip.all[pair % Slip.all.size].make(tab)
+    for key in List.filled(2, Text("ctrl+z")) + List.filled(5, Text("ctrl+shift+z")) {
+      if tab.value("Street") == "bare" and tiles_dug(tab) == pair + 1 { break }
+      tab.press(key)
+    }
+
+    expect tab.value("Street") == "bare" and tiles_dug(tab) == pair + 1
+  }
 }

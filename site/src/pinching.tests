@@ -4,7 +4,7 @@ import test_tabs { BrowserTab, css, wait }
 import ./easel { middle_of }
 import ./playing {
   all_that_is_saved, click_with, figures_in, kit_left, open_bare_street, open_street, pinch,
-  put_finger, slide_finger, tiles_dug,
+  put_finger, refusal_in, slide_finger, tiles_dug,
 }
 import ./scenes { Scene }
 import ./specks { point }
@@ -189,4 +189,22 @@ test "wherever it starts and whatever the tool, a pinch leaves the world and wha
   for (name, count) in [("water", twin.tally().water), ("air", twin.tally().air)] {
     expect figure(tab, name) == [count.entered, count.left, count.here]
   }
+}
+
+test "a second finger that brushes the screen doesn't wipe out a long stroke" {
+  set_time_limit(12m)
+  tab = open_bare_street()
+  put_finger(tab, middle_of(11, 4))
+  slide_finger(tab, middle_of(16, 4))
+  tab.finger_down(css("canvas"), 600.0, 400.0, finger: 2)
+  tab.finger_up(finger: 2)
+  tab.finger_up()
+  expect tab.value("Street") == "bare" and tiles_dug(tab) == 6
+}
+
+test "the first finger of a pinch isn't told that it was refused" {
+  set_time_limit(12m)
+  tab = open_street("Quiet Night")
+  pinch(tab, middle_of(15, 1))
+  expect refusal_in(tab) == ""
 }

@@ -93,6 +93,9 @@ pub fn all_that_is_saved(tab: BrowserTab) -> List<Text?> {
 // It's empty if there's none.
 pub fn verdict_in(tab: BrowserTab) -> Text { tab.texts(css(".verdict > *")).join(". ") }
 
+// It's empty if there's none.
+pub fn refusal_in(tab: BrowserTab) -> Text { tab.texts(css(".refusal"))[0] }
+
 pub fn run_trial(tab: BrowserTab) -> Text {
   tab.click("Trial")
   wait(25200ms)

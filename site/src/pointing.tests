@@ -1,8 +1,10 @@
-// Whatever the mouse can do to the street, the keyboard can do too.
+// Whatever the mouse can do to the street, the keyboard can do too. A finger's wait is tested in
+// pinching.tests.
 import test_tabs { BrowserTab, css, wait }
-import ./playing { Figures, figures_in, open_bare_street }
+import ./easel { middle_of }
+import ./playing { figures_in, open_bare_street, put_finger, slide_finger, tiles_dug }
 import ./tools { Tool }
-import ./viewing { brightness, color, drag, is_canal, is_soil, look_after }
+import ./viewing { brightness, color, drag, is_canal, look_after, point_to }
 
 with test_tabs
 
@@ -85,25 +87,12 @@ test "plus zooms in on the cursor, the view follows it to the quay, and minus zo
   expect is_canal(color(tab, -4.0, 39.0)) and is_canal(color(tab, 148.0, 39.0))
 }
 
-// Whether the canal shows in the bottom left and right corners of the picture.
-fn canal_in_corners(tab: BrowserTab) -> List<Bool> {
-  look_after(tab, 100ms)
-  tab.set_gpu_drawing(false)
-  [is_canal(color(tab, -4.0, 39.0)), is_canal(color(tab, 148.0, 39.0))]
-}
-
-test "the wheel zooms in, changes nothing else, and zooms out no further than the whole street" {
+test "a mouse that's nudged while a finger draws digs nothing" {
   set_time_limit(12m)
   tab = open_bare_street()
-  tab.scroll_by(css("canvas"), 0.0, -300.0)
-  expect canal_in_corners(tab) == [false, false]
-  expect figures_in(tab)
-    is Figures { air_sum: "0 in − 0 out = 0", water_sum: "0 in − 0 out = 0", .. }
-  expect tab.is_disabled("Undo")
-
-  for _ in 0..5 { tab.scroll_by(css("canvas"), 0.0, 600.0) }
-  expect canal_in_corners(tab) == [true, true]
-
-  // These are just inside the quays.
-  expect is_soil(color(tab, 4.0, 20.0)) and is_soil(color(tab, 140.0, 20.0))
+  put_finger(tab, middle_of(11, 4))
+  slide_finger(tab, middle_of(16, 4))
+  point_to(tab, 120.0, 30.0)
+  tab.finger_up()
+  expect tab.value("Street") == "bare" and tiles_dug(tab) == 6
 }

@@ -1,11 +1,14 @@
 // With no rain and no change by the player, every lid comes to rest. Tiles and rows are counted
 // from 1.
 import random { Rng }
+import test_tabs { wait }
 import ./easel { Easel, tiles_in }
 import ./ground { Cover }
+import ./playing { open_street }
 import ./random_play
 import ./scenes { Scene }
 import ./storms { let_pass, middle, set_cover, with_drain }
+import ./viewing { color, drag, figure, is_amber, is_water, look_after, tap }
 import ./world { World, drains_of }
 
 fn are_lids_down(world: World) -> Bool { drains_of(world).mouths.all(mouth => mouth.lift() == 0.0) }
@@ -260,4 +263,23 @@ test "a drain of 98 tiles whose lid hops after a minute is at rest in time" {
 test "a drain of 196 tiles whose lid hops after two minutes is at rest in time" {
   set_time_limit(30m)
   expect_large_drain_to_rest(31)
+}
+
+test "a minute after Dry is chosen, Hops has stopped and the lid is drawn on its seat"
+    with test_tabs {
+  set_time_limit(12m)
+  tab = open_street("Bare Street")
+  drag(tab, (42.0, 22.0), (106.0, 22.0))
+  tab.click("Grate")
+  tap(tab, 74.0, -1.0)
+  tab.click("Lid")
+  tap(tab, 42.0, -1.0)
+  wait(12s)
+  tab.type("Weather", "Dry")
+  wait(60s)
+
+  (hops, air) = (figure(tab, "hops"), figure(tab, "air"))
+  look_after(tab, 10s)
+  expect hops[0] > 0 and figure(tab, "hops") == hops and figure(tab, "air") == air
+  expect is_amber(color(tab, 39.8, -0.2)) and is_water(color(tab, 42.0, 10.0))
 }
