@@ -1,5 +1,5 @@
 import test_tabs { BrowserTab, TestColor, open_tab, wait }
-import ./playing { open_street }
+import ./playing { click_with, dig, figures_in, open_bare_street, open_street }
 import ./scenes { Scene }
 import ./snapshot { Snapshot }
 import ./viewing {
@@ -160,4 +160,16 @@ test "a browser with no GPU is told so" {
   tab = open_tab("/")
   wait(1s)
   expect tab.is_visible("This page needs WebGPU.")
+}
+
+test "README.md's example goes from a bare street to a hopping lid" {
+  set_time_limit(12m)
+  tab = open_bare_street()
+  dig(tab, 5, 19, 24)
+  click_with(tab, "Grate", 19)
+  click_with(tab, "Lid", 24)
+  expect figures_in(tab).air_sum == "448 in − 0 out = 448" and figure(tab, "hops") == [0]
+  tab.type("Weather", "Deluge")
+  wait(3s)
+  expect figure(tab, "hops")[0] > 0
 }
